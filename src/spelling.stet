@@ -1,0 +1,79 @@
+// English spelling rules: regular endings, and the choice between "a" and "an".
+
+fn is_vowel(letter: u8) -> Bool { letter is 'a' | 'e' | 'i' | 'o' | 'u' }
+
+// Returns "carr" for "carry", but none for "stay".
+fn before_consonant_y(word: Str) -> Str? {
+  stem = try word.strip_suffix("y")
+  if is_vowel(try stem.bytes.last()) { none } else { stem }
+}
+
+// Doubles the last letter of a word like "spin", whose only vowel comes just before it.
+fn doubled(word: Str) -> Text {
+  vowel = word.bytes.find_where(is_vowel) else return word
+  if vowel != word.size - 2 { return word }
+  last = word[vowel + 1]
+  if is_vowel(last) or last is 'w' | 'x' | 'y' { word } else { "{word}{Char(last)}" }
+}
+
+pub fn with_s(word: Str) -> Text {
+  if before_consonant_y(word) is some(stem) { return "{stem}ies" }
+  takes_es = ["s", "x", "z", "ch", "sh", "go", "do", "echo"].any(end => word.ends_with(end))
+  if takes_es { "{word}es" } else { "{word}s" }
+}
+
+pub fn with_ed(word: Str) -> Text {
+  if before_consonant_y(word) is some(stem) { return "{stem}ied" }
+  if word.ends_with("e") { "{word}d" } else { "{doubled(word)}ed" }
+}
+
+pub fn with_ing(word: Str) -> Text {
+  if word.strip_suffix("ie") is some(stem) { return "{stem}ying" }
+  if not word.ends_with("ee") and word.strip_suffix("e") is some(stem) { return "{stem}ing" }
+  "{doubled(word)}ing"
+}
+
+// Returns the words that `word` may have been made from by adding `ending`, real or not.
+pub fn stems(word: Str, ending: Str) -> List<Text> {
+  stem = word.strip_suffix(ending) else return []
+  var found: List<Text> = [stem, "{stem}e", "{stem}le"]
+  if stem.strip_suffix("i") is some(start) { found.push("{start}y") }
+  if stem.size > 1 {
+    shorter = stem.first_bytes(stem.size - 1)
+    if doubled(shorter) == stem { found.push(shorter) }
+  }
+
+  found
+}
+
+// Whether a word in lower case follows "an" and not "a".
+pub fn takes_an(word: Str) -> Bool {
+  if ["hour", "honest", "hono", "heir", "unin", "unim"].any(start => word.starts_with(start)) {
+    return true
+  }
+
+  if ["uni", "use", "usu", "uran", "eu", "one", "once"].any(start => word.starts_with(start)) {
+    return false
+  }
+
+  word.bytes.first() is some(letter) and is_vowel(letter)
+}
+
+test "regular endings" {
+  expect ["moon", "sky", "day", "ash"].map(with_s) == ["moons", "skies", "days", "ashes"]
+  expect ["turn", "carry", "fade", "hum"].map(with_ed) == ["turned", "carried", "faded", "hummed"]
+  expect ["lie", "see", "fade", "spin", "glow"].map(with_ing)
+    == ["lying", "seeing", "fading", "spinning", "glowing"]
+}
+
+test "stems undo an ending" {
+  expect stems("heavier", "er").has("heavy")
+  expect stems("thinnest", "est").has("thin")
+  expect stems("gently", "ly").has("gentle")
+  expect stems("moon", "ly").is_empty()
+}
+
+test "a or an goes by sound" {
+  expect takes_an(each("orbit", "hour", "unlit", "uninvited"))
+  expect not takes_an(each("moon", "universe", "house", ""))
+}

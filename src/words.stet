@@ -1,0 +1,97 @@
+// What the grammar knows about a word: the parts that it can play in a sentence.
+
+pub type Number = singular | plural | mass
+
+// What a verb agrees with: "I", then "it", then "we", "you" and "they".
+pub type Person = first | third | plural
+
+pub type Case = subject | object | either
+
+// The nouns that a determiner goes with.
+pub type Quantity =
+  | whatever  // the, my
+  | one       // a, every
+  | not_many  // this
+  | many      // these, two
+  | not_one   // more, or no determiner at all
+
+pub type Form =
+  | base        // fall
+  | third       // falls, is
+  | past        // fell, and any other form that agrees with every subject, such as "can"
+  | participle  // fallen
+  | ing         // falling
+  | be
+  | am
+  | are  // are, were
+  | was
+
+// What has to follow a verb.
+pub type Frame =
+  | intransitive  // I fall
+  | transitive    // I keep the ice
+  | giving        // I give you the ice
+  | linking       // I grow cold
+  | saying        // I know you turn
+  | wanting       // I want to turn
+  | letting       // I let you turn
+  | being         // I am cold, a stone, turning or in the dark
+  | modal         // I can turn
+  | perfect       // I have turned
+
+pub type Sense =
+  | noun(Number)
+  | pronoun(Person, Case)  // Names are pronouns too, as far as the grammar goes.
+  | determiner(Quantity)
+  | possessive  // moon's
+  | focus       // "only" in "only the ice"
+  | adjective
+  | degree  // "so" in "so cold"
+  | verb(Form, Frame)
+  | contraction(Person, Frame)  // I'm
+  | adverb                      // "slowly", before or after its verb
+  | early_adverb                // "never", before its verb
+  | place_adverb                // "away", after its verb
+  | time_determiner             // "every" in "every night I turn"
+  | time_noun                   // "night" there
+  | preposition
+  | of
+  | to            // before a verb
+  | pairing       // "and", between two things or two qualities
+  | conjunction   // "and" or "but", between two clauses or two verbs
+  | subordinator  // while
+  | relative      // "that" in "the ice that burns"
+  | reporting     // "that" in "I know that you turn"
+  | what
+  | question      // why
+  | interjection  // oh
+
+// `spelling` is in lower case.
+pub data Word { spelling: Text, senses: List<Sense> }
+
+// A pause is a comma, a colon or a dash. A stop ends a sentence.
+pub type Token = word(Word) | pause | stop
+
+pub const name_sense = Sense.pronoun(:third, :either)
+
+pub table agrees(person: Person, form: Form) -> Bool {
+  _                 | :past  => true
+  :first or :plural | :base  => true
+  :third            | :third => true
+  :first            | :am    => true
+  :plural           | :are   => true
+  :first or :third  | :was   => true
+  _                 | _      => false
+}
+
+pub table counts(quantity: Quantity, number: Number) -> Bool {
+  :whatever             | _         => true
+  :one or :not_many     | :singular => true
+  :many or :not_one     | :plural   => true
+  :not_many or :not_one | :mass     => true
+  _                     | _         => false
+}
+
+pub fn Number.person(self) -> Person {
+  if self is :plural { :plural } else { :third }
+}
