@@ -64,6 +64,7 @@ pub type Sense =
   | reporting     // "that" in "I know that you turn"
   | what
   | question      // why
+  | existential   // "there" in "there is ice"
   | interjection  // oh
 
 // `spelling` is in lower case.
