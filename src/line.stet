@@ -1,0 +1,63 @@
+// One voice's half of a row.
+import unicode
+import ./lexicon { Lexicon }
+import ./words { Token, Word }
+
+// `words` is what's printed, with its capitals and punctuation. `tokens` is what the grammar reads.
+pub data Line { words: List<Text>, tokens: List<Token> }
+
+pub const silence = Line { words: [], tokens: [] }
+
+pub fn Line.parse(text: Str, known: Lexicon) -> Line {
+  var parsed = copy silence
+  for typed in unicode.words(text) {
+    parsed.words.push(typed)
+    parsed.tokens.append(tokens_in(typed, known))
+  }
+
+  parsed
+}
+
+pub fn Line.text(self) -> Text { @words.join(" ") }
+pub fn Line.is_silent(self) -> Bool { @words.is_empty() }
+
+pub fn Line.spellings(self) -> List<Text> {
+  @tokens.filter_map(token => if token is :word(word) { some(word.spelling) } else { none })
+}
+
+// What's typed between two spaces may hold several tokens, as `ice—and` does.
+fn tokens_in(typed: Str, known: Lexicon) -> List<Token> {
+  chars = unicode.nfc(unicode.lower(typed)).replace("’", "'").replace("...", "…").char_list()
+  var tokens = List<Token>(), spelling = ""
+  for at, char in chars {
+    if is_in_word(chars, at) {
+      spelling.push_char(char)
+      if not is_in_word(chars, at + 1) {
+        tokens.push(:word(Word { spelling, senses: known.senses(spelling) }))
+        spelling.clear()
+      }
+    } else if char is '.' | '!' | '?' | ';' {
+      tokens.push(:stop)
+    } else if char is ',' | ':' | '-' | '–' | '—' | '…' | '(' | ')' {
+      tokens.push(:pause)
+    }
+  }
+
+  tokens
+}
+
+fn is_in_word(chars: [Char], at: Int) -> Bool {
+  char = chars.get(at) else return false
+  if is_word_char(char) { return true }
+  before = chars.get(at - 1) else return false
+  after = chars.get(at + 1) else return false
+  match char {
+    '\'' | '-' => is_word_char(before) and is_word_char(after)
+    ',' | '.' => before.is_digit() and after.is_digit()
+    else => false
+  }
+}
+
+fn is_word_char(char: Char) -> Bool {
+  char == '&' or not (unicode.is_punctuation_or_symbol(char) or unicode.is_default_ignorable(char))
+}
