@@ -63,6 +63,11 @@ fn followed_by(take effects: List<Effect>, need: Need) -> List<Effect> {
 
 pub fn Parse.is_finished(self) -> Bool { @needs.is_empty() }
 
+// Whether a comma would be natural here.
+pub fn Parse.can_pause(self) -> Bool {
+  @last != :nothing and @needs.last() is none | some(:clause | :pause)
+}
+
 pub fn Parse.after_word(self, sense: Sense) -> List<Move> {
   var moves = @additions(sense).filter_map(effect => @apply(effect, @needs))
   if @needs.last() is some(need) {

@@ -1,0 +1,117 @@
+// Follows one reading of the poem, keeping every way in which its sentence can be understood.
+import ./grammar { Move, Parse, license }
+import ./spelling
+import ./words { Token, Word }
+
+// `parses` is never empty. The easiest comes first, and each has its strain compared with that one.
+pub data Reading { parses: List<Move>, article: Article? = none }
+
+pub type Article = a | an
+
+// Where some words lead, and how much strain they add.
+pub data Passage { reading: Reading, strain: Int = 0, lost_at: Text? = none }
+
+pub const opening = Reading { parses: [Move { parse: grammar.start, strain: 0 }] }
+
+const lost_strain = 2 * license
+
+// The places where a sentence may be picked up after the grammar has lost it, in order of choice.
+const footholds: List<Parse> = [
+  grammar.start,
+  Parse { needs: [], last: :noun(:third) },
+  Parse { needs: [:verb(:third)], last: :nothing },
+  Parse { needs: [:participle], last: :nothing },
+]
+
+// Reads Charon's words, or returns none if they don't fit the grammar.
+pub fn Reading.fit(self, tokens: [Token]) -> Passage? {
+  var passage = Passage { reading: self }
+  for token in tokens {
+    if token is :word(word) and not passage.reading.suits_article(word) { return none }
+    moves = passage.reading.moves(token, is_strict: true)
+    if moves.is_empty() { return none }
+    passage.advance(token, moves)
+  }
+
+  passage.drop_far_fetched()
+  passage
+}
+
+// Reads the poet's words, which are never refused.
+pub fn Reading.follow(self, tokens: [Token]) -> Passage {
+  var passage = Passage { reading: self }
+  for token in tokens {
+    var moves = passage.reading.moves(token, is_strict: false)
+    if moves.is_empty() {
+      moves = resume_at(token)
+      passage.strain += lost_strain
+      if passage.lost_at is none and token is :word(word) { passage.lost_at = word.spelling }
+    }
+
+    passage.advance(token, moves)
+  }
+
+  passage.drop_far_fetched()
+  passage
+}
+
+// The end of a row may be read as a comma, or as nothing.
+pub fn Reading.next_row(self) -> Reading {
+  Reading { ..self, parses: @moves(:pause, is_strict: false) }
+}
+
+pub fn Reading.likeliest(self) -> read Parse { @parses[0].parse }
+pub fn Reading.can_end(self) -> Bool { not @moves(:stop, is_strict: true).is_empty() }
+
+fn Reading.suits_article(self, word: Word) -> Bool {
+  article = @article else return true
+  spelling.takes_an(word.spelling) == (article is :an)
+}
+
+// Returns each parse that the token can lead to, with its least strain, easiest first.
+fn Reading.moves(self, token: Token, is_strict: Bool) -> List<Move> {
+  var found = List<Move>()
+  for before in @parses {
+    for move in moves_from(before.parse, token, is_strict) {
+      if is_strict and move.strain >= license { continue }
+      strain = before.strain + move.strain
+      if edit found.first_where(other => other.parse == move.parse) is some(same) {
+        same.strain = min(same.strain, strain)
+      } else {
+        found.push(Move { parse: move.parse, strain })
+      }
+    }
+  }
+
+  found.sort_by(move => move.strain)
+  found
+}
+
+fn moves_from(parse: Parse, token: Token, is_strict: Bool) -> List<Move> {
+  match token {
+    :word(word) => word.senses.flat_map(sense => parse.after_word(sense))
+    :pause => if is_strict and not parse.can_pause() { [] } else { parse.after_pause() }
+    :stop if parse.is_finished() => [Move { parse: grammar.start, strain: 0 }]
+    :stop => parse.after_pause().filter(move => move.parse == grammar.start)
+  }
+}
+
+fn resume_at(token: Token) -> List<Move> {
+  for parse in footholds {
+    moves = Reading { parses: [Move { parse, strain: 0 }] }.moves(token, is_strict: false)
+    if not moves.is_empty() { return moves }
+  }
+
+  opening.parses  // The word has no senses, so a new sentence starts after it.
+}
+
+fn Passage.advance(edit self, token: Token, take moves: List<Move>) {
+  least = moves[0].strain
+  for edit move in moves { move.strain -= least }
+  @strain += least
+  article = if token is :word(word) { Article.from_name(word.spelling) } else { none }
+  @reading = Reading { parses: moves, article }
+}
+
+// By the end of a line a reader has given up on these, so the next line can't build on them.
+fn Passage.drop_far_fetched(edit self) { @reading.parses.retain(move => move.strain < license) }

@@ -1,0 +1,50 @@
+import ./lexicon { Lexicon }
+import ./line { Line }
+
+fn tokens(text: Str) -> List<Token> { Line.parse(text, Lexicon.new()).tokens }
+fn after(text: Str) -> Reading { opening.follow(tokens(text)).reading }
+fn fits(before: Reading, text: Str) -> Bool { before.fit(tokens(text)) is not none }
+
+test "an unfinished sentence carries over the end of a row" {
+  before = after("I keep the").next_row()
+  expect not before.can_end()
+  expect fits(before, "ice") and not fits(before, each("the ice", "I wait", "under the ice"))
+}
+
+test "a finished sentence gives way to a new one only after a break" {
+  expect not fits(after("I shiver"), "the moon waits")
+  expect fits(after("I shiver").next_row(), "the moon waits")
+  expect fits(after(each("I shiver.", "I shiver,")), "the moon waits")
+}
+
+test "an ambiguous ending stays open both ways" {
+  expect fits(after("I hold the dark"), each("moon", "in my hands"))
+}
+
+test "a and an are followed by the right sound" {
+  expect fits(after("I am an").next_row(), "old moon") and fits(after("I am a"), "moon")
+  expect not fits(after("I am an").next_row(), "moon") and not fits(after("I am a"), "old moon")
+}
+
+test "Charon's punctuation has to fit too" {
+  expect fits(opening, each("in the dark, I wait.", "a small moon, I wait"))
+  expect not fits(
+    opening,
+    each("small moon, I wait", "under my.", "I, wait", "I carry, the ice", "when I wait."),
+  )
+}
+
+test "Charon takes no license, and can't build on one that the poet didn't need" {
+  expect not fits(opening, "am I cold")
+  expect not fits(after("I hold the moon"), "glacier")
+}
+
+test "a line outside the grammar is picked up where it was lost" {
+  passage = opening.follow(tokens("in the the moon carries"))
+  expect passage.lost_at == "the"
+  expect fits(passage.reading, "me") and not passage.reading.can_end()
+}
+
+test "any words at all can be followed" (any_tokens: List<Token>) {
+  expect opening.follow(any_tokens).reading.parses[0].strain == 0
+}
