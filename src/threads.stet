@@ -1,0 +1,33 @@
+// The three readings of a poem, followed together.
+import ./line { Line }
+import ./reading { Reading, opening }
+
+pub data Threads { pluto: Reading = opening, charon: Reading = opening, across: Reading = opening }
+
+// Returns where the readings stand after these rows, or none if a line of Charon's doesn't fit.
+pub fn after_rows(pluto: [Line], charon: [Line]) -> Threads? {
+  require pluto.size == charon.size
+
+  var so_far = Threads {}
+  for at, left in pluto {
+    so_far = try so_far.after_pluto(left).after_charon(charon[at])
+  }
+
+  so_far
+}
+
+// Begins a row with Pluto's half of it.
+pub fn Threads.after_pluto(self, left: Line) -> Threads {
+  Threads {
+    pluto: @pluto.next_row().follow(left.tokens).reading,
+    charon: @charon.next_row(),
+    across: @across.next_row().follow(left.tokens).reading,
+  }
+}
+
+// Ends a row with Charon's half, if it fits both of the readings that use it.
+pub fn Threads.after_charon(self, right: Line) -> Threads? {
+  own = try @charon.fit(right.tokens)
+  shared = try @across.fit(right.tokens)
+  Threads { pluto: @pluto, charon: own.reading, across: shared.reading }
+}
