@@ -80,6 +80,7 @@ fn forms(kind: Str, given: [Str]) -> List<(Text, Sense)> {
 
 fn form_or(given: [Str], at: Int, regular: Str) -> Text { given.get(at) else regular }
 
+pub fn is_built_in(word: Str) -> Bool { built_in.has(word) }
 pub fn entries_for(word: Str) -> List<Entry> { entries_by_spelling.get(word) else return [] }
 
 pub type Lexicon { taught: Map<Text, List<Sense>> }
