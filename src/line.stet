@@ -1,6 +1,7 @@
 // One voice's half of a row.
 import unicode
 import ./lexicon { Lexicon }
+import ./spelling { takes_an }
 import ./words { Token, Word }
 
 // `words` is what's printed, with its capitals and punctuation. `tokens` is what the grammar reads.
@@ -25,16 +26,33 @@ pub fn Line.spellings(self) -> List<Text> {
   @tokens.filter_map(token => if token is :word(word) { some(word.spelling) } else { none })
 }
 
+// Joins two of Charon's phrases. Punctuation closes up to the word before, and "a" becomes "an"
+// where it has to.
+pub fn Line.then(self, next: Line) -> Line {
+  var joined = Line { words: @words + next.words, tokens: @tokens + next.tokens }
+  last = @words.last() else return joined
+  match next.tokens.first() {
+    some(:pause | :stop) => joined.words[@words.size - 1] = last + joined.words.remove(@words.size)
+    some(:word(word)) if last == "a" and takes_an(word.spelling) => {
+      joined.words[@words.size - 1] = "an"
+      joined.tokens[@tokens.size - 1] = :word(Word { spelling: "an", senses: [:determiner(:one)] })
+    }
+    else => {}
+  }
+
+  joined
+}
+
 // What's typed between two spaces may hold several tokens, as `ice—and` does.
 fn tokens_in(typed: Str, known: Lexicon) -> List<Token> {
   chars = unicode.nfc(unicode.lower(typed)).replace("’", "'").replace("...", "…").char_list()
-  var tokens = List<Token>(), spelling = ""
+  var tokens = List<Token>(), letters = ""
   for at, char in chars {
     if is_in_word(chars, at) {
-      spelling.push_char(char)
+      letters.push_char(char)
       if not is_in_word(chars, at + 1) {
-        tokens.push(:word(Word { spelling, senses: known.senses(spelling) }))
-        spelling.clear()
+        tokens.push(:word(Word { spelling: letters, senses: known.senses(letters) }))
+        letters.clear()
       }
     } else if char is '.' | '!' | '?' | ';' {
       tokens.push(:stop)

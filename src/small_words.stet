@@ -52,7 +52,7 @@ pub const small_words: List<(Sense, Text)> = [
   (:adjective, "gone"),
   (:degree, "so too very more most less least as almost quite half"),
   (:early_adverb, "not never always still almost only also just even ever often sometimes once"),
-  (:early_adverb, "too maybe perhaps already then seldom"),
+  (:early_adverb, "too maybe perhaps already then seldom yet both"),
   (:adverb, "again now forever tonight today tomorrow yesterday soon once twice always still"),
   (:place_adverb, "here there away home back down up out in on off over around apart together"),
   (:place_adverb, "alone near close closer far farther further behind below above inside outside"),
