@@ -22,6 +22,18 @@ pub fn Line.parse(text: Str, known: Lexicon) -> Line {
 pub fn Line.text(self) -> Text { @words.join(" ") }
 pub fn Line.is_silent(self) -> Bool { @words.is_empty() }
 
+pub fn Line.ends_sentence(self) -> Bool {
+  @tokens.last() is some(:stop) and not @text().ends_with(";")
+}
+
+pub fn Line.capitalized(take self) -> Line {
+  if edit @words.first() is some(first) and first.char_list().first() is some(initial) {
+    first = "{unicode.title_char(initial)}{first[initial.utf8_size()..]}"
+  }
+
+  self
+}
+
 pub fn Line.spellings(self) -> List<Text> {
   @tokens.filter_map(token => if token is :word(word) { some(word.spelling) } else { none })
 }

@@ -83,7 +83,7 @@ fn Reading.moves(self, token: Token, is_strict: Bool) -> List<Move> {
     }
   }
 
-  found.sort_by(move => move.strain)
+  found.sort_by(move => (move.strain, move.parse.needs.size))
   found
 }
 

@@ -1,0 +1,127 @@
+// Finds the lines that Charon could write in one row, and ranks them.
+//
+// The grammar alone decides whether a line may be offered. The costs here are only taste.
+import random { Rng }
+import ./grammar { Parse }
+import ./images
+import ./line { Line }
+import ./phrases { Palette, Phrase }
+import ./reading { Reading }
+import ./threads { Threads }
+
+// `threads` is where the readings stand after the line. A lower cost is better.
+pub data Offer { line: Line, threads: Threads, cost: Int }
+
+// A line in the making, which fits so far.
+data Draft { phrase: Phrase, charon: Reading, across: Reading, strain: Int = 0 }
+
+const max_words = 9
+const openings_to_extend = 40
+const whim = 5  // how far chance may move a line's cost
+
+const full_stop = Phrase { line: Line { words: ["."], tokens: [:stop] } }
+
+// Returns lines for the row that ends `pluto`, best first. `before` is where the readings stand
+// after Pluto's half of it, and `nearby` has the lines that Charon should take care not to repeat.
+pub fn offers(before: Threads, pluto: [Line], nearby: [Line], edit rng: Rng) -> List<Offer> {
+  habits = Habits.of(nearby)
+  palette = Palette.new(images.gather(pluto), habits.words, edit rng)
+  blank = Draft { phrase: Phrase {}, charon: before.charon, across: before.across }
+  var begun = phrases.openings.filter_map(pattern => blank.then(palette.fill(pattern, edit rng)))
+  rng.shuffle(edit begun)
+  begun.sort_by(draft => draft.roughness(habits))
+
+  endings = phrases.endings.map(pattern => palette.fill(pattern, edit rng))
+  var drafts = copy begun
+  for draft in begun.first_items(openings_to_extend) {
+    drafts += endings.filter_map(ending => draft.then(ending))
+  }
+
+  // When Pluto ends his sentence, Charon adds a whole one to the shared reading.
+  is_new_sentence =
+    before.across.likeliest() == grammar.start and pluto.last()?.ends_sentence() == true
+  if is_new_sentence { drafts += drafts.filter_map(draft => draft.then(full_stop)) }
+
+  var found = drafts.map(draft => Offer {
+    line: if is_new_sentence { draft.phrase.line.capitalized() } else { draft.phrase.line },
+    threads: Threads { ..before, charon: draft.charon, across: draft.across },
+    cost: draft.roughness(habits) + draft.loose_ends(before) + rng.below(whim),
+  })
+
+  found.sort_by(offer => offer.cost)
+  found
+}
+
+fn Draft.then(self, next: Phrase) -> Draft? {
+  if @phrase.line.words.size + next.line.spellings().size > max_words { return none }
+  if next.images.any(image => @phrase.images.any(used => used.root == image.root)) { return none }
+  own = try @charon.fit(next.line.tokens)
+  shared = try @across.fit(next.line.tokens)
+  Draft {
+    phrase: @phrase.then(next),
+    charon: own.reading,
+    across: shared.reading,
+    strain: @strain + own.strain + shared.strain,
+  }
+}
+
+// How poor the line is in itself.
+fn Draft.roughness(self, habits: Habits) -> Int {
+  size = @phrase.line.words.size
+  4 * @strain
+    + @phrase.strongest_echo().faintness
+    + habits.staleness(@phrase.line)
+    + 2 * max(size - 6, 0)
+    + 2 * max(3 - size, 0)
+}
+
+// How much trouble the line leaves for the next row.
+fn Draft.loose_ends(self, before: Threads) -> Int {
+  handover =
+    @across.parses.map(move => 4 * move.strain + mismatch(move.parse, before.pluto.likeliest()))
+  own = @charon.parses.map(move => 4 * move.strain + burden(move.parse, before.charon.likeliest()))
+  least(handover) + least(own)
+}
+
+fn least(costs: [Int]) -> Int { costs.min() else panic("a reading always has a parse") }
+
+// The poet's next line will follow Pluto's sentence, so the shared one should be left the same way.
+fn mismatch(shared: Parse, pluto: Parse) -> Int {
+  if shared.needs.last() != pluto.needs.last() { return 40 }
+  var cost = 0
+  if shared.needs != pluto.needs { cost += 20 }
+  if pluto.last is :noun(_) and shared.last != pluto.last { cost += 2 }
+  if pluto.last is :stop and shared.last != :stop { cost += 10 }
+  if shared.verb != pluto.verb { cost += 1 }
+  cost
+}
+
+// Charon's own sentence may hang over the end of a row, but not for long.
+fn burden(now: Parse, was: Parse) -> Int {
+  if now.is_finished() { return 0 }
+  hanging = if now.needs == [:clause] { 0 } else { 6 * now.needs.size }
+  hanging + if was.is_finished() { 0 } else { 10 }
+}
+
+// What Charon has said nearby.
+data Habits { words: Set<Text>, first_words: Set<Text>, pairs: Set<(Text, Text)> }
+
+fn Habits.of(nearby: [Line]) -> Habits {
+  said = nearby.map(right => right.spellings())
+  Habits {
+    words: Set.of(said.join([])),
+    first_words: Set.of(said.filter_map(spellings => spellings.first())),
+    pairs: Set.of(said.flat_map(pairs_in)),
+  }
+}
+
+fn Habits.staleness(self, right: Line) -> Int {
+  spellings = right.spellings()
+  repeats = spellings.size - Set.of(spellings).size
+  same_start = if spellings.first() is some(first) and @first_words.has(first) { 4 } else { 0 }
+  2 * repeats + same_start + 3 * pairs_in(spellings).count(pair => @pairs.has(pair))
+}
+
+fn pairs_in(spellings: [Text]) -> List<(Text, Text)> {
+  List.filled_by(max(spellings.size - 1, 0), at => (spellings[at], spellings[at + 1]))
+}

@@ -1,0 +1,49 @@
+import ./samples { parsed }
+
+fn first_offers(pluto: Str, seed: Int, nearby: [Line] = []) -> List<Offer> {
+  var rng = random.new(seed)
+  offers(Threads {}.after_pluto(parsed(pluto)), [parsed(pluto)], nearby, edit rng)
+}
+
+const first_lines: List<Text> = [
+  "I keep a heart of ice",
+  "I am made of",
+  "I carry the",
+  "I am an",
+  "the distant sun",
+  "I",
+  "we cannot",
+  "when the snow falls",
+  "I shiver and",
+  "The sun is gone.",
+  "do you remember me?",
+]
+
+test "every offer fits both readings" {
+  pluto = each(first_lines)
+  before = Threads {}.after_pluto(parsed(pluto))
+  for offer in first_offers(pluto, 1) { expect before.after_charon(offer.line) == offer.threads }
+}
+
+test "the best offer leaves the shared sentence needing what Pluto's needs" {
+  best = first_offers(each(first_lines), each(1..4))[0].threads
+  expect best.across.parses.any(move => move.parse.needs == best.pluto.likeliest().needs)
+}
+
+test "the best offer echoes the poet's image" {
+  pluto = each("I am a river", "I am a glacier", "I am an orchard")
+  kin = images.gather([parsed(pluto)]).filter(image => image.echo != :unrelated)
+  said = first_offers(pluto, each(1..6))[0].line.spellings()
+  expect kin.any(image => said.has(image.spelling))
+}
+
+test "a whole sentence is answered with one" {
+  best = first_offers("The sun is gone.", each(1..4))[0].line.text()
+  expect best[0] is 'A'..='Z' and best.ends_with(".")
+}
+
+test "Charon doesn't repeat himself" {
+  seed = each(1..4)
+  said = first_offers("I am a river", seed)[0].line
+  expect first_offers("I am a river", seed, [said])[0].line != said
+}
