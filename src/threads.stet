@@ -31,3 +31,10 @@ pub fn Threads.after_charon(self, right: Line) -> Threads? {
   shared = try @across.fit(right.tokens)
   Threads { pluto: @pluto, charon: own.reading, across: shared.reading }
 }
+
+// How much harder Pluto's next line is to follow across the page than down his own column.
+pub fn Threads.friction(self, left: Line) -> Int {
+  shared = @across.next_row().follow(left.tokens)
+  own = @pluto.next_row().follow(left.tokens)
+  max(shared.strain - own.strain, 0)
+}

@@ -1,0 +1,83 @@
+import ./samples { parsed, poem_of }
+
+fn duet_of(pluto: [Str], edit rng: Rng) -> Poem {
+  var draft = Poem.new()
+  for at, left in pluto { write(edit draft, at, parsed(left), edit rng) }
+  draft
+}
+
+fn reads_across(draft: Poem) -> Bool {
+  every at in 0..draft.row_count() {
+    draft.threads_after(at).friction(draft.pluto[at]) < broken_friction
+  }
+}
+
+fn lamp_poem() -> Poem {
+  poem_of([
+    "I keep a heart | and I carry a lamp",
+    "that burns | in the dark",
+    "I shiver | like a moth",
+    "I wait | beside you",
+  ])
+}
+
+test "Charon answers every row, and the poem reads across" {
+  var rng = random.new(each(1..4))
+  draft = duet_of(
+    ["I keep a heart", "of ice", "the sun", "forgets my name", "and I carry", "the night"],
+    edit rng,
+  )
+  expect draft.charon.all(right => not right.is_silent()) and reads_across(draft)
+}
+
+test "a revision gets a new answer, and lines that still fit are left alone" {
+  var draft = lamp_poem(), rng = random.new(each(1..4))
+  write(edit draft, 2, parsed("I am a river"), edit rng)
+  for at, was in lamp_poem().charon { expect (draft.charon[at] != was) == (at == 2) }
+}
+
+test "a locked answer outlasts a revision of its own row" {
+  var draft = lamp_poem(), rng = random.new(1)
+  draft.set_lock(2, true)
+  write(edit draft, 2, parsed("I am a river"), edit rng)
+  expect draft.charon == lamp_poem().charon
+}
+
+test "a revision that strands a locked line names its row" {
+  var draft = lamp_poem(), rng = random.new(1)
+  draft.set_lock(1, true)
+  expect write(edit draft, 1, parsed("that carries my"), edit rng) fails :strands(1)
+}
+
+test "the line above is mended to lead into a new one, unless it's locked" {
+  is_locked = each(false, true)
+  var draft = poem_of(["I keep a heart | and I shiver"]), rng = random.new(1)
+  draft.set_lock(0, is_locked)
+  write(edit draft, 1, parsed("of ice"), edit rng)
+  expect (draft.charon[0].text() == "and I shiver") == is_locked
+  expect reads_across(draft) == not is_locked
+}
+
+test "Charon is silent when nothing fits" {
+  var draft = poem_of(["I am an | old light, and I am an"]), rng = random.new(1)
+  draft.set_lock(0, true)
+  write(edit draft, 1, parsed("echo of a"), edit rng)
+  expect draft.charon[1].is_silent()
+  expect answer_again(edit draft, 1, edit rng) fails :nothing_else(1)
+}
+
+test "asking again gives a different line, unless it's locked" {
+  var draft = lamp_poem(), rng = random.new(1)
+  answer_again(edit draft, 3, edit rng)
+  expect draft.charon[3].text() != "beside you" and not draft.charon[3].is_silent()
+  draft.set_lock(3, true)
+  expect answer_again(edit draft, 3, edit rng) fails :is_locked(3)
+}
+
+test "Charon has the last word only if a sentence needs it" {
+  var finished = lamp_poem(), hanging = poem_of(["I shiver | under the ice"]), rng = random.new(1)
+  conclude(edit finished, edit rng)
+  conclude(edit hanging, edit rng)
+  expect finished == lamp_poem()
+  expect hanging.pluto[1].is_silent() and can_end(hanging.threads_after(2))
+}
