@@ -1,0 +1,81 @@
+// Sets the poem out as lines of text.
+import unicode
+import ./grammar { Need }
+import ./line { Line }
+import ./poem { Poem }
+import ./reading { Reading }
+import ./threads { Threads }
+
+const gutter = "    "
+
+// Shows these rows in two columns, with their numbers and locks.
+pub fn numbered(draft: Poem, rows: [Int]) -> List<Text> {
+  width = left_width(draft)
+  rows.map(at => {
+    left = unicode.pad_end(draft.pluto[at].text(), width)
+    right = if draft.charon[at].is_silent() { "(silence)" } else { draft.charon[at].text() }
+    lock = if draft.locks[at] { "  [locked]" } else { "" }
+    "{"{at + 1}".pad_start(3)}  {left}  |  {right}{lock}"
+  })
+}
+
+// Shows the two columns, and then each of the three readings.
+pub fn finished(draft: Poem) -> List<Text> {
+  width = left_width(draft)
+  columns = List.filled_by(draft.row_count(), at => {
+    left = draft.pluto[at].text()
+    if draft.charon[at].is_silent() {
+      left
+    } else {
+      unicode.pad_end(left, width) + gutter + draft.charon[at].text()
+    }
+  })
+
+  section("POEM FOR TWO MOONS", columns)
+    + section("PLUTO", down(draft.pluto))
+    + section("CHARON", down(draft.charon))
+    + section("ACROSS", across(draft))
+}
+
+fn section(title: Str, lines: [Text]) -> List<Text> { ["", title] + lines }
+
+fn down(column: [Line]) -> List<Text> {
+  column.filter(half => not half.is_silent()).map(half => half.text())
+}
+
+fn across(draft: Poem) -> List<Text> {
+  claim result.size == draft.row_count()
+  claim every at, text in result {
+    text == (draft.pluto[at].words + draft.charon[at].words).join(" ")
+  }
+
+  draft.across().map(row => row.join(" "))
+}
+
+fn left_width(draft: Poem) -> Int {
+  draft.pluto.map(left => unicode.display_width(left.text())).max() else 0
+}
+
+// Says what each reading's sentence is waiting for.
+pub fn status(so_far: Threads) -> Text {
+  "     (Pluto {waiting(so_far.pluto)}; Charon {waiting(so_far.charon)}; across {waiting(so_far.across)})"
+}
+
+fn waiting(thread: Reading) -> Text {
+  need = thread.likeliest().needs.last() else return "could end"
+  "needs {describe(need)}"
+}
+
+fn describe(need: Need) -> Str {
+  match need {
+    :clause | :report | :thing(:subject) => "a clause"
+    :thing(:object) => "an object"
+    :thing(:joint_subject | :inverted_subject) => "a subject"
+    :noun(_, _) | :time => "a noun"
+    :verb(_) | :bare_verb | :participle | :question => "a verb"
+    :complement | :quality => "a description"
+    :infinitive => "\"to\" and a verb"
+    :gap => "a preposition"
+    :pause => "a pause"
+  }
+}

@@ -1,0 +1,40 @@
+import ./samples { poem_of }
+
+fn sample() -> Poem {
+  poem_of(["I keep a heart— | and I carry a lamp", "that burns | ", "for years | under the"])
+}
+
+test "the finished poem is printed in columns, and then all three ways" {
+  expect finished(sample()).join("\n") == """
+
+    POEM FOR TWO MOONS
+    I keep a heart—    and I carry a lamp
+    that burns
+    for years          under the
+
+    PLUTO
+    I keep a heart—
+    that burns
+    for years
+
+    CHARON
+    and I carry a lamp
+    under the
+
+    ACROSS
+    I keep a heart— and I carry a lamp
+    that burns
+    for years under the
+    """
+}
+
+test "a draft shows numbers, locks, silences and what each reading needs" {
+  var draft = sample()
+  draft.set_lock(0, true)
+  expect numbered(draft, [0, 1]) == [
+    "  1  I keep a heart—  |  and I carry a lamp  [locked]",
+    "  2  that burns       |  (silence)",
+  ]
+  expect status(draft.threads_after(3)).trim()
+    == "(Pluto could end; Charon needs a noun; across needs a noun)"
+}
