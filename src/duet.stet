@@ -66,6 +66,11 @@ pub fn conclude(edit draft: Poem, edit rng: Rng) {
   draft.write(rows, silence, draft.charon + [last.line]) catch _ { panic("every offer fits") }
 }
 
+// Whether Pluto's line in this row follows from the whole row above, as well as from his half.
+pub fn reads_across(draft: Poem, row: Size) -> Bool {
+  draft.threads_after(row).friction(draft.pluto[row]) < broken_friction
+}
+
 fn can_end(so_far: Threads) -> Bool { so_far.charon.can_end() and so_far.across.can_end() }
 
 // `pluto` is the left column as it will be, and `row` is the one that changed.

@@ -6,10 +6,8 @@ fn duet_of(pluto: [Str], edit rng: Rng) -> Poem {
   draft
 }
 
-fn reads_across(draft: Poem) -> Bool {
-  every at in 0..draft.row_count() {
-    draft.threads_after(at).friction(draft.pluto[at]) < broken_friction
-  }
+fn is_unbroken(draft: Poem) -> Bool {
+  every at in 0..draft.row_count() { reads_across(draft, at) }
 }
 
 fn lamp_poem() -> Poem {
@@ -27,7 +25,7 @@ test "Charon answers every row, and the poem reads across" {
     ["I keep a heart", "of ice", "the sun", "forgets my name", "and I carry", "the night"],
     edit rng,
   )
-  expect draft.charon.all(right => not right.is_silent()) and reads_across(draft)
+  expect draft.charon.all(right => not right.is_silent()) and is_unbroken(draft)
 }
 
 test "a revision gets a new answer, and lines that still fit are left alone" {
@@ -55,7 +53,7 @@ test "the line above is mended to lead into a new one, unless it's locked" {
   draft.set_lock(0, is_locked)
   write(edit draft, 1, parsed("of ice"), edit rng)
   expect (draft.charon[0].text() == "and I shiver") == is_locked
-  expect reads_across(draft) == not is_locked
+  expect is_unbroken(draft) == not is_locked
 }
 
 test "Charon is silent when nothing fits" {

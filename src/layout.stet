@@ -58,7 +58,7 @@ fn left_width(draft: Poem) -> Int {
 
 // Says what each reading's sentence is waiting for.
 pub fn status(so_far: Threads) -> Text {
-  "     (Pluto {waiting(so_far.pluto)}; Charon {waiting(so_far.charon)}; across {waiting(so_far.across)})"
+  "Pluto {waiting(so_far.pluto)}; Charon {waiting(so_far.charon)}; across {waiting(so_far.across)}"
 }
 
 fn waiting(thread: Reading) -> Text {

@@ -35,6 +35,6 @@ test "a draft shows numbers, locks, silences and what each reading needs" {
     "  1  I keep a heart—  |  and I carry a lamp  [locked]",
     "  2  that burns       |  (silence)",
   ]
-  expect status(draft.threads_after(3)).trim()
-    == "(Pluto could end; Charon needs a noun; across needs a noun)"
+  expect status(draft.threads_after(3))
+    == "Pluto could end; Charon needs a noun; across needs a noun"
 }

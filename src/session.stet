@@ -1,0 +1,83 @@
+// One sitting: the poet writes, and Charon answers, until the poem is done.
+import io
+import random { Rng }
+import ./duet
+import ./layout
+import ./lexicon { Lexicon }
+import ./line { Line }
+import ./poem { Poem }
+import ./talk
+
+type Session { input: io.Reader, rng: Rng, known: Lexicon, draft: Poem }
+
+const welcome: List<Text> = ["You are Pluto. Write a short line, and Charon will answer beside it."]
+
+pub fn run(take input: io.Reader, seed: u64) {
+  var session = Session { input, rng: random.new(seed), known: Lexicon.new(), draft: Poem.new() }
+  talk.say(welcome)
+  session.converse() catch failure {
+    session.finish()  // The poem is kept nowhere else, so it's printed even if the input breaks.
+    fail failure
+  }
+
+  session.finish()
+}
+
+fn Session.converse(edit self) {
+  while talk.listen(edit @input) is some(text) {
+    if not text.is_empty() { @write(@draft.row_count(), text) }
+  }
+}
+
+fn Session.write(edit self, row: Size, text: Str) {
+  left = Line.parse(text, @known)
+  was = copy @draft.charon
+  duet.write(edit @draft, row, left, edit @rng) catch refusal {
+    return Console.print(explain(refusal))
+  }
+
+  @report(row, was)
+}
+
+// Shows a changed row, and any other whose line of Charon's isn't what it `was`.
+fn Session.report(self, row: Size, was: [Line]) {
+  rows = List.filled_by(@draft.row_count(), at => at)
+  changed = rows.filter(at => at == row or @draft.charon[at].words != was[at].words)
+  talk.say(layout.numbered(@draft, changed))
+  for at in changed {
+    if at != row { note("Charon rewrote row {at + 1} to fit") }
+  }
+
+  above = @draft.threads_after(row)
+  if above.pluto.next_row().follow(@draft.pluto[row].tokens).lost_at is some(word) {
+    note("Charon lost Pluto's sentence at \"{word}\", and picked it up from there")
+  }
+
+  for at in row..min(row + 2, @draft.row_count()) {
+    if not duet.reads_across(@draft, at) {
+      note("read across, row {at + 1} doesn't follow from row {at}")
+    }
+  }
+
+  if @draft.charon[row].is_silent() and not @draft.locks[row] {
+    note("Charon found nothing to fit both readings")
+  }
+
+  note(layout.status(@draft.threads_after(@draft.row_count())))
+}
+
+fn note(text: Str) { Console.print("     ({text})") }
+
+fn explain(refusal: duet.Refusal) -> Text {
+  match refusal {
+    :strands(at) => "Charon's locked line in row {at + 1} would no longer fit, so nothing changed. Try /unlock {at + 1}."
+    :is_locked(at) => "Row {at + 1} is locked. Try /unlock {at + 1}."
+    :nothing_else(at) => "Charon found no other line to fit row {at + 1}."
+  }
+}
+
+fn Session.finish(edit self) {
+  if @draft.row_count() == 0 { return Console.print("No poem this time.") }
+  duet.conclude(edit @draft, edit @rng)
+  talk.say(layout.finished(@draft))
+}
