@@ -5,36 +5,35 @@
 , I {drift}
 , I listen
 , I answer
+, I stay
+, I face you
 , I {hold} you
-, I {hold} your {light}
-, I {hold} the {ice}
+, I keep your {light}
+, I count {moons}
 , I am your {moon}
-, I am {cold}
-, I {drift} like {ice}
+, I grow {cold}
+, I learn to {drift}
 , we {drift}
 , we share one {moon}
-, we are {cold}
+, we begin again
 , you {drift}
-, you {hold} my {light}
+, you find me
 , you are my {light}
 , your {light} {drifts}
 , the {moons} {drift}
-, the {light} {holds} us
-, something {holds} the {light}
-, {ice} becomes {ice}
+, something {drifts}
+, nothing is lost
 , {hold} me
-, {hold} my {light}
+, come closer
 , and I {drift}
 and {drift}
 and {drifts}
 beside you
 between us
-in the {ice}
-like a {moon}
-of {ice}
 {drifts}
 {drift}
 {holds} me
+will {hold} us
 
 # Pluto needs a thing.
 , I {hold}

@@ -6,10 +6,10 @@ import ./words { Sense, Token, Word }
 
 // How a word is related to the poet's images. Charon prefers those that are less faint.
 pub table Echo | faintness: Int {
-  repeated     | 0  // a word of Pluto's in this row
-  kindred      | 1  // another word from its group
-  recalled     | 2  // a word of Pluto's in the rows just above
-  lingering    | 4  // another word from that one's group
+  kindred      | 0  // from the same group as a word of Pluto's in this row
+  recalled     | 1  // a word of Pluto's in the rows just above
+  lingering    | 3  // from the same group as one of those
+  repeated     | 4  // a word of Pluto's in this row, which can sound like parroting when read across
   unrelated    | 8
 }
 
@@ -35,8 +35,10 @@ pub fn gather(pluto: [Line]) -> List<Image> {
     }
   }
 
+  repeated = Set.of(found.filter(said => said.echo is :repeated).map(said => said.root))
+  found.retain(said => said.echo is :repeated or not repeated.has(said.root))
   for entry in lexicon.entries {
-    if entry.is_charons and entry.theme is some(theme) {
+    if entry.is_charons and entry.theme is some(theme) and not repeated.has(entry.root) {
       found.push(image(entry, themes.get(theme) else :unrelated))
     }
   }
@@ -57,7 +59,7 @@ fn images_in(left: Line, edit context: Reading) -> List<Entry> {
       found += echoes_of(word, likeliest_senses(word, context, after))
     }
 
-    context = context.follow([token]).reading
+    context = (copy context).follow([token]).reading
   }
 
   context = context.next_row()
@@ -89,7 +91,7 @@ fn conjugations(verb: Entry) -> List<Entry> {
 
 fn likeliest_senses(word: Word, context: Reading, after: [Token]) -> List<Sense> {
   by_strain = word.senses.group_by(sense => {
-    context.follow([Token.word(Word { ..word, senses: [sense] })] + after).strain
+    (copy context).follow([Token.word(Word { ..word, senses: [sense] })] + after).strain
   })
 
   least = by_strain.keys().min() else return []

@@ -155,9 +155,11 @@ transitive: *plant *tend pick feed/fed/fed cut/cut/cut
 
 # These words carry no image, so Charon doesn't echo them.
 []
-count: thing way part piece half/halves kind shape size point reason one other self/selves mind
+count: thing way part piece half/halves kind shape size point reason other self/selves mind
 count: man/men woman/women person/people girl boy thought idea game war hole top bottom middle fact
-count mass: work matter
+count mass: work matter habit speed
+count: sake rumor handful
+mass: company harm heart
 adjective: good better best bad worse worst big great large huge short tall low first last next ninth
 adjective: only own same other whole different real right wrong sure certain enough alone simple
 adjective: perfect ordinary poor rich easy ready single sudden thick tight loose inner second third
@@ -170,6 +172,7 @@ transitive: bring/brought/brought say/said/said tell/told/told feel/felt/felt wa
 transitive: become/became/become mean/meant/meant show/showed/shown teach/taught/taught share offer
 transitive: lay/laid/laid buy/bought/bought sell/sold/sold pay/paid/paid own owe kill imagine
 transitive: lend/lent/lent lead/led/led steal/stole/stolen tear/tore/torn promise trace mark
+transitive: ferry mistake/mistook/mistaken
 linking: seem become/became/become grow/grew/grown feel/felt/felt stay remain turn look sound
 linking: go/went/gone get/got/gotten
 giving: give/gave/given tell/told/told call name bring/brought/brought send/sent/sent owe offer

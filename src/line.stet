@@ -40,19 +40,25 @@ pub fn Line.spellings(self) -> List<Text> {
 
 // Joins two of Charon's phrases. Punctuation closes up to the word before, and "a" becomes "an"
 // where it has to.
-pub fn Line.then(self, next: Line) -> Line {
-  var joined = Line { words: @words + next.words, tokens: @tokens + next.tokens }
-  last = @words.last() else return joined
-  match next.tokens.first() {
-    some(:pause | :stop) => joined.words[@words.size - 1] = last + joined.words.remove(@words.size)
-    some(:word(word)) if last == "a" and takes_an(word.spelling) => {
-      joined.words[@words.size - 1] = "an"
-      joined.tokens[@tokens.size - 1] = :word(Word { spelling: "an", senses: [:determiner(:one)] })
+pub fn Line.then(take self, next: Line) -> Line {
+  seam = @words.size
+  @words += next.words
+  if seam > 0 {
+    match next.tokens.first() {
+      some(:pause | :stop) => {
+        mark = @words.remove(seam)
+        @words[seam - 1] += mark
+      }
+      some(:word(word)) if @words[seam - 1] == "a" and takes_an(word.spelling) => {
+        @words[seam - 1] = "an"
+        @tokens[@tokens.size - 1] = :word(Word { spelling: "an", senses: [:determiner(:one)] })
+      }
+      else => {}
     }
-    else => {}
   }
 
-  joined
+  @tokens += next.tokens
+  self
 }
 
 // What's typed between two spaces may hold several tokens, as `ice—and` does.

@@ -32,3 +32,19 @@ test "control characters never reach the poem" with scenarios {
     expect transcript(["ice \u{1b}[2J"]).ends_with("Please type it again.\nNo poem this time.\n")
   })
 }
+
+test "an unknown word is asked about once" with scenarios {
+  with_tool(() => {
+    printed = transcript(["I am Tholin's tholin", "what?", "s", "under the tholin"])
+    expect printed.count("What is \"tholin\"") == 1 and printed.count("Please answer") == 1
+    expect section(printed, "PLUTO") == ["I am Tholin's tholin", "under the tholin"]
+  })
+}
+
+test "a line is left out if its question isn't answered" with scenarios {
+  with_tool(() => {
+    printed = transcript(["I am tholin", "/cancel", "I am ice", "and regolith"])
+    expect printed.count("That line was left out.") == 2
+    expect section(printed, "PLUTO") == ["I am ice"]
+  })
+}

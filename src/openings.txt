@@ -1,112 +1,123 @@
 # The phrases that can begin a line of Charon's. The grammar decides where each one may be used,
-# so the headings are only for the reader. A word in braces stands for any word of its kind.
+# so the headings are only for the reader. A word in braces stands for any word of its kind, so a
+# phrase has to make sense of whatever the poet brings.
 
 # Where, when and how
-in the {cold} {light}
-under the {ice}
-under {cold} {moons}
-through the {ice}
+in the long shadow of your {light}
+in a language of {moons}
+in a borrowed coat of {ice}
+in the hour of {moons}
+under the weight of {ice}
+under a sky full of {moons}
+through centuries of {ice}
 beyond the last {moon}
-at the edge of the {light}
+at the speed of {ice}
 on the far side of {ice}
 far from any {moon}
 between {ice} and {ice}
-between two {moons}
-among the {moons}
+among the {cold} {moons}
 after all this {ice}
-after all these {moons}
-with my {cold} {light}
-with your {light}
-without a {moon}
-without {ice}
-against the {ice}
-toward your {light}
-for one last {moon}
+with a mouth full of {moons}
+with {ice} in my pockets
+with the patience of {moons}
+with only a {moon} for company
+without a word for {ice}
+for the sake of one {moon}
 across miles of {ice}
-in a language of {moons}
-like {ice}
+like a rumor of {ice}
 like a {cold} {moon}
-like two {moons}
-like {drifting} {ice}
+like two {cold} {moons}
+like {ice} learning to {drift}
 all night
 each {cold} year
-every winter
-{holding} your {light}
-{drifting} like {ice}
+{holding} what you left behind
+{drifting} from habit
+counting {moons} in my sleep
+ferrying your {moons} home
+wearing your {light}
+mistaken for a {moon}
 {held} by {ice}
 {cold} as a {moon}
-{cold} with {ice}
-to {hold} your {light}
+to keep one {moon} from harm
 
 # Clauses that lean on another
-where the {light} {drifts}
-where no {moon} {drifts}
+where the {moons} go to {drift}
+where no {moon} has ever been
+where even {ice} grows {cold}
 while the {moons} {drift}
-when your {light} {drifts}
-until the {light} {drifts}
+while I count your {moons}
+when the last {moon} {drifts}
+until the {light} forgives us
+until I turn to {ice}
 before the {moons} can {drift}
-because you {hold} me
-because I am {cold}
+because someone must {hold} you
+because I too am {cold}
 though I am only {ice}
-if {ice} can {drift}
+though no {moon} is watching
+if {ice} can be trusted
+since the first {moon} {drifted}
 as you {drift}
-and I {hold} your {light}
-and I am your {moon}
+and I {hold} what remains
+and I answer in {moons}
+and I call it {ice}
+and I am your other {moon}
 and still I {drift}
-and the {light} {drifts}
-and even the {moons} {drift}
-and nothing {drifts}
-but I {hold} the {ice}
-but you are my {light}
+and even the {moons} lean closer
+and the {light} says nothing
+but I have kept the {light}
+but you are my only {light}
 but the {moons} remember
 yet we {drift} together
 so I learn to {drift}
+so I bring you {moons}
 
 # Clauses of their own
-I {hold} your {light}
-I am the {cold} {moon}
-I have {held} your {moons}
+I know your {light} by heart
+I am the {cold} one
+I have no word for {ice}
 I was a {moon} once
 I too am {cold}
+I ferry the {moons} home
 I {drift}
 I still remember
 I cannot {hold}
-I have never {held}
-you {hold} my {light}
+you taught me {ice}
 you almost touch
 you used to {hold}
 we {drift} together
-we are two {moons}
+we began as one {moon}
 we both know
-your {light} {holds} me
-my {light} {drifts}
-even {ice} {drifts}
-nothing {holds} us
+your {light} always finds me
+even {ice} has a shadow
+nothing here can {hold} us
+lend me your {light}
+let the {moons} {drift}
 
 # More about a thing
-of {ice}
 of {cold} {moons}
 of {ice} and {ice}
-of your {light}
-that {holds} me
+that once was {ice}
+that {holds} us
 that {hold} us
-that {drifts}
+that {drifts} in its sleep
 that will not {drift}
-that I {hold}
+that I mistook for {ice}
 that no {moon} can {hold}
-and a {cold} {moon}
-and all its {ice}
+which is another word for {ice}
+and all its {cold} {moons}
 
 # Things
 your {cold} {light}
 my only {moon}
 the same {cold} {light}
-a {moon} of {ice}
+the ghost of a {moon}
 a {cold} {moon}
+a handful of {ice}
 all this {ice}
 two {cold} {moons}
-what the {light} {holds}
+what the {light} leaves behind
 what I cannot {hold}
+what passes for {ice}
 you
 {cold} {ice}
 {cold} {moons}
@@ -117,8 +128,7 @@ you
 {moons}
 {moon}
 {cold} {moon}
-{moon} of {ice}
-{moon} I {hold}
+{moon} I cannot {hold}
 last {cold} {light}
 only {light} I know
 {drifting} {light}
@@ -128,22 +138,20 @@ gathering {ice}
 circling {moons}
 scattering {ice}
 passing {moons}
-burning {ice}
+burning {moons}
 echoing {ice}
-near {ice}
-past {moons}
 
 # What a subject does
-{drift} in your {light}
+{drift} in your shadow
 {drift} like {ice}
 {drift} with me
-{hold} my {light}
-{hold} the {cold} {light}
+{hold} my only {light}
+{hold} what remains
 still {hold} you
 do not {drift}
-{drifts} in my {light}
+{drifts} in my shadow
 {drifts} like {ice}
-{holds} my {light}
+{holds} what remains
 still {holds} us
 {drifted} into {ice}
 turned to {ice}

@@ -16,7 +16,7 @@ pub data Offer { line: Line, threads: Threads, cost: Int }
 data Draft { phrase: Phrase, charon: Reading, across: Reading, strain: Int = 0 }
 
 const max_words = 9
-const openings_to_extend = 40
+const openings_to_extend = 60
 const whim = 5  // how far chance may move a line's cost
 
 const full_stop = Phrase { line: Line { words: ["."], tokens: [:stop] } }
@@ -68,11 +68,21 @@ fn Draft.then(self, next: Phrase) -> Draft? {
 // How poor the line is in itself.
 fn Draft.roughness(self, habits: Habits) -> Int {
   size = @phrase.line.words.size
-  4 * @strain
+  verbless = if has_verb(@phrase.line) { 0 } else { habits.verbless_cost }
+  strain_cost(@strain)
+    + verbless
     + @phrase.strongest_echo().faintness
     + habits.staleness(@phrase.line)
-    + 2 * max(size - 6, 0)
+    + 2 * max(size - 7, 0)
     + 2 * max(3 - size, 0)
+}
+
+// A little strain is what makes a line turn, but more makes it hard to follow.
+fn strain_cost(strain: Int) -> Int { strain + 4 * max(strain - 2, 0) }
+
+// Whether the line has a word that can only be a verb. That misses some, but it's only for taste.
+fn has_verb(right: Line) -> Bool {
+  right.tokens.any(token => token is :word(word) and word.senses.all(sense => sense is :verb(_, _)))
 }
 
 // How much trouble the line leaves for the next row.
@@ -90,7 +100,7 @@ fn mismatch(shared: Parse, pluto: Parse) -> Int {
   if shared.needs.last() != pluto.needs.last() { return 40 }
   var cost = 0
   if shared.needs != pluto.needs { cost += 20 }
-  if pluto.last is :noun(_) and shared.last != pluto.last { cost += 2 }
+  if pluto.last is :noun(_) and shared.last != pluto.last { cost += 1 }
   if pluto.last is :stop and shared.last != :stop { cost += 10 }
   if shared.verb != pluto.verb { cost += 1 }
   cost
@@ -104,7 +114,12 @@ fn burden(now: Parse, was: Parse) -> Int {
 }
 
 // What Charon has said nearby.
-data Habits { words: Set<Text>, first_words: Set<Text>, pairs: Set<(Text, Text)> }
+data Habits {
+  words: Set<Text>,
+  first_words: Set<Text>,
+  pairs: Set<(Text, Text)>,
+  verbless_cost: Int,
+}
 
 fn Habits.of(nearby: [Line]) -> Habits {
   said = nearby.map(right => right.spellings())
@@ -112,6 +127,7 @@ fn Habits.of(nearby: [Line]) -> Habits {
     words: Set.of(said.join([])),
     first_words: Set.of(said.filter_map(spellings => spellings.first())),
     pairs: Set.of(said.flat_map(pairs_in)),
+    verbless_cost: 4 * nearby.last_items(2).count(right => not has_verb(right)),
   }
 }
 

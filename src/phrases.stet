@@ -3,6 +3,7 @@ import random { Rng }
 import ./images { Echo, Image }
 import ./lexicon { Lexicon }
 import ./line { Line }
+import ./small_words { small_words }
 import ./words { Sense, Word }
 
 // A kind of blank, named after a word that could fill it.
@@ -37,8 +38,20 @@ fn parse(source: [u8]) -> List<Pattern> {
 }
 
 fn parse_piece(text: Str) -> Piece {
-  name = text.strip_prefix("\{") else return :fixed(Line.parse(text, Lexicon.new()))
+  name = text.strip_prefix("\{") else return :fixed(parse_fixed(text))
   :blank(Blank.from_name(name.trim_suffix("}")) else panic("the phrasebook has an unknown blank"))
+}
+
+// A small word keeps only its senses as one, so that "like" can't slip through as a verb.
+fn parse_fixed(text: Str) -> Line {
+  var fixed = Line.parse(text, Lexicon.new())
+  if edit fixed.tokens[0] is :word(word) {
+    if word.senses.is_empty() { panic("the phrasebook has an unknown word") }
+    groups = small_words.filter(group => group.1.words().has(word.spelling))
+    if not groups.is_empty() { word.senses = groups.map(group => group.0) }
+  }
+
+  fixed
 }
 
 pub data Phrase { line: Line = line.silence, images: List<Image> = [] }
@@ -47,7 +60,7 @@ pub fn Phrase.strongest_echo(self) -> Echo {
   @images.min_by(image => image.echo.faintness)?.echo else :unrelated
 }
 
-pub fn Phrase.then(self, next: Phrase) -> Phrase {
+pub fn Phrase.then(take self, next: Phrase) -> Phrase {
   Phrase { line: @line.then(next.line), images: @images + next.images }
 }
 

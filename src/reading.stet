@@ -31,14 +31,16 @@ pub fn Reading.fit(self, tokens: [Token]) -> Passage? {
     moves = passage.reading.moves(token, is_strict: true)
     if moves.is_empty() { return none }
     passage.advance(token, moves)
+
+    // This follows every token, so that a line reads the same whole as it does in pieces.
+    passage.drop_far_fetched()
   }
 
-  passage.drop_far_fetched()
   passage
 }
 
 // Reads the poet's words, which are never refused.
-pub fn Reading.follow(self, tokens: [Token]) -> Passage {
+pub fn Reading.follow(take self, tokens: [Token]) -> Passage {
   var passage = Passage { reading: self }
   for token in tokens {
     var moves = passage.reading.moves(token, is_strict: false)
@@ -113,5 +115,5 @@ fn Passage.advance(edit self, token: Token, take moves: List<Move>) {
   @reading = Reading { parses: moves, article }
 }
 
-// By the end of a line a reader has given up on these, so the next line can't build on them.
+// A reader has given up on these parses, so Charon can't build on them.
 fn Passage.drop_far_fetched(edit self) { @reading.parses.retain(move => move.strain < license) }

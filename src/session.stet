@@ -3,6 +3,7 @@ import io
 import random { Rng }
 import ./duet
 import ./layout
+import ./lesson
 import ./lexicon { Lexicon }
 import ./line { Line }
 import ./poem { Poem }
@@ -30,13 +31,37 @@ fn Session.converse(edit self) {
 }
 
 fn Session.write(edit self, row: Size, text: Str) {
-  left = Line.parse(text, @known)
+  left = @understand(text) else return Console.print("That line was left out.")
   was = copy @draft.charon
   duet.write(edit @draft, row, left, edit @rng) catch refusal {
     return Console.print(explain(refusal))
   }
 
   @report(row, was)
+}
+
+// Asks about each unknown word. Returns none if the poet doesn't answer.
+fn Session.understand(edit self, text: Str) -> Line? {
+  for word in Line.parse(text, @known).spellings() {
+    if @known.senses(word).is_empty() and not @ask_about(word.trim_suffix("'s")) { return none }
+  }
+
+  Line.parse(text, @known)
+}
+
+// Returns whether the poet answered.
+fn Session.ask_about(edit self, word: Str) -> Bool {
+  talk.say(lesson.question(word))
+  while talk.listen(edit @input) is some(answer) and answer != "/cancel" {
+    if lesson.learn(word, answer) is some(senses) {
+      @known.teach(word, senses)
+      return true
+    }
+
+    Console.print("Please answer with one of those letters, or /cancel.")
+  }
+
+  false
 }
 
 // Shows a changed row, and any other whose line of Charon's isn't what it `was`.

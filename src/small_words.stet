@@ -49,7 +49,8 @@ pub const small_words: List<(Sense, Text)> = [
   (:contraction(:first, :modal), "i'll i'd"),
   (:contraction(:third, :modal), "it'll he'll she'll he'd she'd"),
   (:contraction(:plural, :modal), "you'll we'll they'll you'd we'd they'd"),
-  (:adjective, "gone"),
+  (:noun(:singular), "one"),
+  (:adjective, "gone only last far"),
   (:degree, "so too very more most less least as almost quite half"),
   (:early_adverb, "not never always still almost only also just even ever often sometimes once"),
   (:early_adverb, "too maybe perhaps already then seldom yet both"),
