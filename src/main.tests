@@ -48,3 +48,55 @@ test "a line is left out if its question isn't answered" with scenarios {
     expect section(printed, "PLUTO") == ["I am ice"]
   })
 }
+
+test "a revision replaces Charon's line only if it's unlocked" with scenarios {
+  with_tool(() => {
+    begun: List<Str> = ["I keep a heart", "of ice"]
+    first = section(transcript(begun), "CHARON")[0]
+    locked = transcript(begun + ["/lock 1", "/revise 1 I keep a river", "/again 1", "/show"])
+    expect section(locked, "PLUTO") == ["I keep a river", "of ice"]
+    expect section(locked, "CHARON")[0] == first
+    expect locked.contains("Row 1 is locked.") and locked.count("{first}  [locked]") == 3
+
+    unlocked = transcript(begun + ["/lock 1", "/unlock 1", "/revise 1 I keep a river"])
+    expect section(unlocked, "CHARON")[0] != first
+  })
+}
+
+test "a revision that a locked line can't follow is refused" with scenarios {
+  with_tool(() => {
+    printed = transcript(["I shiver.", "/lock", "/revise 1 I shiver like an"])
+    expect printed.contains("locked line in row 1 would no longer fit, so nothing changed")
+    expect section(printed, "PLUTO") == ["I shiver."]
+  })
+}
+
+test "a known word can be taught a new sense" with scenarios {
+  with_tool(() => {
+    expect transcript(["I moon"]).contains("lost Pluto's sentence at \"moon\"")
+    expect not transcript(["/word Moon", "v", "I moon"]).contains("lost Pluto's sentence")
+  })
+}
+
+test "mistaken commands change nothing, and nothing is read after /done" with scenarios {
+  with_tool(() => {
+    printed = transcript([
+      "/lock",
+      "I wait",
+      "/lock 0",
+      "/again 2",
+      "/unlock 99999999999999999999",
+      "/lock 1 1",
+      "/revise 1",
+      "/moon",
+      "/done",
+      "and wait",
+    ])
+    expect printed.count("Give one row, from 1 to 1.") == 4
+    for message in ["no rows yet", "Give a row and its new line", "isn't a command"] {
+      expect printed.contains(message)
+    }
+
+    expect section(printed, "ACROSS") == section(transcript(["I wait"]), "ACROSS")
+  })
+}

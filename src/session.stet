@@ -1,6 +1,7 @@
 // One sitting: the poet writes, and Charon answers, until the poem is done.
 import io
 import random { Rng }
+import ./command
 import ./duet
 import ./layout
 import ./lesson
@@ -11,7 +12,10 @@ import ./talk
 
 type Session { input: io.Reader, rng: Rng, known: Lexicon, draft: Poem }
 
-const welcome: List<Text> = ["You are Pluto. Write a short line, and Charon will answer beside it."]
+const welcome: List<Text> = [
+  "You are Pluto. Write a short line, and Charon will answer beside it.",
+  "/done finishes the poem, and /help lists what else you can do.",
+]
 
 pub fn run(take input: io.Reader, seed: u64) {
   var session = Session { input, rng: random.new(seed), known: Lexicon.new(), draft: Poem.new() }
@@ -26,18 +30,57 @@ pub fn run(take input: io.Reader, seed: u64) {
 
 fn Session.converse(edit self) {
   while talk.listen(edit @input) is some(text) {
-    if not text.is_empty() { @write(@draft.row_count(), text) }
+    if text.is_empty() { continue }
+    asked = command.parse(text, @draft.row_count()) catch mistake {
+      Console.print(mistake.message)
+      continue
+    }
+
+    match asked {
+      :write(row, verse) => @write(row, verse)
+      :again(row) => @answer_again(row)
+      :set_lock(row, is_locked) => {
+        @draft.set_lock(row, is_locked)
+        talk.say(layout.numbered(@draft, [row]))
+      }
+      :teach(word) => @teach(word)
+      :show => @show()
+      :help => talk.say(command.help)
+      :done => return
+    }
   }
 }
 
 fn Session.write(edit self, row: Size, text: Str) {
   left = @understand(text) else return Console.print("That line was left out.")
   was = copy @draft.charon
-  duet.write(edit @draft, row, left, edit @rng) catch refusal {
-    return Console.print(explain(refusal))
-  }
-
+  duet.write(edit @draft, row, left, edit @rng) catch e { return Console.print(explain(e)) }
   @report(row, was)
+}
+
+fn Session.answer_again(edit self, row: Size) {
+  was = copy @draft.charon
+  duet.answer_again(edit @draft, row, edit @rng) catch e { return Console.print(explain(e)) }
+  @report(row, was)
+}
+
+fn Session.teach(edit self, text: Str) {
+  [word] = Line.parse(text, @known).spellings() else return Console.print("Give one word.")
+  if @ask_about(word) {
+    Console.print("Noted, for the lines that you write or revise from now on.")
+  }
+}
+
+fn Session.show(self) {
+  if @draft.row_count() == 0 { return Console.print("There are no rows yet.") }
+  talk.say(layout.numbered(@draft, @rows()))
+  @show_status()
+}
+
+fn Session.rows(self) -> List<Int> { List.filled_by(@draft.row_count(), at => at) }
+
+fn Session.show_status(self) {
+  note(layout.status(@draft.threads_after(@draft.row_count())))
 }
 
 // Asks about each unknown word. Returns none if the poet doesn't answer.
@@ -66,8 +109,7 @@ fn Session.ask_about(edit self, word: Str) -> Bool {
 
 // Shows a changed row, and any other whose line of Charon's isn't what it `was`.
 fn Session.report(self, row: Size, was: [Line]) {
-  rows = List.filled_by(@draft.row_count(), at => at)
-  changed = rows.filter(at => at == row or @draft.charon[at].words != was[at].words)
+  changed = @rows().filter(at => at == row or @draft.charon[at].words != was[at].words)
   talk.say(layout.numbered(@draft, changed))
   for at in changed {
     if at != row { note("Charon rewrote row {at + 1} to fit") }
@@ -88,7 +130,7 @@ fn Session.report(self, row: Size, was: [Line]) {
     note("Charon found nothing to fit both readings")
   }
 
-  note(layout.status(@draft.threads_after(@draft.row_count())))
+  @show_status()
 }
 
 fn note(text: Str) { Console.print("     ({text})") }
