@@ -22,6 +22,7 @@ pub type Need =
   | verb(Person)
   | bare_verb
   | participle
+  | gerund
   | complement  // what follows "is"
   | quality
   | infinitive
@@ -114,7 +115,7 @@ fn meet(need: Need, sense: Sense) -> List<Effect> {
     (:noun(role, quantity), _) => continue_thing(role, quantity, sense)
     (:verb(person), :verb(form, frame)) if agrees(person, form) => main_verb(need, frame)
     (:bare_verb, :verb(:base | :be, frame)) if frame != :modal => main_verb(need, frame)
-    (:participle, :verb(:participle, frame)) => after_verb(frame)
+    (:participle, :verb(:participle, frame)) | (:gerund, :verb(:ing, frame)) => after_verb(frame)
     (:verb(_) | :bare_verb | :participle, :adverb | :early_adverb) => opens([need])
     (:complement, _) => begin_complement(sense)
     (:quality, :adjective) => ends(:adjective)
@@ -168,6 +169,8 @@ fn begin_thing(role: Role, sense: Sense) -> List<Effect> {
       opens(after + [:gap, :thing(:subject)]) + opens(after + [:verb(:third)])
     }
     (:subject, :contraction(person, frame)) => main_verb(:verb(person), frame)
+    // "From above", or "I gave up my name".
+    (:object, :place_adverb) => ends(:predicate, license) + opens([:thing(:object)], license)
     (:subject, :existential) => opens([:verb(:third)], rare) + opens([:verb(:plural)], rare)
     else => continue_thing(role, :not_one, sense)
   }
@@ -184,6 +187,8 @@ fn continue_thing(role: Role, quantity: Quantity, sense: Sense) -> List<Effect> 
     :degree => opens([:noun(role, quantity), :quality], rare)
     :verb(:ing, :intransitive) | :verb(:participle, :transitive) =>
       opens([:noun(role, quantity)], marked)
+    // the reach
+    :verb(:base, _) => strained(end_thing(role, :third, :noun(:third)), license)
     :possessive => opens([:noun(role, :whatever)])
     else => []
   }
@@ -213,6 +218,7 @@ fn after_verb(frame: Frame) -> List<Effect> {
     :linking => opens([:quality], marked)
     :saying => opens([:report])
     :wanting => opens([:infinitive])
+    :continuing => opens([:gerund], marked)
     :letting => opens([:bare_verb, :thing(:object)], marked)
     :being => opens([:complement]) + opens([:thing(:object)], marked)  // The second fills a gap.
     :modal => opens([:bare_verb])
@@ -292,7 +298,7 @@ fn Parse.add_to_subject(self, sense: Sense) -> List<Effect> {
 fn add_to_phrase(last: Last, sense: Sense) -> List<Effect> {
   match (last, sense) {
     (:noun(_) | :adjective, :of) => opens([:thing(:object)])
-    (_, :of) => opens([:thing(:object)], license)
+    (_, :of) | (:pronoun(_), :conjunction) => opens([:thing(:object)], license)  // nothing but ice
     (:noun(_) | :pronoun(_), :pairing) => opens([:thing(:object)])
     (:adjective, :pairing) => opens([:quality])
     (:noun(person), :relative) => relative_clause(person)

@@ -32,6 +32,8 @@ test "sentences" {
       "i want to hold the stone you sleep on",
       "keep what i cannot carry",
       "i know what i am",
+      "i keep turning away",
+      "all i have is you",
       "every night i give you a thousand small stars",
       "i'm so cold and lonely",
       "the moon's shadow grows long , gathering dust",
@@ -64,6 +66,14 @@ test "not sentences" {
 }
 
 test "only the poet may take a license" {
-  text = each("do you remember me", "where am i", "i keep a kitchen chair", "i dream of you")
+  text = each(
+    "do you remember me",
+    "where am i",
+    "i keep a kitchen chair",
+    "i dream of you",
+    "they took away my name",
+    "i hold the reach",
+    "i hold nothing but snowflakes",
+  )
   expect is_sentence(text, license) and not is_sentence(text)
 }

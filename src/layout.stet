@@ -72,7 +72,7 @@ fn describe(need: Need) -> Str {
     :thing(:object) => "an object"
     :thing(:joint_subject | :inverted_subject) => "a subject"
     :noun(_, _) | :time => "a noun"
-    :verb(_) | :bare_verb | :participle | :question => "a verb"
+    :verb(_) | :bare_verb | :participle | :gerund | :question => "a verb"
     :complement | :quality => "a description"
     :infinitive => "\"to\" and a verb"
     :gap => "a preposition"

@@ -181,3 +181,4 @@ saying: know/knew/known say/said/said think/thought/thought believe hope wish sw
 saying: pretend imagine
 wanting: want need try learn long seem mean/meant/meant refuse promise use hope wish
 letting: let/let/let make/made/made watch hear/heard/heard see/saw/seen feel/felt/felt help
+continuing: keep/kept/kept stop start begin/began/begun/beginning

@@ -15,13 +15,16 @@ pub const opening = Reading { parses: [Move { parse: grammar.start, strain: 0 }]
 
 const lost_strain = 2 * license
 
-// The places where a sentence may be picked up after the grammar has lost it, in order of choice.
-const footholds: List<Parse> = [
-  grammar.start,
-  Parse { needs: [], last: :noun(:third) },
-  Parse { needs: [:verb(:third)], last: :nothing },
-  Parse { needs: [:participle], last: :nothing },
-]
+// Where a sentence is picked up after the grammar has lost it.
+const footholds = Reading {
+  parses: [
+    Move { parse: grammar.start, strain: 0 },
+    Move { parse: Parse { needs: [], last: :noun(:third) }, strain: 0 },
+    Move { parse: Parse { needs: [:verb(:third)], last: :nothing }, strain: 1 },
+    Move { parse: Parse { needs: [:verb(:plural)], last: :nothing }, strain: 1 },
+    Move { parse: Parse { needs: [:participle], last: :nothing }, strain: 2 },
+  ],
+}
 
 // Reads Charon's words, or returns none if they don't fit the grammar.
 pub fn Reading.fit(self, tokens: [Token]) -> Passage? {
@@ -99,12 +102,8 @@ fn moves_from(parse: Parse, token: Token, is_strict: Bool) -> List<Move> {
 }
 
 fn resume_at(token: Token) -> List<Move> {
-  for parse in footholds {
-    moves = Reading { parses: [Move { parse, strain: 0 }] }.moves(token, is_strict: false)
-    if not moves.is_empty() { return moves }
-  }
-
-  opening.parses  // The word has no senses, so a new sentence starts after it.
+  moves = footholds.moves(token, is_strict: false)
+  if moves.is_empty() { opening.parses } else { moves }
 }
 
 fn Passage.advance(edit self, token: Token, take moves: List<Move>) {

@@ -12,7 +12,7 @@ pub const small_words: List<(Sense, Text)> = [
   (:focus, "all both half only even just not almost such"),
   (:time_determiner, "every each all this that one last some"),
   (:pronoun(:first, :subject), "i"),
-  (:pronoun(:third, :subject), "he she"),
+  (:pronoun(:third, :subject), "he she who"),
   (:pronoun(:plural, :subject), "we they"),
   (:pronoun(:plural, :either), "you these those both"),
   (:pronoun(:third, :either), "it this that nothing something everything anything mine yours ours"),
@@ -68,10 +68,10 @@ pub const small_words: List<(Sense, Text)> = [
   (:pairing, "and or nor &"),
   (:conjunction, "and or nor & but yet so then"),
   (:subordinator, "when while where because if though although until till unless since as before"),
-  (:subordinator, "after whenever wherever whether"),
+  (:subordinator, "after whenever wherever whether than"),
   (:relative, "that which who whom"),
   (:reporting, "that how why where"),
-  (:what, "what whatever"),
+  (:what, "what whatever all"),
   (:question, "why how where when what who"),
   (:existential, "there here"),
   (:interjection, "o oh ah yes no please hello goodbye goodnight"),

@@ -34,6 +34,7 @@ pub type Frame =
   | linking       // I grow cold
   | saying        // I know you turn
   | wanting       // I want to turn
+  | continuing    // I keep turning
   | letting       // I let you turn
   | being         // I am cold, a stone, turning or in the dark
   | modal         // I can turn
