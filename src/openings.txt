@@ -16,7 +16,7 @@ on the far side of {ice}
 far from any {moon}
 between {ice} and {ice}
 among the {cold} {moons}
-after all this {ice}
+beneath all this {ice}
 with a mouth full of {moons}
 with {ice} in my pockets
 with the patience of {moons}

@@ -31,7 +31,9 @@ pub fn offers(before: Threads, pluto: [Line], nearby: [Line], edit rng: Rng) -> 
   rng.shuffle(edit begun)
   begun.sort_by(draft => draft.roughness(habits))
 
-  endings = phrases.endings.map(pattern => palette.fill(pattern, edit rng))
+  is_hanging = before.pluto.parses.any(move => move.strain == 0 and not move.parse.is_finished())
+  patterns = if is_hanging { phrases.endings + phrases.handovers } else { phrases.endings }
+  endings = patterns.map(pattern => palette.fill(pattern, edit rng))
   var drafts = copy begun
   for draft in begun.first_items(openings_to_extend) {
     drafts += endings.filter_map(ending => draft.then(ending))

@@ -47,3 +47,8 @@ test "Charon doesn't repeat himself" {
   said = first_offers("I am a river", seed)[0].line
   expect first_offers("I am a river", seed, [said])[0].line != said
 }
+
+test "a line is left dangling only if Pluto's is" {
+  expect first_offers("I carry the", 1).any(offer => offer.line.text().ends_with(" the"))
+  expect not first_offers("I shiver", 1).any(offer => offer.line.text().ends_with(" the"))
+}

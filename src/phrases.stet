@@ -28,8 +28,10 @@ pub type Pattern { pieces: List<Piece> }
 
 const openings_source: [u8] = embed "openings.txt"
 const endings_source: [u8] = embed "endings.txt"
+const handovers_source: [u8] = embed "handovers.txt"
 pub const openings: List<Pattern> = parse(openings_source)
 pub const endings: List<Pattern> = parse(endings_source)
+pub const handovers: List<Pattern> = parse(handovers_source)
 
 fn parse(source: [u8]) -> List<Pattern> {
   text = source.utf8() else panic("the phrasebook isn't UTF-8")

@@ -12,7 +12,7 @@ test "every phrase in the book fits the grammar somewhere" {
     "I am", "I have", "it shivers",
   ]
   readings = contexts.map(context => reading.opening.follow(parsed(context).tokens).reading)
-  lines = (openings + endings).map(pattern => filled(pattern, "ice", 1).line)
+  lines = (openings + endings + handovers).map(pattern => filled(pattern, "ice", 1).line)
   misfits = lines.filter(right => readings.all(before => before.fit(right.tokens) is none))
   expect misfits.map(right => right.text()) == []
 }
