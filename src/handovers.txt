@@ -29,7 +29,6 @@ like
 , and I {hold} the dark
 in the dark
 in the cold
-in the light
 like a
 like an
 and the

@@ -55,7 +55,9 @@ transitive: *chart *outshine/outshone/outshone
 count: *circle *dance *wheel *waltz ring center centre axis/axes arc curve spiral turn step dancer
 count: partner tether thread string rope knot chain loop ellipse barycenter rhythm pair cycle
 count: revolution pendulum embrace bond
-count mass: *orbit motion balance
+count: *orbit
+mass: orbit
+count mass: motion balance
 mass: *gravity *weight pull
 adjective: *slow *steady *dizzy *faithful round quick fast still constant eccentric binary crooked
 adjective: restless equal
@@ -99,7 +101,8 @@ transitive: hit/hit/hit crush scrape
 count: *tide *river *shore *harbor sea ocean wave lake island boat ship harbour anchor well stream
 count: pool pond beach sail flood storm cloud drop shell current puddle ripple breeze raindrop creek
 count: coast oar depth fountain
-count mass: *rain *water wind
+count: rain water wind
+mass: *rain *water wind
 mass: *salt fog mist weather thunder foam air dew steam
 adjective: *deep *blue *tidal *shallow wet calm damp liquid salty stormy
 intransitive: *float *ebb flow swim/swam/swum rain snow sail drip ripple swell

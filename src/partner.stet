@@ -13,11 +13,11 @@ import ./threads { Threads }
 pub data Offer { line: Line, threads: Threads, cost: Int }
 
 // A line in the making, which fits so far.
-data Draft { phrase: Phrase, charon: Reading, across: Reading, strain: Int = 0 }
+data Draft { phrase: Phrase, charon: Reading, across: Reading, strain: Int = 0, whim: Int = 0 }
 
 const max_words = 9
 const openings_to_extend = 60
-const whim = 5  // how far chance may move a line's cost
+const max_whim = 4  // how much chance may add to a line's cost, for each of its phrases
 
 const full_stop = Phrase { line: Line { words: ["."], tokens: [:stop] } }
 
@@ -27,16 +27,17 @@ pub fn offers(before: Threads, pluto: [Line], nearby: [Line], edit rng: Rng) -> 
   habits = Habits.of(nearby)
   palette = Palette.new(images.gather(pluto), habits.words, edit rng)
   blank = Draft { phrase: Phrase {}, charon: before.charon, across: before.across }
-  var begun = phrases.openings.filter_map(pattern => blank.then(palette.fill(pattern, edit rng)))
-  rng.shuffle(edit begun)
+  var begun = phrases.openings.filter_map(
+    pattern => blank.then(palette.fill(pattern, edit rng), rng.between(0, max_whim))
+  )
   begun.sort_by(draft => draft.roughness(habits))
 
   is_hanging = before.pluto.parses.any(move => move.strain == 0 and not move.parse.is_finished())
   patterns = if is_hanging { phrases.endings + phrases.handovers } else { phrases.endings }
-  endings = patterns.map(pattern => palette.fill(pattern, edit rng))
+  endings = patterns.map(pattern => (palette.fill(pattern, edit rng), rng.between(0, max_whim)))
   var drafts = copy begun
   for draft in begun.first_items(openings_to_extend) {
-    drafts += endings.filter_map(ending => draft.then(ending))
+    drafts += endings.filter_map(((ending, whim)) => draft.then(ending, whim))
   }
 
   // When Pluto ends his sentence, Charon adds a whole one to the shared reading.
@@ -47,14 +48,14 @@ pub fn offers(before: Threads, pluto: [Line], nearby: [Line], edit rng: Rng) -> 
   var found = drafts.map(draft => Offer {
     line: if is_new_sentence { draft.phrase.line.capitalized() } else { draft.phrase.line },
     threads: Threads { ..before, charon: draft.charon, across: draft.across },
-    cost: draft.roughness(habits) + draft.loose_ends(before) + rng.below(whim),
+    cost: draft.roughness(habits) + draft.loose_ends(before),
   })
 
   found.sort_by(offer => offer.cost)
   found
 }
 
-fn Draft.then(self, next: Phrase) -> Draft? {
+fn Draft.then(self, next: Phrase, whim: Int = 0) -> Draft? {
   if @phrase.line.words.size + next.line.spellings().size > max_words { return none }
   if next.images.any(image => @phrase.images.any(used => used.root == image.root)) { return none }
   own = try @charon.fit(next.line.tokens)
@@ -64,6 +65,7 @@ fn Draft.then(self, next: Phrase) -> Draft? {
     charon: own.reading,
     across: shared.reading,
     strain: @strain + own.strain + shared.strain,
+    whim: @whim + whim,
   }
 }
 
@@ -72,6 +74,7 @@ fn Draft.roughness(self, habits: Habits) -> Int {
   size = @phrase.line.words.size
   verbless = if has_verb(@phrase.line) { 0 } else { habits.verbless_cost }
   strain_cost(@strain)
+    + @whim
     + verbless
     + @phrase.strongest_echo().faintness
     + habits.staleness(@phrase.line)

@@ -45,12 +45,14 @@ fn parse_piece(text: Str) -> Piece {
 }
 
 // A small word keeps only its senses as one, so that "like" can't slip through as a verb.
+// Likewise, "that" always refers to the thing just before it.
 fn parse_fixed(text: Str) -> Line {
   var fixed = Line.parse(text, Lexicon.new())
   if edit fixed.tokens[0] is :word(word) {
     if word.senses.is_empty() { panic("the phrasebook has an unknown word") }
     groups = small_words.filter(group => group.1.words().has(word.spelling))
     if not groups.is_empty() { word.senses = groups.map(group => group.0) }
+    if word.senses.has(:relative) { word.senses = [:relative] }
   }
 
   fixed
