@@ -79,3 +79,47 @@ test "Charon has the last word only if a sentence needs it" {
   expect finished == lamp_poem()
   expect hanging.pluto[1].is_silent() and can_end(hanging.threads_after(2))
 }
+
+// Lines that stop at every kind of point in a sentence, and some that are hardly English.
+table Verse   | text: Str {
+  whole       | "I keep a heart"
+  stopped     | "The sun is gone."
+  subject     | "the distant moons"
+  verb        | "turns and waits"
+  article     | "I am an"
+  preposition | "of ice under"
+  noun        | "orchard"
+  question    | "do you remember me?"
+  nonsense    | "the of me am,"
+  dash        | "—"
+}
+
+type Step = append(Verse) | revise(u8, Verse) | again(u8) | lock(u8) | unlock(u8) | conclude
+type Steps = List<Step> where it.size <= 10
+
+fn take_step(edit draft: Poem, step: Step, edit rng: Rng) {
+  rows = draft.row_count()
+  match step {
+    :append(verse) => write(edit draft, rows, parsed(verse.text), edit rng)
+    :revise(row, verse) => write(edit draft, row % rows, parsed(verse.text), edit rng)
+    :again(row) => answer_again(edit draft, row % rows, edit rng)
+    :lock(row) => draft.set_lock(row % rows, true)
+    :unlock(row) => draft.set_lock(row % rows, false)
+    :conclude => conclude(edit draft, edit rng)
+  }
+}
+
+// `write` panics if the search proposes a line that doesn't fit.
+test "any sitting keeps locked lines, and a new line is never refused" (steps: Steps, seed: u8) {
+  set_time_limit(120s)
+  var draft = lamp_poem(), rng = random.new(seed)
+  for step in steps {
+    was = copy draft
+    take_step(edit draft, step, edit rng) catch refusal {
+      expect step is :revise(_, _) | :again(_)
+      if refusal is :strands(at) { expect was.locks[at] }
+    }
+
+    for at, is_locked in was.locks { expect not is_locked or draft.charon[at] == was.charon[at] }
+  }
+}
