@@ -100,3 +100,11 @@ test "mistaken commands change nothing, and nothing is read after /done" with sc
     expect section(printed, "ACROSS") == section(transcript(["I wait"]), "ACROSS")
   })
 }
+
+test "Charon says so when he adds a last row" with scenarios {
+  with_tool(() => {
+    printed = transcript(["when I shiver"])
+    expect printed.contains("Charon adds a last row") and section(printed, "ACROSS").size == 2
+    expect not transcript(["I shiver."]).contains("Charon adds a last row")
+  })
+}

@@ -66,7 +66,7 @@ pub fn Reading.next_row(self) -> Reading {
 }
 
 pub fn Reading.likeliest(self) -> read Parse { @parses[0].parse }
-pub fn Reading.can_end(self) -> Bool { not @moves(:stop, is_strict: true).is_empty() }
+pub fn Reading.can_end(self) -> Bool { @likeliest().is_finished() }
 
 fn Reading.suits_article(self, word: Word) -> Bool {
   article = @article else return true

@@ -145,6 +145,8 @@ fn explain(refusal: duet.Refusal) -> Text {
 
 fn Session.finish(edit self) {
   if @draft.row_count() == 0 { return Console.print("No poem this time.") }
+  rows = @draft.row_count()
   duet.conclude(edit @draft, edit @rng)
+  if @draft.row_count() > rows { note("Charon adds a last row, to finish the sentence") }
   talk.say(layout.finished(@draft))
 }
