@@ -7,6 +7,7 @@ import ./grammar
 import ./line { Line, silence }
 import ./partner { Offer }
 import ./poem { Poem }
+import ./reading
 import ./threads { Threads }
 
 pub type Refusal =
@@ -61,7 +62,10 @@ pub fn conclude(edit draft: Poem, edit rng: Rng) {
   so_far = draft.threads_after(rows)
   if can_end(so_far) { return }
   nearby = draft.charon.last_items(nearby_rows)
-  found = partner.offers(so_far.after_pluto(silence), draft.pluto + [silence], nearby, edit rng)
+
+  // Pluto won't write again, so there's no sentence of his to hand over to.
+  before = Threads { ..so_far.after_pluto(silence), pluto: reading.opening }
+  found = partner.offers(before, draft.pluto + [silence], nearby, edit rng)
   last = found.first_where(offer => can_end(offer.threads)) else return
   draft.write(rows, silence, draft.charon + [last.line]) catch _ { panic("every offer fits") }
 }

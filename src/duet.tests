@@ -123,3 +123,9 @@ test "any sitting keeps locked lines, and a new line is never refused" (steps: S
     for at, is_locked in was.locks { expect not is_locked or draft.charon[at] == was.charon[at] }
   }
 }
+
+test "a closing row doesn't hand over to a line of Pluto's that will never come" {
+  var draft = poem_of(["my shadow | under the ice"]), rng = random.new(each(1..6))
+  conclude(edit draft, edit rng)
+  expect can_end(draft.threads_after(2)) and not draft.charon[1].text().contains(", and")
+}
