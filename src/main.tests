@@ -108,3 +108,10 @@ test "Charon says so when he adds a last row" with scenarios {
     expect not transcript(["I shiver."]).contains("Charon adds a last row")
   })
 }
+
+test "the poet's main clause needs no comma" with scenarios {
+  with_tool(() => {
+    printed = transcript(["when the snow falls I wait"])
+    expect printed.contains("(Pluto could end;") and not printed.contains("lost Pluto's sentence")
+  })
+}
