@@ -1,6 +1,6 @@
 # The phrases that can begin a line of Charon's. The grammar decides where each one may be used,
-# so the headings are only for the reader. A word in braces stands for any word of its kind, so a
-# phrase has to make sense of whatever the poet brings.
+# so the headings are only for the reader and the tests. A word in braces stands for any word of its
+# kind, so a phrase has to make sense of whatever the poet brings.
 
 # Where, when and how
 in the long shadow of your {light}

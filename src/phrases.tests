@@ -1,5 +1,7 @@
+import ./layout
 import ./reading
 import ./samples { parsed }
+import ./threads { Threads }
 
 fn filled(pattern: Pattern, pluto: Str, seed: Int) -> Phrase {
   var rng = random.new(seed)
@@ -27,4 +29,35 @@ test "joining phrases mends articles and commas" {
   expect parsed("like a").then(parsed("old moon")) == parsed("like an old moon")
   expect parsed("like a").then(parsed("moon")).then(parsed(", I wait"))
     == parsed("like a moon, I wait")
+}
+
+// Returns the phrases under the book's first two headings, apart from those that join on a clause.
+fn leaning_phrases(seed: Int) -> List<Line> {
+  book = openings_source.utf8() else panic("the phrasebook is UTF-8")
+  var rng = random.new(seed)
+  palette = Palette.new(images.gather([parsed("I walk")]), Set(), edit rng)
+  parse(book.cut_text("# Clauses of their own").0)
+    .map(pattern => palette.fill(pattern, edit rng).line)
+    .filter(right => right.words[0] is not "and" | "but" | "yet" | "so")
+}
+
+fn needs_clause(column: reading.Reading) -> Bool {
+  layout.status(Threads { charon: column }).contains("Charon needs a clause")
+}
+
+test "after one leaning phrase from the book, or any two, Charon needs a clause" {
+  phrases = leaning_phrases(each(1..3))
+  var mistaken = List<Text>()
+  for first in phrases {
+    above =
+      reading.opening.fit(first.tokens)?.reading else panic("a leaning phrase can open a poem")
+    if not needs_clause(above) { mistaken.push(first.text()) }
+    for second in phrases {
+      if above.next_row().fit(second.tokens) is some(both) and not needs_clause(both.reading) {
+        mistaken.push("{first.text()} / {second.text()}")
+      }
+    }
+  }
+
+  expect mistaken == []
 }

@@ -39,3 +39,143 @@ test "Charon's line can begin the clause that Pluto's opening needs" {
   expect status(["when the snow falls | I listen"])
     == "Pluto needs a clause; Charon could end; across could end"
 }
+
+// The tests below build sentences from parts whose roles are known, so they can say what's right
+// without asking the grammar. Most of these parts hide something that looks like a subject.
+table Lead | text: Str {
+  while_   | "while"
+  though   | "though"
+  since    | "since"
+  until    | "until"
+}
+
+table Clause | text: Str {
+  count      | "I count your distances"
+  only       | "I am only distance"
+  walked     | "the first bridge walked"
+  turn       | "you turn"
+  forgives   | "the light forgives us"
+}
+
+table Preposition | text: Str {
+  in_             | "in"
+  under           | "under"
+  inside          | "inside"
+  through         | "through"
+}
+
+table Thing | text: Str {
+  hour      | "the hour of words"
+  light     | "your cold light"
+  moons     | "two small moons"
+  ice       | "ice"
+}
+
+table Idiom | text: Str {
+  night     | "all night"
+  year      | "each cold year"
+  counting  | "counting moons in my sleep"
+  held      | "held by ice"
+}
+
+type Opener = clause(Lead, Clause) | phrase(Preposition, Thing) | idiom(Idiom)
+type Openers = List<Opener> where 1 <= it.size <= 3
+
+fn Opener.text(self) -> Text {
+  match self {
+    :clause(lead, clause) => "{lead.text} {clause.text}"
+    :phrase(preposition, thing) => "{preposition.text} {thing.text}"
+    :idiom(idiom) => idiom.text
+  }
+}
+
+const main_clauses: List<Text> = ["I listen", "you find me", "the moons drift", "be my light"]
+
+const not_clauses: List<Text> = [
+  "",
+  "shines",
+  "will hold us",
+  "turned to silence",
+  "and I name what remains",
+  "a cold moon",
+  "a cold moon.",
+  "still a cold moon.",
+  ".",
+]
+
+// Charon writes these lines beside a silent Pluto, so both of his readings have the same words.
+fn can_end_either(lines: [Text]) -> Bool {
+  so_far = after(lines.map(right => "| {right}").map(row => row[..])) else return false
+  so_far.charon.can_end() or so_far.across.can_end()
+}
+
+fn status_of_column(lines: [Text]) -> Text {
+  status(lines.map(right => "| {right}").map(row => row[..]))
+}
+
+test "an opening needs a clause until a whole one follows" (openers: Openers) {
+  lines = openers.map(opener => opener.text())
+  expect status_of_column(lines) == "Pluto could end; Charon needs a clause; across needs a clause"
+
+  (above, last) = (lines[..lines.size - 1], lines[lines.size - 1])
+  for clause in main_clauses {
+    expect status_of_column(lines + [clause]) == all_could_end
+    expect status_of_column(above + ["{last}, {clause}"]) == all_could_end
+  }
+
+  for rest in not_clauses {
+    expect not can_end_either(lines + [rest]) and not can_end_either(lines + [rest, ""])
+    expect not can_end_either(above + ["{last}, {rest}"])
+  }
+}
+
+test "in one line, nothing but a comma lets Charon out of an opening" (opener: Opener) {
+  // "All night will hold us" begins with its subject, and has no opening.
+  rests = if opener is :idiom(_) { main_clauses } else { main_clauses + not_clauses }
+  for rest in rests + ["."] { expect not can_end_either(["{opener.text()} {rest}"]) }
+}
+
+test "an opening doesn't lend its verb to a subject above it" (thing: Thing, opener: Opener) {
+  expect not can_end_either([thing.text, opener.text()])
+  expect not can_end_either(["as you shiver", thing.text, opener.text()])
+}
+
+// Where the across reading stands after one row. Charon's own column is left out of it.
+fn across(left: Str, right: Str) -> Reading? {
+  Threads {}.after_pluto(parsed(left)).across.fit(parsed(right).tokens)?.reading
+}
+
+test "what Charon adds to Pluto's opening isn't part of the main clause" (thing: Thing) {
+  begun = each("in", "inside", "while I count", "in the hour of", "when I shiver in")
+  words = "{begun} {thing.text}".words().list()
+
+  // The bar falls anywhere in the thing.
+  cut = each(begun.words().count()..words.size)
+  (left, right) = (words[..cut].join(" "), words[cut..].join(" "))
+  if left.starts_with("while I count the hour") { return }  // Pluto has his own subject by then.
+
+  opened = across(left, right) else panic("the opening fits")
+  expect opened.likeliest().needs == [:clause]
+  next_row = opened.next_row()
+  expect next_row.fit(parsed("shines").tokens) is none
+  expect not next_row.follow(parsed("turned to silence").tokens).reading.can_end()
+  expect next_row.follow(parsed("I listen").tokens).reading.can_end()
+}
+
+test "Charon can carry on a main clause that Pluto began without a comma" {
+  (left, right) = each(
+    ("when the snow falls I", "wait"),
+    ("when the snow falls the", "moon shines"),
+    ("when I turn the moon", "shines"),
+    ("when I turn", "the moon shines"),
+  )
+  expect across(left, right)?.can_end() == true
+}
+
+test "Pluto's subject waits for his verb, whatever Charon puts between them" (opener: Opener) {
+  left = each("falling snow", "when I turn the moon", "in the dark the moon")
+  if opener is :clause(_, _) { return }
+  between = across(left, opener.text()) else panic("the aside fits")
+  passage = between.next_row().follow(parsed("follows me").tokens)
+  expect passage.lost_at is none and passage.reading.can_end()
+}
