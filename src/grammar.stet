@@ -37,7 +37,8 @@ pub type Last = stop | nothing | noun(Person) | pronoun(Person) | predicate | ad
 
 // One way to understand a sentence so far. The most urgent need is the last.
 // `verb` is the need that a second verb would meet, as "wait" does in "I turn and wait".
-pub data Parse { needs: List<Need>, last: Last, verb: Need? = none }
+// `is_opening` is set until the sentence's main clause begins, as it is after "when I turn".
+pub data Parse { needs: List<Need>, last: Last, verb: Need? = none, is_opening: Bool = false }
 
 pub data Move { parse: Parse, strain: Int }
 
@@ -64,13 +65,26 @@ fn followed_by(take effects: List<Effect>, need: Need) -> List<Effect> {
 
 pub fn Parse.is_finished(self) -> Bool { @needs.is_empty() }
 
+// Whether the two parses are the same, apart from `is_opening`.
+pub fn Parse.is_like(self, other: Parse) -> Bool {
+  @needs == other.needs and @last == other.last and @verb == other.verb
+}
+
 // Whether a comma would be natural here.
 pub fn Parse.can_pause(self) -> Bool {
   @last != :nothing and @needs.last() is none | some(:clause | :pause)
 }
 
+// Whether a phrase or a clause has just ended, with the clause that it leans on still to come.
+pub fn Parse.awaits_clause(self) -> Bool { @last != :nothing and @needs.last() is some(:clause) }
+
+// Returns only the moves in which the word meets no need.
+pub fn Parse.after_addition(self, sense: Sense) -> List<Move> {
+  @additions(sense).filter_map(effect => @apply(effect, @needs))
+}
+
 pub fn Parse.after_word(self, sense: Sense) -> List<Move> {
-  var moves = @additions(sense).filter_map(effect => @apply(effect, @needs))
+  var moves = @after_addition(sense)
   if @needs.last() is some(need) {
     rest = @needs[..@needs.size - 1]
 
@@ -97,13 +111,14 @@ pub fn Parse.after_pause(self) -> List<Move> {
 fn Parse.apply(self, effect: Effect, kept: [Need]) -> Move? {
   is_in_gap = kept.last() is some(:gap)
   verb = if is_in_gap { none } else { effect.verb else @verb }
-  parse = if is_in_gap and effect.needs.first() is some(:thing(:object)) {
+  var parse = if is_in_gap and effect.needs.first() is some(:thing(:object)) {
     needs = kept[..kept.size - 1] + effect.needs[1..]
     Parse { needs, last: if effect.needs.size == 1 { :predicate } else { :nothing }, verb }
   } else {
     Parse { needs: kept + effect.needs, last: effect.last, verb }
   }
 
+  parse.is_opening = (@is_opening or @last is :stop) and parse.needs.first() is some(:clause)
   if parse.needs.size <= max_needs { Move { parse, strain: effect.strain } } else { none }
 }
 

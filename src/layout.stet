@@ -58,7 +58,14 @@ fn left_width(draft: Poem) -> Int {
 
 // Says what each reading's sentence is waiting for.
 pub fn status(so_far: Threads) -> Text {
-  "Pluto {waiting(so_far.pluto)}; Charon {waiting(so_far.charon)}; across {waiting(so_far.across)}"
+  own = waiting_on_charon(so_far.charon)
+  shared = waiting_on_charon(so_far.across)
+  "Pluto {waiting(so_far.pluto)}; Charon {own}; across {shared}"
+}
+
+// In the readings that have Charon's words, a missing main clause comes before any nearer need.
+fn waiting_on_charon(thread: Reading) -> Text {
+  if thread.likeliest().is_opening { "needs {describe(:clause)}" } else { waiting(thread) }
 }
 
 fn waiting(thread: Reading) -> Text {

@@ -4,7 +4,8 @@ import ./spelling
 import ./words { Token, Word }
 
 // `parses` is never empty. The easiest comes first, and each has its strain compared with that one.
-pub data Reading { parses: List<Move>, article: Article? = none }
+// `is_mid_line` is set after a word of Charon's, until his punctuation or the next row.
+pub data Reading { parses: List<Move>, article: Article? = none, is_mid_line: Bool = false }
 
 pub type Article = a | an
 
@@ -31,9 +32,12 @@ pub fn Reading.fit(self, tokens: [Token]) -> Passage? {
   var passage = Passage { reading: self }
   for token in tokens {
     if token is :word(word) and not passage.reading.suits_article(word) { return none }
+    is_at_break = not passage.reading.is_mid_line or token is not :word(_)
+    if is_at_break { passage.reading.settle_opening() }
     moves = passage.reading.moves(token, is_strict: true)
     if moves.is_empty() { return none }
     passage.advance(token, moves)
+    passage.reading.is_mid_line = token is :word(_)
 
     // This follows every token, so that a line reads the same whole as it does in pieces.
     passage.drop_far_fetched()
@@ -62,11 +66,31 @@ pub fn Reading.follow(take self, tokens: [Token]) -> Passage {
 
 // The end of a row may be read as a comma, or as nothing.
 pub fn Reading.next_row(self) -> Reading {
-  Reading { ..self, parses: @moves(:pause, is_strict: false) }
+  var ended = copy self
+  if @is_mid_line { ended.settle_opening() }
+  Reading { ..self, parses: ended.moves(:pause, is_strict: false), is_mid_line: false }
 }
 
 pub fn Reading.likeliest(self) -> read Parse { @parses[0].parse }
 pub fn Reading.can_end(self) -> Bool { @likeliest().is_finished() }
+
+// Decides whether the sentence is still in its opening, so that later words can't make a subject of
+// "all night". This happens at both ends of a line of Charon's, and at his punctuation.
+fn Reading.settle_opening(edit self) {
+  // After "while I count your", his noun is what's counted, though it could as easily be a subject.
+  lacks_noun = @parses.any(move => {
+    move.strain == 0 and move.parse.is_opening and move.parse.needs is [_, :noun(_, _)]
+  })
+
+  if @likeliest().is_opening or lacks_noun {
+    @parses.retain(move => move.parse.is_opening)
+  } else {
+    // The poet's "falling snow" stays a subject. Left as a tie, an aside would overturn it.
+    for edit move in @parses {
+      if move.parse.is_opening { move.strain = max(move.strain, 1) }
+    }
+  }
+}
 
 fn Reading.suits_article(self, word: Word) -> Bool {
   article = @article else return true
@@ -77,28 +101,52 @@ fn Reading.suits_article(self, word: Word) -> Bool {
 fn Reading.moves(self, token: Token, is_strict: Bool) -> List<Move> {
   var found = List<Move>()
   for before in @parses {
-    for move in moves_from(before.parse, token, is_strict) {
+    for move in @moves_from(before.parse, token, is_strict) {
       if is_strict and move.strain >= license { continue }
       strain = before.strain + move.strain
-      if edit found.first_where(other => other.parse == move.parse) is some(same) {
-        same.strain = min(same.strain, strain)
+      if edit found.first_where(other => other.parse.is_like(move.parse)) is some(same) {
+        if strain < same.strain { same = Move { parse: move.parse, strain } }
       } else {
         found.push(Move { parse: move.parse, strain })
       }
     }
   }
 
-  found.sort_by(move => (move.strain, move.parse.needs.size))
+  // If Charon's words read as easily as an opening as they do otherwise, they're an opening.
+  found.sort_by(
+    move => (move.strain, move.parse.needs.size, is_strict and not move.parse.is_opening)
+  )
   found
 }
 
-fn moves_from(parse: Parse, token: Token, is_strict: Bool) -> List<Move> {
+fn Reading.moves_from(self, parse: Parse, token: Token, is_strict: Bool) -> List<Move> {
   match token {
+    :word(word) if is_strict => @charons_moves(parse, word)
     :word(word) => word.senses.flat_map(sense => parse.after_word(sense))
     :pause => if is_strict and not parse.can_pause() { [] } else { parse.after_pause() }
     :stop if parse.is_finished() => [Move { parse: grammar.start, strain: 0 }]
     :stop => parse.after_pause().filter(move => move.parse == grammar.start)
   }
+}
+
+// Charon has fewer moves than the poet, so that no opening of his can pass for a whole sentence.
+fn Reading.charons_moves(self, parse: Parse, word: Word) -> List<Move> {
+  // After an opening, he may begin the main clause only with a new line or after a comma.
+  if @is_mid_line and parse.awaits_clause() {
+    return word.senses.flat_map(sense => parse.after_addition(sense))
+  }
+
+  // Taking "since" as a preposition would give "a moon / since the bridge fell" a main verb.
+  is_leaning = not @is_mid_line and word.senses.has(:subordinator)
+  if is_leaning and parse.needs.last() is some(:verb(_)) { return [] }
+
+  // An image with no verb can stand alone, but it isn't the clause that an opening needs.
+  var moves = word.senses.flat_map(sense => parse.after_word(sense))
+  if parse.is_opening {
+    moves.retain(move => move.parse.needs.first() is not some(:pause))
+  }
+
+  moves
 }
 
 fn resume_at(token: Token) -> List<Move> {
