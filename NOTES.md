@@ -1,14 +1,7 @@
 # Notes
 
 ## Open questions
-- **What if a revision leaves a locked line ungrammatical?** The spec says both that locked lines
-  stay and that every phrase fits. The revision is refused, and the message names the row to unlock.
-- **What if no phrase fits both readings?** Charon is silent in that row.
-- **What if the poet's own line is outside the grammar?** It's kept as written. The program says
-  where it lost the thread, and picks the sentence up from that word.
-- **May Charon change a line when nothing was revised?** He can't know the poet's next line, so yes:
-  if it doesn't read on from his, or leaves him no answer, he rewrites his line just above, unless
-  it's locked, and says so. If the rows still don't join, the poet is told.
+None.
 
 ## Rules that always hold
 1. Reading across gives exactly my words and then Charon's, row by row.
@@ -16,8 +9,21 @@
 3. A line that I've locked never changes until I unlock it.
 4. Charon never changes a word of mine.
 5. A change that's refused leaves my poem as it was.
+6. Charon never counts an opening of his as a whole sentence.
 
 ## Other rules
+- A revision that would leave a locked line ungrammatical is refused, and the message names the row
+  to unlock.
+- If no phrase fits both readings, Charon is silent in that row.
+- A line of the poet's that's outside the grammar is kept as written. The program says where it lost
+  the thread, and picks the sentence up from that word.
+- If the poet's new line doesn't read on from Charon's, or leaves him no answer, he rewrites his
+  line just above, unless it's locked, and says so. If the rows still don't join, the poet is told.
+- Words of Charon's that read as easily as an opening as they do as a subject, such as "all night",
+  are an opening once his line ends. So is the noun that he gives to Pluto's "while I count your".
+- An image of Charon's with no verb can stand alone, but can't be the main clause after an opening.
+- During an opening, the status for Charon and across is "needs a clause", even in mid-phrase.
+  Pluto's names the nearest need, such as a noun.
 - The end of a row can be read as a comma, or as the end of a finished sentence. The gap between
   the columns can't, so Charon continues the shared sentence unless Pluto punctuates.
 - A revised row gets a new answer if it's unlocked and one is found. Charon's other lines change

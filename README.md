@@ -33,6 +33,18 @@ Charon doesn't know, he asks what kind it is, and one letter answers him.
 
 Nothing is saved, so copy what you want to keep. Without `--seed`, his answers differ on each run.
 
+## Openings and main clauses
+A sentence may open with a phrase or a clause that can't stand alone, such as "while I count your
+distances". None of Charon's words in that opening counts as part of the main clause, down his
+column or across. If he supplies the main clause, it begins at the start of one of his lines, or
+after a comma. Until it comes, you're told that the reading "needs a clause".
+
+The rule's limit is that it goes by where words stand, and not by what they mean. Whatever can be
+read as a main clause from the start of his line, or from a comma, counts as one. So "while I count
+/ your distances shine" is a whole sentence, and so is "all night will hold us". The rule also binds
+only Charon. Your own lines need no comma, as in "when the snow falls I wait", and he may carry on a
+main clause that you began that way.
+
 ## What's proved, checked and tested
 **Proved:**
 - Each row of the across reading is exactly Pluto's words and then Charon's.
@@ -44,8 +56,9 @@ Nothing is saved, so copy what you want to keep. Without `--seed`, his answers d
 **Checked on every change:** every line of Charon's fits the grammar, both down his column and
 across. It's proved that no poem gets past that check.
 
-**Only tested:** that the grammar is good English, that Charon finds a line and echoes your images,
-splitting what you type into words, that a command reaches the row it names, and the printing.
+**Only tested:** that the grammar is good English and keeps the rule about openings, that Charon
+finds a line and echoes your images, splitting what you type into words, that a command reaches the
+row it names, and the printing.
 The grammar is a small one and knows nothing of meaning, so a line can fit and still be nonsense.
 That's what `/again` is for.
 

@@ -40,6 +40,16 @@ test "Charon's line can begin the clause that Pluto's opening needs" {
     == "Pluto needs a clause; Charon could end; across could end"
 }
 
+test "the rule goes by where words stand, as README.md says" {
+  expect status(["I walk | while I count", "I wait, | your distances shine"]) == all_could_end
+  expect status(["I walk, | all night will hold us"]) == all_could_end
+}
+
+test "in mid-opening, only Pluto's status names the nearest need" {
+  expect status(["under | the"])
+    == "Pluto needs an object; Charon needs a noun; across needs a clause"
+}
+
 // The tests below build sentences from parts whose roles are known, so they can say what's right
 // without asking the grammar. Most of these parts hide something that looks like a subject.
 table Lead | text: Str {
