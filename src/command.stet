@@ -25,6 +25,15 @@ pub const help: List<Text> = [
 ]
 
 pub fn parse(text: Str, row_count: Size) -> Command {
+  // Anything but a command is a new last row.
+  claim if not text.starts_with("/") { succeeds and result == :write(row_count, text) }
+
+  // A command does what was typed, to the row that it names.
+  claim if succeeds and text.starts_with("/") { asks_for(unicode.words(text), row_count, result) }
+
+  // No row of the poem is out of reach.
+  claim if text.starts_with("/") and has_a_row(unicode.words(text), row_count) { succeeds }
+
   if not text.starts_with("/") { return :write(row_count, text) }
   parts = unicode.words(text)
   match parts {
@@ -40,6 +49,42 @@ pub fn parse(text: Str, row_count: Size) -> Command {
     ["/help"] => :help
     ["/done"] => :done
     else => fail Mistake { message: "That isn't a command. /help lists them." }
+  }
+}
+
+spec fn asks_for(typed: [Str], row_count: Int, asked: Command) -> Bool {
+  name = typed.first() else return false
+  match asked {
+    :write(row, verse) => name == "/revise"
+      and typed.size > 2
+      and names_row(typed[1..2], row_count, row)
+      and verse == typed[2..].join(" ")
+    :again(row) => name == "/again" and names_row(typed[1..], row_count, row)
+    :set_lock(row, true) => name == "/lock" and names_row(typed[1..], row_count, row)
+    :set_lock(row, false) => name == "/unlock" and names_row(typed[1..], row_count, row)
+    :teach(word) => name == "/word" and typed.size == 2 and word == typed[1]
+    :show => name == "/show"
+    :help => name == "/help"
+    :done => name == "/done"
+  }
+}
+
+// Whether this is a well-formed command about one of the poem's rows.
+spec fn has_a_row(typed: [Str], row_count: Int) -> Bool {
+  any row in 0..row_count {
+    match typed {
+      ["/revise", _, _, ..] => names_row(typed[1..2], row_count, row)
+      ["/again" | "/lock" | "/unlock", ..] => names_row(typed[1..], row_count, row)
+      else => false
+    }
+  }
+}
+
+spec fn names_row(arguments: [Str], row_count: Int, row: Int) -> Bool {
+  row < row_count and match arguments {
+    [] => row + 1 == row_count
+    [digits] => parsed_int(digits) == row + 1
+    else => false
   }
 }
 
