@@ -30,6 +30,8 @@ pub fn write(edit draft: Poem, row: Size, left: Line, edit rng: Rng) {
 
   claim if fails { draft == old draft }
   claim if succeeds { draft.pluto[row] == left }
+  claim if succeeds { draft.row_count() == max((old draft).row_count(), row + 1) }
+  claim every at, is_locked in draft.locks { is_locked == ((old draft.locks).get(at) == true) }
   claim every at, was in old draft.pluto { at == row or draft.pluto[at] == was }
   claim every at, was in old draft.charon { draft.charon[at] == was or not (old draft.locks)[at] }
 
@@ -43,7 +45,8 @@ pub fn answer_again(edit draft: Poem, row: Size, edit rng: Rng) {
   require row < draft.row_count()
 
   claim if fails { draft == old draft }
-  claim draft.pluto == old draft.pluto
+  claim if succeeds { draft.charon[row].words != (old draft.charon)[row].words }
+  claim draft.pluto == old draft.pluto and draft.locks == old draft.locks
   claim every at, was in old draft.charon { draft.charon[at] == was or not (old draft.locks)[at] }
 
   if draft.locks[row] { fail Refusal.is_locked(row) }
@@ -57,6 +60,7 @@ pub fn answer_again(edit draft: Poem, row: Size, edit rng: Rng) {
 pub fn conclude(edit draft: Poem, edit rng: Rng) {
   claim every at, was in old draft.pluto { draft.pluto[at] == was }
   claim every at, was in old draft.charon { draft.charon[at] == was }
+  claim draft == old draft or draft.pluto == old draft.pluto + [silence]
 
   rows = draft.row_count()
   so_far = draft.threads_after(rows)

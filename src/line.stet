@@ -10,6 +10,8 @@ pub data Line { words: List<Text>, tokens: List<Token> }
 pub const silence = Line { words: [], tokens: [] }
 
 pub fn Line.parse(text: Str, known: Lexicon) -> Line {
+  claim result.words == unicode.words(text)
+
   var parsed = copy silence
   for typed in unicode.words(text) {
     parsed.words.push(typed)

@@ -63,6 +63,16 @@ test "a revision replaces Charon's line only if it's unlocked" with scenarios {
   })
 }
 
+test "a revision rewrites the row that it names, and no other line of Pluto's" with scenarios {
+  row = each(0..3)
+  with_tool(() => {
+    var pluto: List<Str> = ["I shiver", "you wait", "we listen"]
+    printed = transcript(pluto + ["/revise {row + 1} I am a river"])
+    pluto[row] = "I am a river"
+    expect section(printed, "PLUTO").join("/") == pluto.join("/")
+  })
+}
+
 test "a revision that a locked line can't follow is refused" with scenarios {
   with_tool(() => {
     printed = transcript(["I shiver.", "/lock", "/revise 1 I shiver like an"])

@@ -13,7 +13,7 @@ pub type Poem {
   // Nothing changes a locked line.
   claim every method { keeps_locked_lines(old self, self) }
 
-spec fn keeps_locked_lines(was: Poem, now: Poem) -> Bool {
+pub spec fn keeps_locked_lines(was: Poem, now: Poem) -> Bool {
   every at, is_locked in was.locks {
     if is_locked { now.charon.get(at) == was.charon.get(at) }
   }
@@ -32,7 +32,7 @@ pub fn Poem.write(edit self, row: Size, left: Line, answers: [Line]) {
   claim if fails { self == old self }
   claim if succeeds { @pluto.size == answers.size and @pluto[row] == left }
   claim every at, was in old @pluto { at == row or @pluto[at] == was }
-  claim every at, was in old @locks { @locks[at] == was }
+  claim every at, is_locked in @locks { is_locked == ((old @locks).get(at) == true) }
   claim if succeeds {
     every at, answer in answers { @locks[at] or @charon[at] == answer }
   }

@@ -1,7 +1,8 @@
 // One sitting: the poet writes, and Charon answers, until the poem is done.
 import io
 import random { Rng }
-import ./command
+import unicode
+import ./command { Command }
 import ./duet
 import ./layout
 import ./lesson
@@ -29,6 +30,15 @@ pub fn run(take input: io.Reader, seed: u64) {
 }
 
 fn Session.converse(edit self) {
+  // What's obeyed is what the poet has just typed.
+  claim before Session.obey(session, asked) {
+    last talk.listen returned some(typed)
+      and last command.parse(text, row_count) returned parsed
+      and text == typed
+      and row_count == session.draft.row_count()
+      and parsed == asked
+  }
+
   while talk.listen(edit @input) is some(text) {
     if text.is_empty() { continue }
     asked = command.parse(text, @draft.row_count()) catch mistake {
@@ -36,22 +46,58 @@ fn Session.converse(edit self) {
       continue
     }
 
-    match asked {
-      :write(row, verse) => @write(row, verse)
-      :again(row) => @answer_again(row)
-      :set_lock(row, is_locked) => {
-        @draft.set_lock(row, is_locked)
-        talk.say(layout.numbered(@draft, [row]))
-      }
-      :teach(word) => @teach(word)
-      :show => @show()
-      :help => talk.say(command.help)
-      :done => return
+    if asked is :done { return }
+    @obey(asked)
+  }
+}
+
+fn Session.obey(edit self, asked: Command) {
+  // A line of the poet's changes only when they write that row, and then to just what they typed.
+  claim every at, was in old @draft.pluto {
+    @draft.pluto.get(at) == was or (asked is :write(row, _) and row == at)
+  }
+
+  claim if asked is :write(row, verse) {
+    @draft == old @draft or @draft.pluto[row].words == unicode.words(verse)
+  }
+
+  claim @draft.row_count() == (old @draft).row_count()
+    or (asked is :write(row, _) and row + 1 == @draft.row_count())
+
+  // Only the poet locks or unlocks a row, and a locked line stays as it is.
+  claim every at, is_locked in @draft.locks {
+    is_locked == match asked {
+      :set_lock(row, wanted) if row == at => wanted
+      else => (old @draft.locks).get(at) == true
     }
+  }
+
+  claim poem.keeps_locked_lines(old @draft, @draft)
+
+  // Charon's column changes only for a new line, or to give another answer where it's asked for.
+  claim @draft.charon == old @draft.charon or match asked {
+    :write(_, _) => true
+    :again(row) => @draft.charon[row].words != (old @draft.charon)[row].words
+    else => false
+  }
+
+  match asked {
+    :write(row, verse) => @write(row, verse)
+    :again(row) => @answer_again(row)
+    :set_lock(row, is_locked) => {
+      @draft.set_lock(row, is_locked)
+      talk.say(layout.numbered(@draft, [row]))
+    }
+    :teach(word) => @teach(word)
+    :show => @show()
+    :help => talk.say(command.help)
+    :done => {}
   }
 }
 
 fn Session.write(edit self, row: Size, text: Str) {
+  require row <= @draft.row_count()
+
   left = @understand(text) else return Console.print("That line was left out.")
   was = copy @draft.charon
   duet.write(edit @draft, row, left, edit @rng) catch e { return Console.print(explain(e)) }
@@ -85,6 +131,9 @@ fn Session.show_status(self) {
 
 // Asks about each unknown word. Returns none if the poet doesn't answer.
 fn Session.understand(edit self, text: Str) -> Line? {
+  claim @draft == old @draft
+  claim if succeeds and result is some(left) { left.words == unicode.words(text) }
+
   for word in Line.parse(text, @known).spellings() {
     if @known.senses(word).is_empty() and not @ask_about(word.trim_suffix("'s")) { return none }
   }
