@@ -10,13 +10,18 @@ const gutter = "    "
 
 // Shows these rows in two columns, with their numbers and locks.
 pub fn numbered(draft: Poem, rows: [Int]) -> List<Text> {
+  claim result.size == rows.size
+  claim every place, at in rows { result[place] == numbered_row(draft, at, left_width(draft)) }
+
   width = left_width(draft)
-  rows.map(at => {
-    left = unicode.pad_end(draft.pluto[at].text(), width)
-    right = if draft.charon[at].is_silent() { "(silence)" } else { draft.charon[at].text() }
-    lock = if draft.locks[at] { "  [locked]" } else { "" }
-    "{"{at + 1}".pad_start(3)}  {left}  |  {right}{lock}"
-  })
+  rows.map(at => numbered_row(draft, at, width))
+}
+
+pub fn numbered_row(draft: Poem, at: Int, width: Int) -> Text {
+  left = unicode.pad_end(draft.pluto[at].text(), width)
+  right = if draft.charon[at].is_silent() { "(silence)" } else { draft.charon[at].text() }
+  lock = if draft.locks[at] { "  [locked]" } else { "" }
+  "{"{at + 1}".pad_start(3)}  {left}  |  {right}{lock}"
 }
 
 // Shows the two columns, and then each of the three readings.
@@ -52,7 +57,7 @@ fn across(draft: Poem) -> List<Text> {
   draft.across().map(row => row.join(" "))
 }
 
-fn left_width(draft: Poem) -> Int {
+pub fn left_width(draft: Poem) -> Int {
   draft.pluto.map(left => unicode.display_width(left.text())).max() else 0
 }
 

@@ -23,6 +23,7 @@ pub data Misfit {}
 
 pub fn Poem.new() -> Poem { Poem {} }
 pub fn Poem.row_count(self) -> Size { @pluto.size }
+pub fn Poem.rows(self) -> List<Int> { List.filled_by(@pluto.size, at => at) }
 
 // Puts the poet's line in a row, which may be a new last row, and takes Charon's line for each
 // unlocked row from `answers`.

@@ -9,6 +9,7 @@ import ./lesson
 import ./lexicon { Lexicon }
 import ./line { Line }
 import ./poem { Poem }
+import ./report
 import ./talk
 
 type Session { input: io.Reader, rng: Rng, known: Lexicon, draft: Poem }
@@ -81,6 +82,11 @@ fn Session.obey(edit self, asked: Command) {
     else => false
   }
 
+  // No line changes without the poet seeing it.
+  claim if asked is :write(row, _) | :again(row) and @draft != old @draft {
+    last talk.say(said) returned _ and report.hides_nothing(said, @draft, row, old @draft.charon)
+  }
+
   match asked {
     :write(row, verse) => @write(row, verse)
     :again(row) => @answer_again(row)
@@ -101,13 +107,13 @@ fn Session.write(edit self, row: Size, text: Str) {
   left = @understand(text) else return Console.print("That line was left out.")
   was = copy @draft.charon
   duet.write(edit @draft, row, left, edit @rng) catch e { return Console.print(explain(e)) }
-  @report(row, was)
+  talk.say(report.of_change(@draft, row, was))
 }
 
 fn Session.answer_again(edit self, row: Size) {
   was = copy @draft.charon
   duet.answer_again(edit @draft, row, edit @rng) catch e { return Console.print(explain(e)) }
-  @report(row, was)
+  talk.say(report.of_change(@draft, row, was))
 }
 
 fn Session.teach(edit self, text: Str) {
@@ -119,14 +125,7 @@ fn Session.teach(edit self, text: Str) {
 
 fn Session.show(self) {
   if @draft.row_count() == 0 { return Console.print("There are no rows yet.") }
-  talk.say(layout.numbered(@draft, @rows()))
-  @show_status()
-}
-
-fn Session.rows(self) -> List<Int> { List.filled_by(@draft.row_count(), at => at) }
-
-fn Session.show_status(self) {
-  note(layout.status(@draft.threads_after(@draft.row_count())))
+  talk.say(layout.numbered(@draft, @draft.rows()) + [report.status(@draft)])
 }
 
 // Asks about each unknown word. Returns none if the poet doesn't answer.
@@ -156,34 +155,6 @@ fn Session.ask_about(edit self, word: Str) -> Bool {
   false
 }
 
-// Shows a changed row, and any other whose line of Charon's isn't what it `was`.
-fn Session.report(self, row: Size, was: [Line]) {
-  changed = @rows().filter(at => at == row or @draft.charon[at].words != was[at].words)
-  talk.say(layout.numbered(@draft, changed))
-  for at in changed {
-    if at != row { note("Charon rewrote row {at + 1} to fit") }
-  }
-
-  above = @draft.threads_after(row)
-  if above.pluto.next_row().follow(@draft.pluto[row].tokens).lost_at is some(word) {
-    note("Charon lost Pluto's sentence at \"{word}\", and picked it up from there")
-  }
-
-  for at in row..min(row + 2, @draft.row_count()) {
-    if not duet.reads_across(@draft, at) {
-      note("read across, row {at + 1} doesn't follow from row {at}")
-    }
-  }
-
-  if @draft.charon[row].is_silent() and not @draft.locks[row] {
-    note("Charon found nothing to fit both readings")
-  }
-
-  @show_status()
-}
-
-fn note(text: Str) { Console.print("     ({text})") }
-
 fn explain(refusal: duet.Refusal) -> Text {
   match refusal {
     :strands(at) => "Charon's locked line in row {at + 1} would no longer fit, so nothing changed. Try /unlock {at + 1}."
@@ -196,6 +167,9 @@ fn Session.finish(edit self) {
   if @draft.row_count() == 0 { return Console.print("No poem this time.") }
   rows = @draft.row_count()
   duet.conclude(edit @draft, edit @rng)
-  if @draft.row_count() > rows { note("Charon adds a last row, to finish the sentence") }
+  if @draft.row_count() > rows {
+    Console.print(report.note("Charon adds a last row, to finish the sentence"))
+  }
+
   talk.say(layout.finished(@draft))
 }

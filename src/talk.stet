@@ -16,5 +16,7 @@ fn is_printable(text: Str) -> Bool {
 }
 
 pub fn say(lines: [Text]) {
+  claim Console.print.calls.map(call => call.args.t) == lines
+
   for text in lines { Console.print(text) }
 }

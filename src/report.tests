@@ -1,0 +1,42 @@
+import ./samples { parsed, poem_of }
+
+const all_could_end = "     (Pluto could end; Charon could end; across could end)"
+
+test "every row that Charon rewrote is shown and named, and no other" {
+  draft = poem_of([
+    "I shiver | and I carry a lamp",
+    "I wait | in the dark",
+    "I listen | like a moth",
+    "I sing | beside you",
+  ])
+  was = ["and I carry a star", "in the dark", "like a river", ""].map(parsed)
+  expect of_change(draft, 2, was) == [
+    "  1  I shiver  |  and I carry a lamp",
+    "  3  I listen  |  like a moth",
+    "  4  I sing    |  beside you",
+    "     (Charon rewrote row 1 to fit)",
+    "     (Charon rewrote row 4 to fit)",
+    all_could_end,
+  ]
+}
+
+test "a row is shown even if Charon's half of it is the same" {
+  draft = poem_of(["I shiver | and I wait"])
+  expect of_change(draft, 0, draft.charon) == ["  1  I shiver  |  and I wait", all_could_end]
+}
+
+test "the poet is told if a row doesn't join the one above it, or the one below" {
+  draft = poem_of(["I keep a heart | and I shiver", "of ice | in the dark", "I wait | beside you"])
+  row = each(0..3)
+  expect of_change(draft, row, draft.charon)
+      .has("     (read across, row 2 doesn't follow from row 1)")
+    == (row < 2)
+}
+
+test "the poet is told of a silence, unless they locked it" {
+  var draft = poem_of(["I shiver |"])
+  is_locked = each(false, true)
+  draft.set_lock(0, is_locked)
+  expect of_change(draft, 0, draft.charon).has("     (Charon found nothing to fit both readings)")
+    == not is_locked
+}
