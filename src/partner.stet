@@ -28,13 +28,15 @@ pub fn offers(before: Threads, pluto: [Line], nearby: [Line], edit rng: Rng) -> 
   palette = Palette.new(images.gather(pluto), habits.words, edit rng)
   blank = Draft { phrase: Phrase {}, charon: before.charon, across: before.across }
   var begun = phrases.openings.filter_map(
-    pattern => blank.then(palette.fill(pattern, edit rng), rng.between(0, max_whim))
+    pattern => blank.then(try palette.fill(pattern, edit rng), rng.between(0, max_whim))
   )
   begun.sort_by(draft => draft.roughness(habits))
 
   is_hanging = before.pluto.parses.any(move => move.strain == 0 and not move.parse.is_finished())
   patterns = if is_hanging { phrases.endings + phrases.handovers } else { phrases.endings }
-  endings = patterns.map(pattern => (palette.fill(pattern, edit rng), rng.between(0, max_whim)))
+  endings = patterns.filter_map(
+    pattern => some((try palette.fill(pattern, edit rng), rng.between(0, max_whim)))
+  )
   var drafts = copy begun
   for draft in begun.first_items(openings_to_extend) {
     drafts += endings.filter_map(((ending, whim)) => draft.then(ending, whim))

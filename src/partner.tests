@@ -1,3 +1,4 @@
+import ./lexicon
 import ./samples { parsed }
 
 fn first_offers(pluto: Str, seed: Int, nearby: [Line] = []) -> List<Offer> {
@@ -51,4 +52,11 @@ test "Charon doesn't repeat himself" {
 test "a line is left dangling only if Pluto's is" {
   expect first_offers("I carry the", 1).any(offer => offer.line.text().ends_with(" the"))
   expect not first_offers("I shiver", 1).any(offer => offer.line.text().ends_with(" the"))
+}
+
+// Each of these nouns is then his only in the plural, so he has none for "beyond the last {moon}".
+test "Charon still answers a line that has taken all his words of one kind" {
+  plurals = lexicon.entries.filter(entry => entry.is_charons and entry.sense == :noun(:plural))
+  pluto = plurals.map(entry => "the {entry.spelling}").join(", ")
+  expect not first_offers(pluto, 1).is_empty()
 }

@@ -97,22 +97,23 @@ pub fn Palette.new(gathered: [Image], worn: Set<Text>, edit rng: Rng) -> Palette
   Palette { choices }
 }
 
-pub fn Palette.fill(self, pattern: Pattern, edit rng: Rng) -> Phrase {
+// Returns none if the poet's line has taken every word that could fill one of the blanks.
+pub fn Palette.fill(self, pattern: Pattern, edit rng: Rng) -> Phrase? {
   var phrase = Phrase {}
   for piece in pattern.pieces {
     phrase = phrase.then(match piece {
       :fixed(text) => Phrase { line: text }
-      :blank(blank) => @pick(blank, phrase.images, edit rng)
+      :blank(blank) => try @pick(blank, phrase.images, edit rng)
     })
   }
 
   phrase
 }
 
-fn Palette.pick(self, blank: Blank, used: [Image], edit rng: Rng) -> Phrase {
+fn Palette.pick(self, blank: Blank, used: [Image], edit rng: Rng) -> Phrase? {
   unused = @choices[blank].filter(choice => used.all(other => other.root != choice.image.root))
   costs = unused.map(choice => choice.cost + rng.below(whim))
-  at = costs.find_min_by(cost => cost) else panic("Charon has words of his own for every blank")
+  at = try costs.find_min_by(cost => cost)
   image = unused[at].image
 
   // The word keeps only this sense, so the phrase can't fit by an accident of spelling.

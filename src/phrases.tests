@@ -6,6 +6,7 @@ import ./threads { Threads }
 fn filled(pattern: Pattern, pluto: Str, seed: Int) -> Phrase {
   var rng = random.new(seed)
   Palette.new(images.gather([parsed(pluto)]), Set(), edit rng).fill(pattern, edit rng)
+    else panic("every blank has a word")
 }
 
 test "every phrase in the book fits the grammar somewhere" {
@@ -37,7 +38,7 @@ fn leaning_phrases(seed: Int) -> List<Line> {
   var rng = random.new(seed)
   palette = Palette.new(images.gather([parsed("I walk")]), Set(), edit rng)
   parse(book.cut_text("# Clauses of their own").0)
-    .map(pattern => palette.fill(pattern, edit rng).line)
+    .map(pattern => palette.fill(pattern, edit rng)?.line else panic("every blank has a word"))
     .filter(right => right.words[0] is not "and" | "but" | "yet" | "so")
 }
 
