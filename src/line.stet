@@ -24,13 +24,31 @@ pub fn Line.parse(text: Str, known: Lexicon) -> Line {
 pub fn Line.text(self) -> Text { @words.join(" ") }
 pub fn Line.is_silent(self) -> Bool { @words.is_empty() }
 
+// Whether a reader of the printed words would find the same tokens that the grammar is given. A
+// built-in word may have been narrowed to some of its senses, but can't have gained one.
+pub fn Line.reads_as_printed(self) -> Bool {
+  printed = Line.parse(@text(), Lexicon.new())
+  printed.words == @words
+    and printed.tokens.size == @tokens.size
+    and every at, token in @tokens { can_read_as(printed.tokens[at], token) }
+}
+
+fn can_read_as(printed: Token, token: Token) -> Bool {
+  (:word(seen), :word(meant)) = (printed, token) else return printed == token
+  seen.spelling == meant.spelling
+    and (meant.senses.all(sense => seen.senses.has(sense))
+      or not lexicon.is_built_in(seen.spelling))
+}
+
 pub fn Line.ends_sentence(self) -> Bool {
   @tokens.last() is some(:stop) and not @text().ends_with(";")
 }
 
+// Leaves a word such as "ılık" alone, since its capital would be read as another letter.
 pub fn Line.capitalized(take self) -> Line {
   if edit @words.first() is some(first) and first.char_list().first() is some(initial) {
-    first = "{unicode.title_char(initial)}{first[initial.utf8_size()..]}"
+    capital = unicode.title_char(initial)
+    if unicode.lower_char(capital) == initial { first = "{capital}{first[initial.utf8_size()..]}" }
   }
 
   self

@@ -26,6 +26,11 @@ test "every offer fits both readings" {
   for offer in first_offers(pluto, 1) { expect before.after_charon(offer.line) == offer.threads }
 }
 
+test "every offer prints the words that were fitted" {
+  misprints = first_offers(each(first_lines), 2).filter(offer => not offer.line.reads_as_printed())
+  expect misprints.map(offer => offer.line.text()) == []
+}
+
 test "the best offer leaves the shared sentence needing what Pluto's needs" {
   best = first_offers(each(first_lines), each(1..4))[0].threads
   expect best.across.parses.any(move => move.parse.needs == best.pluto.likeliest().needs)

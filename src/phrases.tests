@@ -20,6 +20,17 @@ test "every phrase in the book fits the grammar somewhere" {
   expect misfits.map(right => right.text()) == []
 }
 
+// A slip in the .txt files would otherwise show only when Charon came to use that word or phrase.
+test "every phrase in the book, and every word for a blank, reads as printed" {
+  phrases = (openings + endings + handovers).map(pattern => filled(pattern, "orbit", 1).line)
+  single_words = lexicon.entries.map(entry => Line {
+    words: [entry.spelling],
+    tokens: [:word(Word { spelling: entry.spelling, senses: [entry.sense] })],
+  })
+
+  expect (phrases + single_words).filter(right => not right.reads_as_printed()) == []
+}
+
 test "blanks are filled from the poet's group of images, with no word twice" (seed: u8) {
   phrase = filled(parse(`{ice} and {ice}`)[0], "snow", seed)
   expect phrase.images.all(image => ["ice", "snow", "frost", "winter"].has(image.spelling))

@@ -10,6 +10,8 @@ pub type Poem {
   claim @charon.size == @pluto.size and @locks.size == @pluto.size
   // Every line of Charon's fits, both down his column and across.
   claim threads.after_rows(@pluto, @charon) is not none
+  // The words that are printed for him are the ones that were fitted.
+  claim every right in @charon { right.reads_as_printed() }
   // Nothing changes a locked line.
   claim every method { keeps_locked_lines(old self, self) }
 
@@ -42,6 +44,7 @@ pub fn Poem.write(edit self, row: Size, left: Line, answers: [Line]) {
   locks = if row == @locks.size { @locks + [false] } else { @locks }
   charon = List.filled_by(answers.size, at => if locks[at] { @charon[at] } else { answers[at] })
   if threads.after_rows(pluto, charon) is none { fail Misfit {} }
+  if not charon.all(right => right.reads_as_printed()) { fail Misfit {} }
   self = Poem { pluto, charon, locks }
 }
 

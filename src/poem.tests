@@ -18,6 +18,12 @@ test "a line has to fit both of its readings" {
   expect draft == Poem.new()
 }
 
+test "a line is refused if it would print other words than the ones that fit" {
+  var draft = Poem.new()
+  right = Line { ..parsed("in a language of maps"), words: parsed("in a language of map").words }
+  expect draft.write(0, parsed("I wait"), [right]) fails Misfit {}
+}
+
 test "a revision takes new answers only for unlocked rows" {
   var draft = two_rows()
   draft.set_lock(1, true)
