@@ -84,6 +84,8 @@ pub fn Parse.after_addition(self, sense: Sense) -> List<Move> {
 }
 
 pub fn Parse.after_word(self, sense: Sense) -> List<Move> {
+  claim every move in @after_addition(sense) { result.has(move) }
+
   var moves = @after_addition(sense)
   if @needs.last() is some(need) {
     rest = @needs[..@needs.size - 1]
@@ -99,6 +101,11 @@ pub fn Parse.after_word(self, sense: Sense) -> List<Move> {
 
 // A comma, or the end of a row, allows more than could have come without it.
 pub fn Parse.after_pause(self) -> List<Move> {
+  // It never stands in for a missing noun, verb or clause.
+  claim every move in result {
+    every need in @needs { need is :pause | :gap or move.parse.needs.has(need) }
+  }
+
   var moves: List<Move> = [Move { parse: self, strain: plain }]
   if @is_finished() { moves.push(Move { parse: start, strain: marked }) }
   if @needs == [:pause] { moves.push(Move { parse: start, strain: plain }) }

@@ -1,4 +1,5 @@
 // The poem, and the rules about how it may change. The partner proposes lines, and this decides.
+import ./fitting
 import ./line { Line }
 import ./threads { Threads }
 
@@ -9,7 +10,8 @@ pub type Poem {
 }
   claim @charon.size == @pluto.size and @locks.size == @pluto.size
   // Every line of Charon's fits, both down his column and across.
-  claim threads.after_rows(@pluto, @charon) is not none
+  claim if threads.after_rows(@pluto, @charon) returns found { found is not none }
+  claim any end: Threads { fitting.rows_fit(@pluto, @charon, end) }
   // The words that are printed for him are the ones that were fitted.
   claim every right in @charon { right.reads_as_printed() }
   // Nothing changes a locked line.
@@ -23,7 +25,11 @@ pub spec fn keeps_locked_lines(was: Poem, now: Poem) -> Bool {
 
 pub data Misfit {}
 
-pub fn Poem.new() -> Poem { Poem {} }
+pub fn Poem.new() -> Poem {
+  prove fitting.rows_fit([], [], Threads {})
+  Poem {}
+}
+
 pub fn Poem.row_count(self) -> Size { @pluto.size }
 pub fn Poem.rows(self) -> List<Int> { List.filled_by(@pluto.size, at => at) }
 

@@ -1,4 +1,5 @@
 // Follows one reading of the poem, keeping every way in which its sentence can be understood.
+import ./fitting { article_after, is_move, leads_to, suits }
 import ./grammar { Move, Parse, license }
 import ./spelling
 import ./words { Token, Word }
@@ -29,8 +30,15 @@ const footholds = Reading {
 
 // Reads Charon's words, or returns none if they don't fit the grammar.
 pub fn Reading.fit(self, tokens: [Token]) -> Passage? {
+  claim if result is some(fitted) { fitting.fits(self, tokens, fitted.reading) }
+
   var passage = Passage { reading: self }
-  for token in tokens {
+  for at, token in tokens {
+    invariant every move in passage.reading.parses { leads_to(@parses, tokens[..at], move.parse) }
+    invariant if at == 0 { passage.reading == self } else { passage.reading.parses.size > 0 }
+    invariant passage.reading.article == article_after(self, tokens[..at])
+    invariant every done in 0..at { suits(article_after(self, tokens[..done]), tokens[done]) }
+
     if token is :word(word) and not passage.reading.suits_article(word) { return none }
     is_at_break = not passage.reading.is_mid_line or token is not :word(_)
     if is_at_break { passage.reading.settle_opening() }
@@ -66,6 +74,13 @@ pub fn Reading.follow(take self, tokens: [Token]) -> Passage {
 
 // The end of a row may be read as a comma, or as nothing.
 pub fn Reading.next_row(self) -> Reading {
+  // The sentence carries on, and so does its "a" or "an".
+  claim every move in result.parses {
+    any before in @parses { fitting.is_row_break(before.parse, move.parse) }
+  }
+
+  claim result.article == @article
+
   var ended = copy self
   if @is_mid_line { ended.settle_opening() }
   Reading { ..self, parses: ended.moves(:pause, is_strict: false), is_mid_line: false }
@@ -77,6 +92,10 @@ pub fn Reading.can_end(self) -> Bool { @likeliest().is_finished() }
 // Decides whether the sentence is still in its opening, so that later words can't make a subject of
 // "all night". This happens at both ends of a line of Charon's, and at his punctuation.
 fn Reading.settle_opening(edit self) {
+  claim every move in @parses {
+    any was in old @parses { was.parse == move.parse }
+  }
+
   // After "while I count your", his noun is what's counted, though it could as easily be a subject.
   lacks_noun = @parses.any(move => {
     move.strain == 0 and move.parse.is_opening and move.parse.needs is [_, :noun(_, _)]
@@ -99,6 +118,18 @@ fn Reading.suits_article(self, word: Word) -> Bool {
 
 // Returns each parse that the token can lead to, with its least strain, easiest first.
 fn Reading.moves(self, token: Token, is_strict: Bool) -> List<Move> {
+  claim if is_strict {
+    every move in result {
+      any before in @parses { is_move(before.parse, token, move.parse) }
+    }
+  }
+
+  claim if token is :pause {
+    every move in result {
+      any before in @parses { fitting.is_row_break(before.parse, move.parse) }
+    }
+  }
+
   var found = List<Move>()
   for before in @parses {
     for move in @moves_from(before.parse, token, is_strict) {
@@ -120,6 +151,14 @@ fn Reading.moves(self, token: Token, is_strict: Bool) -> List<Move> {
 }
 
 fn Reading.moves_from(self, parse: Parse, token: Token, is_strict: Bool) -> List<Move> {
+  claim if is_strict {
+    every move in result { move.strain >= license or is_move(parse, token, move.parse) }
+  }
+
+  claim if token is :pause {
+    every move in result { fitting.is_row_break(parse, move.parse) }
+  }
+
   match token {
     :word(word) if is_strict => @charons_moves(parse, word)
     :word(word) => word.senses.flat_map(sense => parse.after_word(sense))
@@ -155,6 +194,10 @@ fn resume_at(token: Token) -> List<Move> {
 }
 
 fn Passage.advance(edit self, token: Token, take moves: List<Move>) {
+  claim @reading.parses.size == (old moves).size
+  claim every at, move in @reading.parses { move.parse == (old moves)[at].parse }
+  claim @reading.parses[0].strain == 0
+
   least = moves[0].strain
   for edit move in moves { move.strain -= least }
   @strain += least

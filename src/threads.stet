@@ -1,4 +1,5 @@
 // The three readings of a poem, followed together.
+import ./fitting { fits, rows_fit }
 import ./line { Line }
 import ./reading { Reading, opening }
 
@@ -8,8 +9,13 @@ pub data Threads { pluto: Reading = opening, charon: Reading = opening, across: 
 pub fn after_rows(pluto: [Line], charon: [Line]) -> Threads? {
   require pluto.size == charon.size
 
+  claim if result is some(end) { rows_fit(pluto, charon, end) }
+  claim if pluto.is_empty() { result is not none }
+
   var so_far = Threads {}
   for at, left in pluto {
+    invariant rows_fit(pluto[..at], charon[..at], so_far)
+
     so_far = try so_far.after_pluto(left).after_charon(charon[at])
   }
 
@@ -27,6 +33,10 @@ pub fn Threads.after_pluto(self, left: Line) -> Threads {
 
 // Ends a row with Charon's half, if it fits both of the readings that use it.
 pub fn Threads.after_charon(self, right: Line) -> Threads? {
+  claim if result is some(next) {
+    fits(@charon, right.tokens, next.charon) and fits(@across, right.tokens, next.across)
+  }
+
   own = try @charon.fit(right.tokens)
   shared = try @across.fit(right.tokens)
   Threads { pluto: @pluto, charon: own.reading, across: shared.reading }
