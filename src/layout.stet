@@ -26,6 +26,15 @@ pub fn numbered_row(draft: Poem, at: Int, width: Int) -> Text {
 
 // Shows the two columns, and then each of the three readings.
 pub fn finished(draft: Poem) -> List<Text> {
+  claim result.size >= draft.row_count() + 2
+  claim result[draft.row_count() + 2..]
+    == ["", "PLUTO"]
+      + down(draft.pluto)
+      + ["", "CHARON"]
+      + down(draft.charon)
+      + ["", "ACROSS"]
+      + across(draft)
+
   width = left_width(draft)
   columns = List.filled_by(draft.row_count(), at => {
     left = draft.pluto[at].text()
@@ -45,6 +54,8 @@ pub fn finished(draft: Poem) -> List<Text> {
 fn section(title: Str, lines: [Text]) -> List<Text> { ["", title] + lines }
 
 fn down(column: [Line]) -> List<Text> {
+  claim result == column.filter(half => half.words.size > 0).map(half => half.words.join(" "))
+
   column.filter(half => not half.is_silent()).map(half => half.text())
 }
 

@@ -20,6 +20,8 @@ const welcome: List<Text> = [
 ]
 
 pub fn run(take input: io.Reader, seed: u64) {
+  claim Session.finish.calls.size == 1
+
   var session = Session { input, rng: random.new(seed), known: Lexicon.new(), draft: Poem.new() }
   talk.say(welcome)
   session.converse() catch failure {
@@ -164,6 +166,13 @@ fn explain(refusal: duet.Refusal) -> Text {
 }
 
 fn Session.finish(edit self) {
+  // The poem is printed with every line as the poet last saw it.
+  claim every at, was in old @draft.pluto { @draft.pluto[at] == was }
+  claim every at, was in old @draft.charon { @draft.charon[at] == was }
+  claim if @draft.row_count() > 0 {
+    last talk.say(said) returned _ and said == layout.finished(@draft)
+  }
+
   if @draft.row_count() == 0 { return Console.print("No poem this time.") }
   rows = @draft.row_count()
   duet.conclude(edit @draft, edit @rng)
