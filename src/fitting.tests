@@ -25,12 +25,18 @@ table Beginning | text: Str                          | takes: List<Text> {
   every_        | "I carry every"                    | ["moon", "orchard"]
   three         | "I carry three"                    | ["moons"]
   leaning       | "I wait because"                   | ["I shiver"]
+  second        | "I wait while you and"             | ["I shiver"]
+  wanting       | "I refuse"                         | ["to shiver"]
+  linking       | "I seem"                           | ["numb", "to shiver"]
+  continuing    | "I keep"                           | ["shivering", "me", "the moon", "ice", "moons"]
+  letting       | "I let you"                        | ["be ice", "shiver"]
 }
 
 const endings: List<Text> = [
   "am ice", "is ice", "are ice", "was ice", "be ice", "shiver", "shivers", "fell", "fallen",
   "can shiver", "can shivers", "she", "me", "the moon", "moon", "orchard", "ice", "moons",
   "a moons", "an moon", "the the moon", "I shiver", "I shivers", "me shiver", "I carry", "am I",
+  "to shiver", "shivering", "numb", "can do shiver",
 ]
 
 fn is_whole(after: Reading?) -> Bool {

@@ -53,6 +53,7 @@ test "not sentences" {
       "i keep the",
       "i keep a stones",
       "i keep these moon",
+      "i carry this glaciers",
       "i keep moon",
       "i shiver the moon",
       "i can carries the ice",

@@ -37,6 +37,11 @@ test "blanks are filled from the poet's group of images, with no word twice" (se
   expect phrase.line.words[0] != phrase.line.words[2]
 }
 
+test "a small word in the book can't fit in a sense that wasn't meant" {
+  expect parse_fixed("like").tokens == [:word(Word { spelling: "like", senses: [:preposition] })]
+  expect parse_fixed("that").tokens == [:word(Word { spelling: "that", senses: [:relative] })]
+}
+
 test "joining phrases mends articles and commas" {
   expect parsed("like a").then(parsed("old moon")) == parsed("like an old moon")
   expect parsed("like a").then(parsed("moon")).then(parsed(", I wait"))
