@@ -47,6 +47,24 @@ test "a revision that strands a locked line names its row" {
   expect write(edit draft, 1, parsed("that carries my"), edit rng) fails :strands(1)
 }
 
+// Across, Charon's last line is the verb of Pluto's first. Down his own column, it's a command.
+fn far_verb_poem() -> Poem {
+  poem_of(["when I wait, we |", "slowly |", "slowly |", "slowly |", "slowly | shiver"])
+}
+
+test "a revision that strands a locked line in another row names that row" {
+  var draft = far_verb_poem(), rng = random.new(1)
+  for row in 0..5 { draft.set_lock(row, true) }
+  expect write(edit draft, 0, parsed("when I wait, she"), edit rng) fails :strands(4)
+}
+
+test "a revision replaces an unlocked line that no longer fits, however far below it is" {
+  var draft = far_verb_poem(), rng = random.new(1)
+  for row in 0..4 { draft.set_lock(row, true) }
+  write(edit draft, 0, parsed("when I wait, she"), edit rng)
+  expect draft.charon[4].text() != "shiver" and not draft.charon[4].is_silent()
+}
+
 test "the line above is mended to lead into a new one, unless it's locked" {
   is_locked = each(false, true)
   var draft = poem_of(["I keep a heart | and I shiver"]), rng = random.new(1)
@@ -78,6 +96,14 @@ test "Charon has the last word only if a sentence needs it" {
   conclude(edit hanging, edit rng)
   expect finished == lamp_poem()
   expect hanging.pluto[1].is_silent() and can_end(hanging.threads_after(2))
+}
+
+test "a closing row finishes both sentences, whichever of them was unfinished" {
+  row = each("I shiver | under the ice", "I shiver, | I wait while I", "I carry the |")
+  var draft = poem_of([row]), rng = random.new(each(1..4))
+  conclude(edit draft, edit rng)
+  ended = draft.threads_after(draft.row_count())
+  expect draft.row_count() == 2 and ended.charon.can_end() and ended.across.can_end()
 }
 
 // Lines that stop at every kind of point in a sentence, and some that are hardly English.
@@ -128,4 +154,12 @@ test "a closing row doesn't hand over to a line of Pluto's that will never come"
   var draft = poem_of(["my shadow | under the ice"]), rng = random.new(each(1..6))
   conclude(edit draft, edit rng)
   expect can_end(draft.threads_after(2)) and not draft.charon[1].text().contains(", and")
+}
+
+test "Charon adds no closing row if he can only carry a sentence on, and not finish it" {
+  // Down his column he needs a noun after "an", but across he needs a verb.
+  hanging = poem_of(["I am | an", "orchard, and we |"])
+  var draft = copy hanging, rng = random.new(1)
+  conclude(edit draft, edit rng)
+  expect draft == hanging
 }

@@ -4,6 +4,21 @@ test "an answer names one kind or several" {
   expect learn("rime", each("x", "a cold moon")) is none
 }
 
+test "each letter teaches its own kind of word" {
+  (letter, word, sense) = each<(Text, Text, Sense)>(
+    ("n", "tholin", :noun(:singular)),
+    ("p", "tholins", :noun(:plural)),
+    ("s", "regolith", :noun(:mass)),
+    ("m", "tombaugh", :pronoun(:third, :either)),
+    ("v", "librate", :verb(:base, :intransitive)),
+    ("t", "occult", :verb(:base, :transitive)),
+    ("a", "tenuous", :adjective),
+    ("d", "tidally", :adverb),
+    ("r", "athwart", :preposition),
+  )
+  expect learn(word, letter) == [sense]
+}
+
 test "Enter takes a guess from the word's ending" {
   expect learn("tholins", "") == [:noun(:plural)]
   expect learn("tenuous", "") == [:adjective]

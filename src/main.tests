@@ -28,8 +28,32 @@ test "the poem prints all three ways when the input ends" with scenarios {
 }
 
 test "control characters never reach the poem" with scenarios {
+  typed = each("ice \u{1b}[2J", "ice\u{7}", "ice\u{8}", "\u{0}ice", "ice\u{7f}", "ice \u{9b}2J")
   with_tool(() => {
-    expect transcript(["ice \u{1b}[2J"]).ends_with("Please type it again.\nNo poem this time.\n")
+    expect transcript([typed]).ends_with("Please type it again.\nNo poem this time.\n")
+  })
+}
+
+test "a line of spaces is skipped, and a command may have spaces around it" with scenarios {
+  with_tool(() => {
+    printed = transcript(["I wait", " \t ", "  /help "])
+    expect section(printed, "PLUTO") == ["I wait"] and printed.contains("/revise ROW LINE")
+  })
+}
+
+test "Enter answers a question with Charon's guess" with scenarios {
+  with_tool(() => {
+    printed = transcript(["I am a tholin", "", "I wait"])
+    expect section(printed, "PLUTO") == ["I am a tholin", "I wait"]
+  })
+}
+
+test "an explanation applies to a line once it's revised" with scenarios {
+  with_tool(() => {
+    taught: List<Str> = ["I moon", "/word moon", "v"]
+    lost = "lost Pluto's sentence"
+    expect transcript(taught + ["/again"]).count(lost) == 2
+    expect transcript(taught + ["/revise 1 I moon"]).count(lost) == 1
   })
 }
 
