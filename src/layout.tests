@@ -38,3 +38,11 @@ test "a draft shows numbers, locks, silences and what each reading needs" {
   expect status(draft.threads_after(3))
     == "Pluto could end; Charon needs a noun; across needs a noun"
 }
+
+test "no word is cut from the columns, however long a line is" {
+  (left, right) = (
+    "I keep a heart of ice at the edge of the light",
+    "and I carry a lamp in the long shadow of your gravity",
+  )
+  expect finished(poem_of(["{left} | {right}"]))[2] == "{left}    {right}"
+}
