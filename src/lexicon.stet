@@ -93,7 +93,7 @@ pub fn Lexicon.teach(edit self, word: Str, take senses: List<Sense>) { @taught[w
 // Returns the senses of a word in lower case. An unknown word has none.
 pub fn Lexicon.senses(self, word: Str) -> List<Sense> {
   listed = @listed_senses(word)
-  if listed.is_empty() { @derived_senses(word) } else { listed }
+  if is_built_in(word) { listed } else { @derived_senses(word) + listed }
 }
 
 fn Lexicon.listed_senses(self, word: Str) -> List<Sense> {

@@ -28,3 +28,9 @@ test "a lesson replaces the last one, but not what's built in" {
   known.teach("moon", [:verb(:base, :intransitive)])
   expect known.senses("moon") == [:noun(:singular), :verb(:base, :intransitive)]
 }
+
+test "a lesson adds to what was worked out from a known word" {
+  var known = Lexicon.new()
+  known.teach("colder", [:noun(:singular)])
+  expect known.senses("colder") == [:adjective, :noun(:singular)]
+}
