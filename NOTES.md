@@ -5,11 +5,12 @@ None.
 
 ## Rules that always hold
 1. Reading across gives exactly my words and then Charon's, row by row.
-2. Every line of Charon's fits the grammar, both down his column and across.
+2. Every line of Charon's fits the grammar, both down his column and across, as it's printed.
 3. A line that I've locked never changes until I unlock it.
 4. Charon never changes a word of mine.
 5. A change that's refused leaves my poem as it was.
 6. Charon never counts an opening of his as a whole sentence.
+7. No line of Charon's changes without my being shown it.
 
 ## Other rules
 - A revision that would leave a locked line ungrammatical is refused, and the message names the row
@@ -32,5 +33,6 @@ None.
   provided that he finds a phrase that finishes both. Pluto's sentence is left as it is.
 - A word's explanation lasts for the sitting, and applies to lines written or revised after it.
   A line is left out if its question is canceled or the input ends there.
+- Charon gives a whole sentence a capital, unless that would change the word, as it would "ılık".
 - Blank lines are skipped, and a run of spaces becomes one. A line with control characters, or that
   isn't UTF-8, is refused. A line that begins with a slash is always a command.

@@ -46,25 +46,46 @@ only Charon. Your own lines need no comma, as in "when the snow falls I wait", a
 main clause that you began that way.
 
 ## What's proved, checked and tested
-**Proved:**
-- Each row of the across reading is exactly Pluto's words and then Charon's.
-- No change to the poem alters a locked line.
-- Writing or revising a row puts your line there and leaves your other lines alone. Asking for
-  another answer, or finishing, changes none of them.
-- A refused change leaves the poem as it was.
+**Proved,** from the line that you type to the text that's handed over for printing:
+- A command is read as the row that it names, and every row can be named.
+- Writing or revising a row puts just your words there, or is refused. No other line of yours
+  changes, and no other command changes any.
+- No command alters a locked line, and only `/lock` and `/unlock` change a lock.
+- A change that Charon refuses leaves the poem as it was.
+- After you write, revise or ask again, you're shown that row. If Charon's words changed in any
+  other, you're shown it too, and told that he rewrote it.
+- Finishing changes no line, and prints each voice alone and then the across reading, each row of
+  which is exactly Pluto's words and then Charon's.
 
-**Checked on every change:** every line of Charon's fits the grammar, both down his column and
-across. It's proved that no poem gets past that check.
+These proofs don't say that a change is ever accepted, or that the program never crashes. They take
+the splitting of a line at its spaces, and the wording of a numbered row or a note, as given.
 
-**Only tested:** that the grammar is good English and keeps the rule about openings, that Charon
-finds a line and echoes your images, splitting what you type into words, that a command reaches the
-row it names, and the printing.
+**Checked on every change,** and it's proved that no poem gets past either check:
+- Every line of Charon's fits the grammar, both down his column and across. It's proved that the
+  check passes a line only if a chain of the grammar's moves leads through all of its words, with
+  none of those that are kept for the poet, and with the right "a" or "an". That proof stops at the
+  moves themselves, at which words take "an", and at where your own words leave the sentence.
+- His printed words, read afresh, are the words and punctuation that were fitted. If one is in the
+  built-in lexicon, it was fitted in a sense that it has there.
+
+If his search ever proposed a line that failed one, the program would stop there.
+
+**Only tested:**
+- That the grammar's moves are good English, how it follows your own words, and the rule about
+  openings.
+- That Charon finds a line, echoes your images and closes the poem, and that he refuses a revision
+  only for a locked line.
+- That he uses a word that you taught, or one such as "colder", in the sense that you did.
+- Telling words from punctuation, the questions about words, and refusing control characters.
+- The layout in two columns, the status, and the other notes.
+
 The grammar is a small one and knows nothing of meaning, so a line can fit and still be nonsense.
 That's what `/again` is for.
 
 ## Finding your way around src/
-- `grammar`, `reading` and `threads` follow the three unfinished sentences.
+- `grammar`, `reading` and `threads` follow the three unfinished sentences. `fitting` says what it
+  means to fit them, for the proofs alone.
 - `images`, `phrases` and `partner` propose lines for a row, and `duet` chooses among them.
 - `poem` holds the rules, and accepts or refuses each change.
-- `session`, `command`, `lesson`, `talk` and `layout` are the conversation.
+- `session`, `command`, `lesson`, `talk`, `report` and `layout` are the conversation.
 - The `.txt` files are Charon's words and phrases. Add to them, and build again.
