@@ -37,6 +37,8 @@ pub fn Reading.fit(self, tokens: [Token]) -> Passage? {
     invariant every move in passage.reading.parses { leads_to(@parses, tokens[..at], move.parse) }
     invariant if at == 0 { passage.reading == self } else { passage.reading.parses.size > 0 }
     invariant passage.reading.article == article_after(self, tokens[..at])
+
+    // Each "a" or "an" so far has suited its word.
     invariant every done in 0..at { suits(article_after(self, tokens[..done]), tokens[done]) }
 
     if token is :word(word) and not passage.reading.suits_article(word) { return none }

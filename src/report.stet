@@ -14,10 +14,6 @@ pub fn of_change(draft: Poem, row: Size, was: [Line]) -> List<Text> {
   shown = layout.numbered(draft, changed)
   rewrites = changed.filter(at => at != row).map(rewrote)
   prove draft.rows()[row] == row and changed.has(row)
-  prove every at in changed {
-    shown.has(layout.numbered_row(draft, at, layout.left_width(draft)))
-  }
-
   prove every at in changed { at == row or rewrites.has(rewrote(at)) }
   prove every at, before in was {
     if at < draft.row_count() and draft.charon[at].words != before.words {

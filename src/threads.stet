@@ -14,6 +14,7 @@ pub fn after_rows(pluto: [Line], charon: [Line]) -> Threads? {
 
   var so_far = Threads {}
   for at, left in pluto {
+    // The rows so far fit, and lead here.
     invariant rows_fit(pluto[..at], charon[..at], so_far)
 
     so_far = try so_far.after_pluto(left).after_charon(charon[at])
