@@ -46,14 +46,14 @@ only Charon. Your own lines need no comma, as in "when the snow falls I wait", a
 main clause that you began that way.
 
 ## What's proved, checked and tested
-**Proved,** from the line that you type to the text that's handed over for printing:
+**Proved,** of reading each command and carrying it out:
 - A command is read as the row that it names, and every row can be named.
-- Writing or revising a row puts just your words there, or is refused. No other line of yours
+- Writing or revising a row puts just your words there, or changes nothing. No other line of yours
   changes, and no other command changes any.
 - No command alters a locked line, and only `/lock` and `/unlock` change a lock.
 - A change that Charon refuses leaves the poem as it was.
-- After you write, revise or ask again, you're shown that row. If Charon's words changed in any
-  other, you're shown it too, and told that he rewrote it.
+- When you change a row by writing, revising or asking again, you're shown it. If Charon's words
+  changed in any other, you're shown that too, and told that he rewrote it.
 - Finishing changes no line, and prints each voice alone and then the across reading, each row of
   which is exactly Pluto's words and then Charon's.
 
@@ -76,7 +76,8 @@ If his search ever proposed a line that failed one, the program would stop there
 - That Charon finds a line, echoes your images and closes the poem, and that he refuses a revision
   only for a locked line.
 - That he uses a word that you taught, or one such as "colder", in the sense that you did.
-- Telling words from punctuation, the questions about words, and refusing control characters.
+- Reading your input: that no line is skipped, that a mistaken command changes nothing, telling
+  words from punctuation, the questions about words, and refusing control characters.
 - The layout in two columns, the status, and the other notes.
 
 The grammar is a small one and knows nothing of meaning, so a line can fit and still be nonsense.
