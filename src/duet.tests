@@ -163,3 +163,9 @@ test "Charon adds no closing row if he can only carry a sentence on, and not fin
   conclude(edit draft, edit rng)
   expect draft == hanging
 }
+
+test "Charon doesn't leave his \"a\" before the poet's \"orchard\"" {
+  var draft = poem_of(["I keep an | old light, and I am a"]), rng = random.new(1)
+  write(edit draft, 1, parsed("orchard"), edit rng)
+  expect not draft.charon[0].text().ends_with(" a")
+}
