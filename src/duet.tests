@@ -169,3 +169,31 @@ test "Charon doesn't leave his \"a\" before the poet's \"orchard\"" {
   write(edit draft, 1, parsed("orchard"), edit rng)
   expect not draft.charon[0].text().ends_with(" a")
 }
+
+// Charon's line can end in the middle of a thing, which Pluto's next line then has to finish.
+table Handover | text: Str                    | takes: List<Text> {
+  a            | "old light, and I am a"      | ["glacier", "Universe", "(cold) orchard"]
+  an           | "old light like an"          | ["orchard", "hour", "“Old” glacier"]
+  adjective    | "old light, and I am an old" | things
+  the          | "old light, and I carry the" | things
+}
+
+const things: List<Text> = [
+  "glacier", "Universe", "(cold) orchard", "orchard", "hour", "“Old” glacier",
+]
+
+test "Charon's line leads into the poet's next, or he rewrites it, or it's known not to" {
+  (handover, thing, is_locked) = (each(Handover.all), each(things), each(false, true))
+  rows: List<Str> = ["I keep the | {handover.text}", "lamp | "]
+  var draft = poem_of(rows[..each(1, 2)]), rng = random.new(1)  // The thing is new, or a revision.
+  draft.set_lock(0, is_locked)
+  write(edit draft, 1, parsed(thing), edit rng)
+
+  is_english = handover.takes.has(thing)
+  expect (draft.charon[0].text() == handover.text) == (is_english or is_locked)
+  expect reads_across(draft, 1) == (is_english or not is_locked)
+  if not is_locked {
+    expect not draft.charon[0].text()
+      .ends_with(if Handover.a.takes.has(thing) { " an" } else { " a" })
+  }
+}
