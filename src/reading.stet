@@ -41,7 +41,7 @@ pub fn Reading.fit(self, tokens: [Token]) -> Passage? {
     // Each "a" or "an" so far has suited its word.
     invariant every done in 0..at { suits(article_after(self, tokens[..done]), tokens[done]) }
 
-    if token is :word(word) and not passage.reading.suits_article(word) { return none }
+    if token is :word(word) and not passage.reading.suits_article(word.spelling) { return none }
     is_at_break = not passage.reading.is_mid_line or token is not :word(_)
     if is_at_break { passage.reading.settle_opening() }
     moves = passage.reading.moves(token, is_strict: true)
@@ -113,9 +113,9 @@ fn Reading.settle_opening(edit self) {
   }
 }
 
-fn Reading.suits_article(self, word: Word) -> Bool {
+pub fn Reading.suits_article(self, word: Str) -> Bool {
   article = @article else return true
-  spelling.takes_an(word.spelling) == (article is :an)
+  spelling.takes_an(word) == (article is :an)
 }
 
 // Returns each parse that the token can lead to, with its least strain, easiest first.

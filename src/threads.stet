@@ -1,5 +1,6 @@
 // The three readings of a poem, followed together.
 import ./fitting { fits, rows_fit }
+import ./grammar { license }
 import ./line { Line }
 import ./reading { Reading, opening }
 
@@ -47,5 +48,8 @@ pub fn Threads.after_charon(self, right: Line) -> Threads? {
 pub fn Threads.friction(self, left: Line) -> Int {
   shared = @across.next_row().follow(left.tokens)
   own = @pluto.next_row().follow(left.tokens)
-  max(shared.strain - own.strain, 0)
+
+  // `follow` lets any word come after "a" or "an", but across the page the article may be Charon's.
+  is_clash = left.spellings().first() is some(first) and not @across.suits_article(first)
+  max(shared.strain - own.strain, if is_clash { license } else { 0 })
 }
