@@ -286,3 +286,10 @@ test "Charon shows the other rows that he rewrites, and leaves a locked one" wit
     expect printed.contains("Charon rewrote row") and printed.contains("so nothing changed")
   })
 }
+
+test "the poet is told when a revision loses their sentence in the next row" with scenarios {
+  with_tool(() => {
+    printed = transcript(["I keep a heart", "I wait", "/revise 1 I keep a"])
+    expect printed.contains("lost Pluto's sentence at \"i\" in row 2")
+  })
+}

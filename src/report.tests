@@ -40,3 +40,10 @@ test "the poet is told of a silence, unless they locked it" {
   expect of_change(draft, 0, draft.charon).has("     (Charon found nothing to fit both readings)")
     == not is_locked
 }
+
+test "the poet is told if a change breaks a join further down" {
+  was = poem_of(["we | wait, and the stars", "slowly |", "vanish |"])
+  draft = poem_of(["we | wait, and the star", "slowly |", "vanish |"])
+  expect duet.reads_across(was, 2) and not duet.reads_across(draft, 2)
+  expect of_change(draft, 0, was.charon).has("     (read across, row 3 doesn't follow from row 2)")
+}
