@@ -47,3 +47,40 @@ test "the poet is told if a change breaks a join further down" {
   expect duet.reads_across(was, 2) and not duet.reads_across(draft, 2)
   expect of_change(draft, 0, was.charon).has("     (read across, row 3 doesn't follow from row 2)")
 }
+
+// A first row, and the verb that it leaves Pluto's own sentence and the shared one waiting for.
+table Subject | row: Str                   | own: Str   | shared: Str {
+  we          | "we |"                     | "vanish"   | "vanish"
+  she         | "she |"                    | "vanishes" | "vanishes"
+  stars       | "we | wait, and the stars" | "vanish"   | "vanish"
+  star        | "we | wait, and the star"  | "vanish"   | "vanishes"
+}
+
+fn Subject.poem(self, asides: Size, verb: Str) -> Poem {
+  last = "{verb} |"
+  poem_of([@row] + List<Str>.filled(asides, "slowly |") + [last[..]])
+}
+
+fn Subject.loses(self, verb: Str) -> Bool { verb != @own }
+fn Subject.breaks(self, verb: Str) -> Bool { verb == @own and verb != @shared }
+
+test "the poet is told of any trouble that a change causes, however far below, and just once" {
+  (before, after) = (each(Subject.all), each(Subject.all))
+  (asides, verb) = (each(1, 2, 5), each("vanish", "vanishes"))
+  (was, draft) = (before.poem(asides, verb), after.poem(asides, verb))
+
+  var expected = List<Text>()
+  last = asides + 2
+  if after.loses(verb) and not before.loses(verb) {
+    expected.push(
+      "Charon lost Pluto's sentence at \"{verb}\" in row {last}, and picked it up from there"
+    )
+  }
+
+  if after.breaks(verb) and not before.breaks(verb) {
+    expected.push("read across, row {last} doesn't follow from row {last - 1}")
+  }
+
+  expect of_change(draft, 0, was.charon).filter(said => said.contains(" row "))
+    == expected.map(note)
+}
