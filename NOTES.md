@@ -20,6 +20,8 @@ None.
   the thread, and picks the sentence up from that word.
 - If the poet's new line doesn't read on from Charon's, or leaves him no answer, he rewrites his
   line just above, unless it's locked, and says so. If the rows still don't join, the poet is told.
+- If a change loses Pluto's sentence or breaks a join in any other row, the poet is told once, with
+  the row's number. A trouble in the changed row itself is repeated each time.
 - Words of Charon's that read as easily as an opening as they do as a subject, such as "all night",
   are an opening once his line ends. So is the noun that he gives to Pluto's "while I count your".
 - An image of Charon's with no verb can stand alone, but can't be the main clause after an opening.

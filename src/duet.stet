@@ -74,10 +74,8 @@ pub fn conclude(edit draft: Poem, edit rng: Rng) {
   draft.write(rows, silence, draft.charon + [last.line]) catch _ { panic("every offer fits") }
 }
 
-// Whether Pluto's line in this row follows from the whole row above, as well as from his half.
-pub fn reads_across(draft: Poem, row: Size) -> Bool {
-  draft.threads_after(row).friction(draft.pluto[row]) < broken_friction
-}
+// Whether Pluto's line follows from the whole rows above, as well as from his half of them.
+pub fn reads_on(above: Threads, left: Line) -> Bool { above.friction(left) < broken_friction }
 
 fn can_end(so_far: Threads) -> Bool { so_far.charon.can_end() and so_far.across.can_end() }
 

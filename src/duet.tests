@@ -1,4 +1,4 @@
-import ./samples { parsed, poem_of }
+import ./samples { parsed, poem_of, reads_across }
 
 fn duet_of(pluto: [Str], edit rng: Rng) -> Poem {
   var draft = Poem.new()

@@ -3,25 +3,26 @@ import ./duet
 import ./layout
 import ./line { Line }
 import ./poem { Poem }
+import ./threads { Threads }
 
 // Shows a changed row, and any other whose line of Charon's isn't what it `was`.
-pub fn of_change(draft: Poem, row: Size, was: [Line]) -> List<Text> {
+pub fn of_change(draft: Poem, row: Size, was: Poem) -> List<Text> {
   require row < draft.row_count()
 
-  claim hides_nothing(result, draft, row, was)
+  claim hides_nothing(result, draft, row, was.charon)
 
-  changed = draft.rows().filter(at => at == row or draft.charon[at].words != was[at].words)
+  changed = draft.rows().filter(at => at == row or draft.charon[at].words != was.charon[at].words)
   shown = layout.numbered(draft, changed)
   rewrites = changed.filter(at => at != row).map(rewrote)
   prove draft.rows()[row] == row and changed.has(row)
   prove every at in changed { at == row or rewrites.has(rewrote(at)) }
-  prove every at, before in was {
+  prove every at, before in was.charon {
     if at < draft.row_count() and draft.charon[at].words != before.words {
       draft.rows()[at] == at and changed.has(at)
     }
   }
 
-  shown + rewrites + troubles(draft, row).map(note) + [status(draft)]
+  shown + rewrites + warnings(draft, row, was).map(note) + [status(draft)]
 }
 
 // The poet sees the row that they changed. If Charon's words changed in any other, they see that
@@ -39,24 +40,52 @@ pub spec fn hides_nothing(said: [Text], draft: Poem, row: Size, was: [Line]) -> 
 
 fn rewrote(at: Int) -> Text { note("Charon rewrote row {at + 1} to fit") }
 
-fn troubles(draft: Poem, row: Size) -> List<Text> {
-  var found = List<Text>()
-  above = draft.threads_after(row)
-  if above.pluto.next_row().follow(draft.pluto[row].tokens).lost_at is some(word) {
-    found.push("Charon lost Pluto's sentence at \"{word}\", and picked it up from there")
+// A row's line of Pluto's may be outside the grammar from some word, or not follow the row above.
+type Trouble = lost(Size, Text) | unjoined(Size)
+
+fn troubles(draft: Poem) -> List<Trouble> {
+  var found = List<Trouble>(), above = Threads {}
+  for at, left in draft.pluto {
+    if above.pluto.next_row().follow(left.tokens).lost_at is some(word) {
+      found.push(:lost(at, word))
+    }
+
+    if not duet.reads_on(above, left) { found.push(:unjoined(at)) }
+    above = above.after_pluto(left).after_charon(draft.charon[at]) else panic("a poem's rows fit")
   }
 
-  for at in row..min(row + 2, draft.row_count()) {
-    if not duet.reads_across(draft, at) {
-      found.push("read across, row {at + 1} doesn't follow from row {at}")
-    }
-  }
+  found
+}
+
+// Tells of any trouble that touches the changed row, and any that's new in the rest of the poem.
+fn warnings(draft: Poem, row: Size, was: Poem) -> List<Text> {
+  known = troubles(was)
+  var found = troubles(draft)
+    .filter(trouble => trouble.touches(row) or not known.has(trouble))
+    .map(trouble => trouble.describe(row))
 
   if draft.charon[row].is_silent() and not draft.locks[row] {
     found.push("Charon found nothing to fit both readings")
   }
 
   found
+}
+
+fn Trouble.touches(self, row: Size) -> Bool {
+  match self {
+    :lost(at, _) => at == row
+    :unjoined(at) => at == row or at == row + 1
+  }
+}
+
+fn Trouble.describe(self, changed: Size) -> Text {
+  match self {
+    :lost(at, word) => {
+      place = if at == changed { "" } else { " in row {at + 1}" }
+      "Charon lost Pluto's sentence at \"{word}\"{place}, and picked it up from there"
+    }
+    :unjoined(at) => "read across, row {at + 1} doesn't follow from row {at}"
+  }
 }
 
 pub fn status(draft: Poem) -> Text { note(layout.status(draft.threads_after(draft.row_count()))) }

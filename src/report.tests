@@ -1,4 +1,4 @@
-import ./samples { parsed, poem_of }
+import ./samples { poem_of, reads_across }
 
 const all_could_end = "     (Pluto could end; Charon could end; across could end)"
 
@@ -9,7 +9,12 @@ test "every row that Charon rewrote is shown and named, and no other" {
     "I listen | like a moth",
     "I sing | beside you",
   ])
-  was = ["and I carry a star", "in the dark", "like a river", ""].map(parsed)
+  was = poem_of([
+    "I shiver | and I carry a star",
+    "I wait | in the dark",
+    "I listen | like a river",
+    "I sing |",
+  ])
   expect of_change(draft, 2, was) == [
     "  1  I shiver  |  and I carry a lamp",
     "  3  I listen  |  like a moth",
@@ -22,14 +27,13 @@ test "every row that Charon rewrote is shown and named, and no other" {
 
 test "a row is shown even if Charon's half of it is the same" {
   draft = poem_of(["I shiver | and I wait"])
-  expect of_change(draft, 0, draft.charon) == ["  1  I shiver  |  and I wait", all_could_end]
+  expect of_change(draft, 0, draft) == ["  1  I shiver  |  and I wait", all_could_end]
 }
 
 test "the poet is told if a row doesn't join the one above it, or the one below" {
   draft = poem_of(["I keep a heart | and I shiver", "of ice | in the dark", "I wait | beside you"])
   row = each(0..3)
-  expect of_change(draft, row, draft.charon)
-      .has("     (read across, row 2 doesn't follow from row 1)")
+  expect of_change(draft, row, draft).has("     (read across, row 2 doesn't follow from row 1)")
     == (row < 2)
 }
 
@@ -37,15 +41,15 @@ test "the poet is told of a silence, unless they locked it" {
   var draft = poem_of(["I shiver |"])
   is_locked = each(false, true)
   draft.set_lock(0, is_locked)
-  expect of_change(draft, 0, draft.charon).has("     (Charon found nothing to fit both readings)")
+  expect of_change(draft, 0, draft).has("     (Charon found nothing to fit both readings)")
     == not is_locked
 }
 
 test "the poet is told if a change breaks a join further down" {
   was = poem_of(["we | wait, and the stars", "slowly |", "vanish |"])
   draft = poem_of(["we | wait, and the star", "slowly |", "vanish |"])
-  expect duet.reads_across(was, 2) and not duet.reads_across(draft, 2)
-  expect of_change(draft, 0, was.charon).has("     (read across, row 3 doesn't follow from row 2)")
+  expect reads_across(was, 2) and not reads_across(draft, 2)
+  expect of_change(draft, 0, was).has("     (read across, row 3 doesn't follow from row 2)")
 }
 
 // A first row, and the verb that it leaves Pluto's own sentence and the shared one waiting for.
@@ -81,6 +85,5 @@ test "the poet is told of any trouble that a change causes, however far below, a
     expected.push("read across, row {last} doesn't follow from row {last - 1}")
   }
 
-  expect of_change(draft, 0, was.charon).filter(said => said.contains(" row "))
-    == expected.map(note)
+  expect of_change(draft, 0, was).filter(said => said.contains(" row ")) == expected.map(note)
 }

@@ -1,4 +1,5 @@
 // Builds lines and poems for the tests.
+import ./duet
 import ./lexicon { Lexicon }
 import ./line { Line }
 import ./poem { Poem }
@@ -14,4 +15,8 @@ pub fn poem_of(rows: [Str]) -> Poem {
   }
 
   built
+}
+
+pub fn reads_across(draft: Poem, row: Size) -> Bool {
+  duet.reads_on(draft.threads_after(row), draft.pluto[row])
 }

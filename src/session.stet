@@ -107,13 +107,13 @@ fn Session.write(edit self, row: Size, text: Str) {
   require row <= @draft.row_count()
 
   left = @understand(text) else return Console.print("That line was left out.")
-  was = copy @draft.charon
+  was = copy @draft
   duet.write(edit @draft, row, left, edit @rng) catch e { return Console.print(explain(e)) }
   talk.say(report.of_change(@draft, row, was))
 }
 
 fn Session.answer_again(edit self, row: Size) {
-  was = copy @draft.charon
+  was = copy @draft
   duet.answer_again(edit @draft, row, edit @rng) catch e { return Console.print(explain(e)) }
   talk.say(report.of_change(@draft, row, was))
 }
