@@ -293,3 +293,10 @@ test "the poet is told when a revision loses their sentence in the next row" wit
     expect printed.contains("lost Pluto's sentence at \"i\" in row 2")
   })
 }
+
+test "Charon asks what a singer is" with scenarios {
+  with_tool(() => {
+    printed = transcript(["I am a singer", "n"])
+    expect printed.contains("What is \"singer\"") and printed.contains("(Pluto could end;")
+  })
+}
