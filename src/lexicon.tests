@@ -34,3 +34,32 @@ test "a lesson adds to what was worked out from a known word" {
   known.teach("colder", [:noun(:singular)])
   expect known.senses("colder") == [:adjective, :noun(:singular)]
 }
+
+test "a word that only looks like a form of an adjective isn't taken for one" {
+  lookalikes = "singer litter simper surly owner foreigner commoner witness modest"
+  expect lookalikes.words().filter(word => {
+    senses_of(word).any(sense => sense is :adjective | :adverb | :noun(:mass))
+  }) == []
+}
+
+// Cutting an adjective short mustn't give another way to spell it, since that may be another word.
+test "each adjective takes each ending in just one spelling" {
+  ending = each("er", "est", "ly", "ness")
+  var ambiguous = List<List<Text>>()
+  for entry in entries.filter(entry => entry.sense is :adjective) {
+    cuts = List.filled_by(entry.spelling.size, at => "{entry.spelling[..at + 1]}{ending}")
+    forms = cuts.filter(word => spelling.stems(word, ending).has(entry.spelling))
+    if forms.size > 1 { ambiguous.push(forms) }
+  }
+
+  expect ambiguous == []
+}
+
+test "real forms of an adjective need no question, however they're spelled" {
+  graded = "paler bluest freer simpler gentlest bigger thinner heavier drier newer quieter"
+  adverbs = "palely surely simply gently heavily dryly shyly thinly truly wholly"
+  nouns = "paleness gentleness heaviness dryness thinness"
+  expect graded.words().filter(word => not senses_of(word).has(:adjective)) == []
+  expect adverbs.words().filter(word => not senses_of(word).has(:adverb)) == []
+  expect nouns.words().filter(word => not senses_of(word).has(:noun(:mass))) == []
+}
