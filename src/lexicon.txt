@@ -71,7 +71,7 @@ transitive: embrace join release
 count: exile *road *map *bridge edge mile path journey border stranger traveler traveller train
 count: station city town street country village car bus ticket suitcase compass place inch corner
 count: side gap trail highway sidewalk footstep footprint visitor direction frontier airport park
-count: market outcast
+count: market outcast foreigner
 count mass: *distance
 mass: *exile north south east west
 adjective: *distant *lost *small *faraway far long wide near close remote outer tiny little narrow
@@ -201,7 +201,7 @@ transitive: *plant *tend pick feed/fed/fed cut/cut/cut
 count: thing way part piece half/halves kind shape size point reason other self/selves mind man/men
 count: woman/women person/people girl boy thought idea game war hole top bottom middle fact sake
 count: rumor handful form pattern object rule law chance choice mistake sign view job price
-count: scientist human creature
+count: scientist human creature owner commoner
 count mass: work matter habit speed
 mass: company harm heart nature power art money
 adjective: good better best bad worse worst big great large huge short tall low first last next

@@ -52,6 +52,8 @@ pub const small_words: List<(Sense, Text)> = [
   (:noun(:singular), "one"),
   (:adjective, "gone only last far"),
   (:degree, "so too very more most less least as almost quite half"),
+  (:degree, "truly wholly"),
+  (:adverb, "truly wholly"),
   (:early_adverb, "not never always still almost only also just even ever often sometimes once"),
   (:early_adverb, "too maybe perhaps already then seldom yet both"),
   (:adverb, "again now forever tonight today tomorrow yesterday soon once twice always still"),

@@ -33,7 +33,22 @@ pub fn with_ing(word: Str) -> Text {
   "{doubled(word)}ing"
 }
 
-// Returns the words that `word` may have been made from by adding `ending`, real or not.
+// Adds "er", "est", "ly" or "ness" to an adjective.
+fn with_ending(word: Str, ending: Str) -> Text {
+  is_graded = ending.starts_with("e")
+  if before_consonant_y(word) is some(stem) and (is_graded or stem.bytes.any(is_vowel)) {
+    return "{stem}i{ending}"  // "drier" and "heavily", but "dryly"
+  }
+
+  if is_graded { return "{word.strip_suffix("e") else doubled(word)}{ending}" }
+  if ending == "ly" and word.strip_suffix("le") is some(stem) {
+    if stem.bytes.last() is some(letter) and not is_vowel(letter) { return "{stem}ly" }
+  }
+
+  "{word}{ending}"
+}
+
+// Returns the adjectives that `word` may have been made from by adding `ending`, real or not.
 pub fn stems(word: Str, ending: Str) -> List<Text> {
   stem = word.strip_suffix(ending) else return []
   var found: List<Text> = [stem, "{stem}e", "{stem}le"]
@@ -43,7 +58,7 @@ pub fn stems(word: Str, ending: Str) -> List<Text> {
     if doubled(shorter) == stem { found.push(shorter) }
   }
 
-  found
+  found.filter(adjective => with_ending(adjective, ending) == word)
 }
 
 // Whether a word in lower case follows "an" and not "a".
