@@ -300,3 +300,9 @@ test "Charon asks what a singer is" with scenarios {
     expect printed.contains("What is \"singer\"") and printed.contains("(Pluto could end;")
   })
 }
+
+test "Charon doesn't use the poet's number as an adjective" with scenarios {
+  with_tool(() => {
+    expect not section(transcript(["I keep 8 moons", "I was 18 once"]), "CHARON").join(" ").has('8')
+  })
+}

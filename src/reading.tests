@@ -48,3 +48,7 @@ test "a line outside the grammar is picked up where it was lost" {
 test "any words at all can be followed" (any_tokens: List<Token>) {
   expect opening.follow(any_tokens).reading.parses[0].strain == 0
 }
+
+test "the numeral 1 doesn't take a plural" {
+  expect not fits(after("I am the ghost of 1"), "gentle absences")
+}
