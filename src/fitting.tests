@@ -64,3 +64,16 @@ test "Charon can't punctuate his way out of an unfinished sentence" {
   right = "{begun.text}{each(".", ", I wait", ". I wait")}"
   expect threads.after_rows([parsed("")], [parsed(right)]) is none
 }
+
+test "a numeral agrees with the noun that Charon gives it" (drawn: u16) {
+  count = each(0, 1, 2, 1000, Int(drawn))
+  before = Threads {}.after_pluto(parsed("I carry {count.with_commas()}")).across
+  for (right, is_plural) in [
+    ("moon", false),
+    ("old moon", false),
+    ("moons", true),
+    ("old moons", true),
+  ] {
+    expect is_whole(before.fit(parsed(right).tokens)?.reading) == (is_plural == (count != 1))
+  }
+}

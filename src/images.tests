@@ -27,3 +27,10 @@ test "a taught word is an image too" {
   expect gather([Line.parse("I am tholin", known)])[0]
     == Image { spelling: "tholin", sense: :noun(:mass), root: "tholin", echo: :repeated }
 }
+
+test "a number isn't an image, wherever it stands" (drawn: u16) {
+  number = each("{drawn}", Int(drawn).with_commas(), "{drawn}.5")
+  for pluto in ["I keep # moons", "I was #", "in #", "the # moons", "# years"] {
+    expect not gather([parsed(pluto.replace("#", number))]).any(found => found.spelling == number)
+  }
+}
