@@ -35,6 +35,7 @@ None.
   provided that he finds a phrase that finishes both. Pluto's sentence is left as it is.
 - A word's explanation lasts for the sitting, and applies to lines written or revised after it.
   A line is left out if its question is canceled or the input ends there.
+- Charon never echoes a numeral, such as "248".
 - Charon gives a whole sentence a capital, unless that would change the word, as it would "ılık".
 - Blank lines are skipped, and a run of spaces becomes one. A line with control characters, or that
   isn't UTF-8, is refused. A line that begins with a slash is always a command.

@@ -83,6 +83,10 @@ fn form_or(given: [Str], at: Int, regular: Str) -> Text { given.get(at) else reg
 pub fn is_built_in(word: Str) -> Bool { built_in.has(word) }
 pub fn entries_for(word: Str) -> List<Entry> { entries_by_spelling.get(word) else return [] }
 
+pub fn is_numeral(word: Str) -> Bool {
+  word.replace(",", "").to_float() is not none and word.bytes.any(byte => byte.is_digit())
+}
+
 pub type Lexicon { taught: Map<Text, List<Sense>> }
 
 pub fn Lexicon.new() -> Lexicon { Lexicon { taught: Map() } }
@@ -105,8 +109,10 @@ fn Lexicon.listed_senses(self, word: Str) -> List<Sense> {
 
 // Works out numerals, and words such as "moon's", "colder" and "coldly".
 fn Lexicon.derived_senses(self, word: Str) -> List<Sense> {
-  if word.replace(",", "").to_float() is not none and word.bytes.any(byte => byte.is_digit()) {
-    [:determiner(:whatever), :adjective, name_sense]
+  if word == "1" {
+    [:determiner(:one), :noun(:singular), name_sense]
+  } else if is_numeral(word) {
+    [:determiner(:many), :adjective, name_sense]
   } else if word.strip_suffix("'s") is some(owner) and not @listed_senses(owner).is_empty() {
     [:possessive]
   } else if @is_adjective_with(word, "er") or @is_adjective_with(word, "est") {

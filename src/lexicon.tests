@@ -18,7 +18,7 @@ test "words made from known ones need no question" {
   expect senses_of(each("colder", "loneliest")) == [:adjective]
   expect senses_of("gently").has(:adverb)
   expect senses_of("smallness") == [:noun(:mass)]
-  expect senses_of(each("248", "1,000")).has(:determiner(:whatever))
+  expect senses_of(each("248", "1,000")).has(:determiner(:many))
   expect senses_of(each("tholin", "tholin's", "infinity", "")).is_empty()
 }
 
