@@ -306,3 +306,11 @@ test "Charon doesn't use the poet's number as an adjective" with scenarios {
     expect not section(transcript(["I keep 8 moons", "I was 18 once"]), "CHARON").join(" ").has('8')
   })
 }
+
+test "the past of an irregular verb is read as a past" with scenarios {
+  with_tool(() => {
+    // The "t" answers Charon if he asks, and is otherwise a line that's left out.
+    printed = transcript(["she flung the stone", "t"])
+    expect not printed.contains("lost Pluto's sentence")
+  })
+}
