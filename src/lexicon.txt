@@ -48,6 +48,7 @@ mass: *starlight *gravity stardust cosmos vacuum science
 adjective: *weightless *vast *endless infinite solar lunar celestial high cosmic stellar starry
 adjective: alien
 intransitive: *rise/rose/risen *fall/fell/fallen soar hover collide
+intransitive: arise/arose/arisen
 intransitive transitive: hang/hung/hung
 transitive: *chart *outshine/outshone/outshone
 
@@ -71,17 +72,20 @@ transitive: embrace join release
 count: exile *road *map *bridge edge mile path journey border stranger traveler traveller train
 count: station city town street country village car bus ticket suitcase compass place inch corner
 count: side gap trail highway sidewalk footstep footprint visitor direction frontier airport park
-count: market outcast foreigner
+count: market outcast foreigner stride tread
 count mass: *distance
 mass: *exile north south east west
 adjective: *distant *lost *small *faraway far long wide near close remote outer tiny little narrow
 adjective: foreign separate straight outermost
 intransitive: *wander *drift travel walk run/ran/run return arrive roam hurry stray step depart
 intransitive: stumble crawl creep/crept/crept flee/fled/fled rush jump leap/leapt/leapt
+intransitive: stride/strode/stridden slink/slunk/slunk speed/sped/sped
 intransitive transitive: leave/left/left pass reach follow visit escape climb meet/met/met
 intransitive transitive: ride/rode/ridden drive/drove/driven
+intransitive transitive: tread/trod/trodden withdraw/withdrew/withdrawn shrink/shrank/shrunk
 transitive: *cross *find/found/found *measure lose/lost/lost seek/sought/sought chase discover
 transitive: approach divide separate guide
+transitive: overtake/overtook/overtaken outrun/outran/outrun/outrunning
 
 [stone]
 count: *crater *mountain *canyon *pebble hill valley cliff desert plain ridge crack surface core
@@ -96,6 +100,7 @@ intransitive: *crumble *settle collapse
 intransitive transitive: *break/broke/broken crack shatter split/split/split dig/dug/dug
 transitive: *carve *bury *weigh throw/threw/thrown build/built/built strike/struck/struck
 transitive: hit/hit/hit crush scrape
+transitive: fling/flung/flung sling/slung/slung hew/hewed/hewn rebuild/rebuilt/rebuilt
 
 [water]
 count: *tide *river *shore *harbor sea ocean wave lake island boat ship harbour anchor well stream
@@ -104,8 +109,8 @@ count: coast oar depth fountain
 count: rain water wind
 mass: *rain *water wind
 mass: *salt fog mist weather thunder foam air dew steam
-adjective: *deep *blue *tidal *shallow wet calm damp liquid salty stormy
-intransitive: *float *ebb flow swim/swam/swum rain snow sail drip ripple swell
+adjective: *deep *blue *tidal *shallow wet calm damp liquid salty stormy swollen
+intransitive: *float *ebb flow swim/swam/swum rain snow sail drip ripple swell swell/swelled/swollen
 intransitive transitive: *sink/sank/sunk *spill drown pour wash drink/drank/drunk fill drop
 intransitive transitive: blow/blew/blown dissolve flood boil stir row
 
@@ -118,11 +123,13 @@ mass: blood flesh hunger thirst sight sweat strength
 adjective: *tender *bruised *open naked thin soft hungry weak strong alive sick weary sore frail raw
 intransitive: *tremble *ache *breathe kneel/knelt/knelt smile bleed/bled/bled stand/stood/stood
 intransitive: sit/sat/sat look stare gaze blink nod blush shudder
+intransitive: cling/clung/clung
 intransitive transitive: *touch kiss heal beat/beat/beaten shake/shook/shaken eat/ate/eaten
 intransitive transitive: bend/bent/bent hurt/hurt/hurt watch smell wave
+intransitive transitive: sting/stung/stung spit/spat/spat
 transitive: *hold/held/held *carry *cradle wear/wore/worn swallow taste lift press wrap breathe
 transitive: catch/caught/caught bear/bore/borne raise grip clutch brush stroke bruise wound
-transitive: bite/bit/bitten
+transitive: bite/bit/bitten wring/wrung/wrung behold/beheld/beheld
 
 [home]
 count: *door *window *house *room *key *threshold bed table chair kitchen wall roof floor stair cup
@@ -135,9 +142,9 @@ count mass: home
 mass: *bread *sleep tea coffee milk wine sugar soup laundry wool silk breakfast dinner supper butter
 mass: rice cotton
 adjective: *empty *borrowed *familiar safe clean full tired asleep awake sleepless dirty cozy
-intransitive: *sleep/slept/slept *rest *knock live lie/lay/lain
+intransitive: *sleep/slept/slept *rest *knock live lie/lay/lain dwell/dwelt/dwelt
 intransitive transitive: *wake/woke/woken open close shut/shut/shut fold enter sweep/swept/swept
-intransitive transitive: cook bake knit sew/sewed/sewn pack weave/wove/woven
+intransitive transitive: cook bake knit sew/sewed/sewn pack weave/wove/woven awake/awoke/awoken
 transitive: *keep/kept/kept *mend *shelter unlock borrow
 
 [voice]
@@ -151,7 +158,7 @@ intransitive: *listen *hum talk laugh pray shout scream murmur reply argue vote
 intransitive transitive: *answer *whisper *sing/sang/sung *echo speak/spoke/spoken call ask count
 intransitive transitive: write/wrote/written read/read/read ring/rang/rung
 transitive: *name *repeat spell send/sent/sent erase rename demote confess explain describe define
-transitive: translate praise
+transitive: translate praise rewrite/rewrote/rewritten overhear/overheard/overheard
 
 [time]
 count: *clock *calendar *dream photograph picture end ending beginning past future birthday era
@@ -181,29 +188,30 @@ adjective: violent indifferent lonesome unloved unknown foolish wise
 intransitive: *grieve weep/wept/wept cry sigh die belong yearn care matter worry suffer
 intransitive transitive: *mourn *forgive/forgave/forgiven
 transitive: *miss *love *haunt trust fear hate abandon bless adore envy blame ignore deny deserve
-transitive: betray
+transitive: betray forsake/forsook/forsaken
 
 [garden]
 count: *seed *root *garden *orchard *moth *wing *field flower tree leaf/leaves rose branch forest
 count: petal thorn apple plum peach lemon orange weed meadow bird feather nest crow sparrow owl dog
 count: cat horse wolf/wolves fox bee whale fish/fish deer/deer animal egg oak pine willow birch lily
 count: violet vine blossom bud stem cherry pear berry grape fern butterfly spider snake mouse/mice
-count: rabbit bear swan gull heron dove harvest farm
+count: rabbit bear swan gull heron dove harvest farm stick sting
 count mass time: *summer spring autumn
 mass: *moss *honey *pollen grass fruit wood soil wheat ivy lavender
 adjective: *green *wild *sweet ripe fresh brown purple pink violet rotten tangled
 intransitive: *bloom *ripen wither blossom fly/flew/flown howl bark flutter rustle perch rot
 intransitive transitive: *gather *scatter grow/grew/grown unfold spread/spread/spread stretch
-transitive: *plant *tend pick feed/fed/fed cut/cut/cut
+transitive: *plant *tend pick feed/fed/fed cut/cut/cut sow/sowed/sown mow/mowed/mown
+transitive: strew/strewed/strewn outgrow/outgrew/outgrown overgrow/overgrew/overgrown
 
 # These words carry no image, so Charon doesn't echo them.
 []
 count: thing way part piece half/halves kind shape size point reason other self/selves mind man/men
 count: woman/women person/people girl boy thought idea game war hole top bottom middle fact sake
 count: rumor handful form pattern object rule law chance choice mistake sign view job price
-count: scientist human creature owner commoner
+count: scientist human creature owner commoner deal breed fling sling
 count mass: work matter habit speed
-mass: company harm heart nature power art money
+mass: company harm heart nature power art money spit stink
 adjective: good better best bad worse worst big great large huge short tall low first last next
 adjective: ninth only own same other whole different real right wrong sure certain enough alone
 adjective: simple perfect ordinary poor rich easy ready single sudden thick tight loose inner second
@@ -231,3 +239,16 @@ wanting: want need try learn long seem mean/meant/meant refuse promise use hope 
 wanting: begin/began/begun/beginning forget/forgot/forgotten/forgetting decide dare
 letting: let/let/let make/made/made watch hear/heard/heard see/saw/seen feel/felt/felt help
 continuing: keep/kept/kept stop start begin/began/begun/beginning
+
+# A taught verb's form goes by its ending, so every irregular verb belongs in this file.
+intransitive: spring/sprang/sprung stink/stank/stunk strive/strove/striven disagree lean/leant/leant
+intransitive: dream/dreamt/dreamt
+intransitive transitive: breed/bred/bred deal/dealt/dealt stick/stuck/stuck spoil
+intransitive transitive: unwind/unwound/unwound burn/burnt/burnt learn/learnt/learnt
+intransitive transitive: smell/smelt/smelt spill/spilt/spilt spoil/spoilt/spoilt
+transitive: befall/befell/befallen forbid/forbade/forbidden/forbidding foresee/foresaw/foreseen free
+transitive: foretell/foretold/foretold mislead/misled/misled overcome/overcame/overcome
+transitive: overthrow/overthrew/overthrown shear/sheared/shorn slay/slew/slain smite/smote/smitten
+transitive: spell/spelt/spelt string/strung/strung unbind/unbound/unbound undo/undid/undone
+transitive: undertake/undertook/undertaken uphold/upheld/upheld withhold/withheld/withheld
+transitive: withstand/withstood/withstood

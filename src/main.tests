@@ -309,8 +309,7 @@ test "Charon doesn't use the poet's number as an adjective" with scenarios {
 
 test "the past of an irregular verb is read as a past" with scenarios {
   with_tool(() => {
-    // The "t" answers Charon if he asks, and is otherwise a line that's left out.
-    printed = transcript(["she flung the stone", "t"])
-    expect not printed.contains("lost Pluto's sentence")
+    printed = transcript(["she flung the stone"])
+    expect printed.contains("(Pluto could end;") and not printed.contains("lost Pluto's sentence")
   })
 }
