@@ -78,3 +78,7 @@ test "after one leaning phrase from the book, or any two, Charon needs a clause"
 
   expect mistaken == []
 }
+
+test "Charon says \"a utopia\"" {
+  expect parsed("with only a").then(parsed("utopia")).text() == "with only a utopia"
+}
