@@ -89,6 +89,18 @@ test "stems undo an ending" {
 }
 
 test "a or an goes by sound" {
-  expect takes_an(each("orbit", "hour", "unlit", "uninvited"))
-  expect not takes_an(each("moon", "universe", "house", ""))
+  with_an = """
+    orbit hour unlit uninvited unimagined unidentified unignited unissued honest honor heir usher
+    urn urge uproar umbra ulterior utter udder ugly unending unused unopened unasked undone eon eye
+    ember onerous oneiric onion éclair élan île x x-ray 8 80 800 8,000 11 18 11,000 18.5 8th
+    """
+
+  with_a = """
+    moon universe house union unison unicorn unit useless usual usurper uranium urine utopia utensil
+    utility ubiquitous ukulele unanimous uvula ufo u-turn eulogy euphoria ewe ewer one once one-way
+    oneness ouija honey hollow year ñandu xylophone 1 7 12 110 180 1,100 248 2006
+    """
+
+  expect with_an.words().filter(word => not takes_an(word)) == []
+  expect with_a.words().filter(takes_an) == [] and not takes_an("")
 }
