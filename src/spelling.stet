@@ -1,4 +1,5 @@
 // English spelling rules: regular endings, and the choice between "a" and "an".
+import unicode
 
 fn is_vowel(letter: u8) -> Bool { letter is 'a' | 'e' | 'i' | 'o' | 'u' }
 
@@ -61,17 +62,22 @@ pub fn stems(word: Str, ending: Str) -> List<Text> {
   found.filter(adjective => with_ending(adjective, ending) == word)
 }
 
+// Beginnings that don't sound as they look. The first list overrules the second.
+const vowel_sounds = "hour honest hono heir unin unim unide unig uniss oner onei up x- 8"
+const consonant_sounds = "uni unanim u- eu ewe one once oui"
+
 // Whether a word in lower case follows "an" and not "a".
 pub fn takes_an(word: Str) -> Bool {
-  if ["hour", "honest", "hono", "heir", "unin", "unim"].any(start => word.starts_with(start)) {
-    return true
+  plain = unicode.nfd(word)  // This parts an accent from its letter.
+  if vowel_sounds.words().any(start => plain.starts_with(start)) { return true }
+  if consonant_sounds.words().any(start => plain.starts_with(start)) { return false }
+  match plain.bytes {
+    ['u', second, third, ..] if second != 'n' => not is_vowel(third)  // an urn, but a utopia
+    ['1', '1' | '8'] | ['x'] => true
+    ['1', '1' | '8', next, ..] => not next.is_digit()  // an 18,000, but a 180
+    [first, ..] => is_vowel(first)
+    [] => false
   }
-
-  if ["uni", "use", "usu", "uran", "eu", "one", "once"].any(start => word.starts_with(start)) {
-    return false
-  }
-
-  word.bytes.first() is some(letter) and is_vowel(letter)
 }
 
 test "regular endings" {
