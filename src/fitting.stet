@@ -82,6 +82,7 @@ pub spec fn article_after(before: Reading, tokens: [Token]) -> Article? {
 }
 
 pub spec fn suits(article: Article?, token: Token) -> Bool {
+  opaque
   match (article, token) {
     (some(:a), :word(word)) => not takes_an(word.spelling)
     (some(:an), :word(word)) => takes_an(word.spelling)
