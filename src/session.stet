@@ -169,6 +169,7 @@ fn Session.finish(edit self) {
   // The poem is printed with every line as the poet last saw it.
   claim every at, was in old @draft.pluto { @draft.pluto[at] == was }
   claim every at, was in old @draft.charon { @draft.charon[at] == was }
+  claim @draft.pluto == old @draft.pluto or @draft.pluto == old @draft.pluto + [line.silence]
   claim if @draft.row_count() > 0 {
     last talk.say(said) returned _ and said == layout.finished(@draft)
   }
