@@ -1,7 +1,17 @@
 # Notes
 
 ## Open questions
-None.
+1. Should the poem be printed after Ctrl-C or a crash? Today only `/done` and the end of the input
+   print it, and otherwise the poet has just what's on the screen.
+2. Should a question about a word give way to a command or a line of verse? Today it takes only an
+   answer or `/cancel`, so a pasted poem loses the lines after its first unknown word. Each gets
+   "Please answer", until a blank line accepts Charon's guess.
+3. Should a revision be refused if it no longer reads on from a locked line just above it? Today
+   it's accepted, and the poet is told that the rows don't join.
+4. How much more English should the grammar have? Today it loses "the two moons", takes the "'s" in
+   "the moon's gone" for a possessive, and lets Charon write "each darkest year".
+5. Should the question about a word offer "past tense"? Today a taught verb's form goes by its
+   ending, so an irregular past that isn't in the lexicon is taken for a present.
 
 ## Rules that always hold
 1. Reading across gives exactly my words and then Charon's, row by row.
@@ -17,7 +27,8 @@ None.
   to unlock.
 - If no phrase fits both readings, Charon is silent in that row.
 - A line of the poet's that's outside the grammar is kept as written. The program says where it lost
-  the thread, and picks the sentence up from that word.
+  the thread, and picks the sentence up from that word. The poet's full stop ends a sentence even if
+  it's unfinished, with no note.
 - If the poet's new line doesn't read on from Charon's, or leaves him no answer, he rewrites his
   line just above, unless it's locked, and says so. If the rows still don't join, the poet is told.
 - If a change loses Pluto's sentence or breaks a join in any other row, the poet is told once, with
@@ -38,4 +49,5 @@ None.
 - Charon never echoes a numeral, such as "248".
 - Charon gives a whole sentence a capital, unless that would change the word, as it would "ılık".
 - Blank lines are skipped, and a run of spaces becomes one. A line with control characters, or that
-  isn't UTF-8, is refused. A line that begins with a slash is always a command.
+  isn't UTF-8, is refused. A line that begins with a slash is a command, unless Charon is waiting
+  for an answer about a word.

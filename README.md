@@ -54,25 +54,30 @@ main clause that you began that way.
 - A change that Charon refuses leaves the poem as it was.
 - When you change a row by writing, revising or asking again, you're shown it. If Charon's words
   changed in any other, you're shown that too, and told that he rewrote it.
-- Finishing changes no line, and prints each voice alone and then the across reading, each row of
-  which is exactly Pluto's words and then Charon's.
+- Finishing changes no line, and adds none of yours. It prints each voice alone and then the across
+  reading, each row of which is exactly Pluto's words and then Charon's.
 
-These proofs don't say that a change is ever accepted, or that the program never crashes. They take
-the splitting of a line at its spaces, and the wording of a numbered row or a note, as given.
+These proofs go one command at a time. They don't say that a change is ever accepted, that nothing
+touches the poem between commands, or that the program never crashes. They take the splitting of a
+line at its spaces, and the wording of a numbered row or a note, as given.
 
 **Checked on every change,** and it's proved that no poem gets past either check:
-- Every line of Charon's fits the grammar, both down his column and across. It's proved that the
-  check passes a line only if a chain of the grammar's moves leads through all of its words, with
-  none of those that are kept for the poet, and with the right "a" or "an". That proof stops at the
-  moves themselves, at which words take "an", and at where your own words leave the sentence.
+- Every line of Charon's follows from the words before it, both down his column and across. It's
+  proved that the check passes a line only if a chain of the grammar's moves leads through all of
+  its words, with none of the moves that are kept for the poet, and with the right "a" or "an"
+  before each word. That proof stops at the moves themselves, at which words take "an", and at where
+  your own words leave the sentence.
 - His printed words, read afresh, are the words and punctuation that were fitted. If one is in the
   built-in lexicon, it was fitted in a sense that it has there.
 
-If his search ever proposed a line that failed one, the program would stop there.
+If his search ever proposed a line that failed one, the program would stop there, without printing
+the poem.
 
 **Only tested:**
 - That the grammar's moves are good English, how it follows your own words, and the rule about
   openings.
+- That your next line reads on from Charon's, including after his "a" or "an", or else that he
+  rewrites his line or tells you.
 - That Charon finds a line, echoes your images and closes the poem, and that he refuses a revision
   only for a locked line.
 - That he uses a word that you taught, or one such as "colder", in the sense that you did.
