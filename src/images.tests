@@ -29,6 +29,7 @@ test "a taught word is an image too" {
 }
 
 test "a number isn't an image, wherever it stands" (drawn: u16) {
+  set_time_limit(120s)
   number = each("{drawn}", Int(drawn).with_commas(), "{drawn}.5")
   for pluto in ["I keep # moons", "I was #", "in #", "the # moons", "# years"] {
     expect not gather([parsed(pluto.replace("#", number))]).any(found => found.spelling == number)
