@@ -313,3 +313,36 @@ test "the past of an irregular verb is read as a past" with scenarios {
     expect printed.contains("(Pluto could end;") and not printed.contains("lost Pluto's sentence")
   })
 }
+
+test "a question gives way to verse, and no pasted line is lost" with scenarios {
+  with_tool(() => {
+    pasted: List<Str> = ["I keep a heart", "the samovar sings", "I wait for you", "the snow falls"]
+    printed = transcript(pasted + ["/done"])
+    expect section(printed, "PLUTO").join("/") == pasted.join("/")
+    expect printed.contains("(\"samovar\" was taken for a noun)")
+  })
+}
+
+test "a question gives way to a command, or to the end of the input" with scenarios {
+  with_tool(() => {
+    locked = transcript(["the samovar sings", "/lock", "/again 1"])
+    expect locked.contains("[locked]") and locked.contains("Row 1 is locked.")
+    expect section(transcript(["the samovar sings"]), "PLUTO") == ["the samovar sings"]
+    expect transcript(["the samovar sings", "/cancel"]).ends_with("No poem this time.\n")
+  })
+}
+
+test "a question about a revision gives way" with scenarios {
+  with_tool(() => {
+    printed = transcript(["I wait", "/revise 1 the samovar sings", "the snow falls"])
+    expect section(printed, "PLUTO") == ["the samovar sings", "the snow falls"]
+  })
+}
+
+test "a question that /word asked gives way, and teaches nothing" with scenarios {
+  with_tool(() => {
+    printed = transcript(["/word samovar", "I wait", "the samovar sings", "/cancel"])
+    expect section(printed, "PLUTO") == ["I wait"] and printed.count("What is \"samovar\"") == 2
+    expect not printed.contains("Noted") and not printed.contains("was taken for")
+  })
+}
