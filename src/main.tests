@@ -346,3 +346,104 @@ test "a question that /word asked gives way, and teaches nothing" with scenarios
     expect not printed.contains("Noted") and not printed.contains("was taken for")
   })
 }
+
+// Each kind of thing that the poet can type, with any words in it that Charon would ask about.
+table Typed   | text: Str                    | strangers: List<Text> {
+  known       | "I wait"                     | []
+  one_word    | "the samovar sings"          | ["samovar"]
+  two_words   | "my tholin's tenuous tholin" | ["tholin", "tenuous"]
+  revision    | "/revise 1 I hold regolith"  | ["regolith"]
+  teach       | "/word samovar"              | ["samovar"]
+  answer      | "a name"                     | []
+  blank       | ""                           | []
+  cancel      | "/cancel"                    | []
+  show        | "/show"                      | []
+  unprintable | "ice\u{7}"                   | []
+  done        | "/done"                      | []
+}
+
+type Typing = List<Typed> where it.size <= 7
+
+// What a sitting should come to, going by README.md. `waiting` is what's being asked about.
+data Outcome {
+  pluto: List<Text> = [],
+  learned: List<Text> = [],
+  guessed: List<Text> = [],
+  waiting: Typed? = none,
+}
+
+fn Outcome.unknown_in(self, typed: Typed) -> List<Text> {
+  typed.strangers.filter(word => not @learned.has(word))
+}
+
+// Writes the line, unless it has to wait for an answer.
+fn Outcome.offer(edit self, typed: Typed) {
+  @waiting = if @unknown_in(typed).is_empty() { none } else { typed }
+  if @waiting is not none { return }
+  if typed is :revision { @pluto[0] = "I hold regolith" } else { @pluto.push(typed.text) }
+}
+
+fn Outcome.give_way(edit self) {
+  waiting = @waiting.take() else return
+  if waiting is :teach { return }
+  unknown = @unknown_in(waiting)
+  @guessed += unknown
+  @learned += unknown
+  @offer(waiting)
+}
+
+fn Outcome.hear(edit self, typed: Typed) {
+  match (@waiting, typed) {
+    (some(_), :cancel) => @waiting = none
+    (some(:teach), :answer | :blank) => {
+      @learned.push("samovar")
+      @waiting = none
+    }
+    (some(waiting), :answer | :blank) => {
+      @learned.push(@unknown_in(waiting)[0])
+      @offer(waiting)
+    }
+    else => {
+      @give_way()
+      match typed {
+        :known | :one_word | :two_words | :answer => @offer(typed)
+        :revision => if not @pluto.is_empty() { @offer(typed) }
+        :teach => @waiting = typed
+        :blank | :cancel | :show | :unprintable | :done => {}
+      }
+    }
+  }
+}
+
+fn expect_outcome(typing: [Typed], printed: Str) {
+  var expected = Outcome {}
+  for typed in typing[..typing.find(:done) else typing.size] { expected.hear(typed) }
+  expected.give_way()
+
+  notes = printed.lines().filter(text => text.contains("was taken for"))
+  expect notes.map(note => "{note.split('"').list()[1]}") == expected.guessed
+  if expected.pluto.is_empty() {
+    expect printed.ends_with("No poem this time.\n")
+  } else {
+    expect section(printed, "PLUTO") == expected.pluto
+  }
+}
+
+test "every line of verse reaches Pluto's column, once and in order" (typing: Typing)
+    with scenarios {
+  set_time_limit(120s)
+  with_tool(() => expect_outcome(typing, transcript(typing.map(typed => typed.text))))
+}
+
+test "whatever follows a question, the poem is as if Enter had come first" with scenarios {
+  next = each(Typed.all.filter(typed => typed is not :answer | :blank | :cancel))
+  with_tool(() => {
+    line = Typed.two_words.text
+    printed = transcript([line, next.text])
+    expect_outcome([:two_words, next], printed)
+    expect printed.contains("\"tholin\" was taken for a noun")
+      and printed.contains("\"tenuous\" was taken for an adjective")
+    expect printed.cut_text("\n  1  ").1
+      == transcript([line, "", "", next.text]).cut_text("\n  1  ").1
+  })
+}
