@@ -3,15 +3,8 @@
 ## Open questions
 1. Should the poem be printed after Ctrl-C or a crash? Today only `/done` and the end of the input
    print it, and otherwise the poet has just what's on the screen.
-2. Should a question about a word give way to a command or a line of verse? Today it takes only an
-   answer or `/cancel`, so a pasted poem loses the lines after its first unknown word. Each gets
-   "Please answer", until a blank line accepts Charon's guess.
-3. Should a revision be refused if it no longer reads on from a locked line just above it? Today
-   it's accepted, and the poet is told that the rows don't join.
-4. How much more English should the grammar have? Today it loses "the two moons", takes the "'s" in
+2. How much more English should the grammar have? Today it loses "the two moons", takes the "'s" in
    "the moon's gone" for a possessive, and lets Charon write "each darkest year".
-5. Should the question about a word offer "past tense"? Today a taught verb's form goes by its
-   ending, so an irregular past that isn't in the lexicon is taken for a present.
 
 ## Rules that always hold
 1. Reading across gives exactly my words and then Charon's, row by row.
@@ -21,6 +14,8 @@
 5. A change that's refused leaves my poem as it was.
 6. Charon never counts an opening of his as a whole sentence.
 7. No line of Charon's changes without my being shown it.
+8. Every line of verse that I type reaches Pluto's column, once and in order, unless I cancel it or
+   I'm told that it's refused.
 
 ## Other rules
 - A revision that would leave a locked line ungrammatical is refused, and the message names the row
@@ -44,10 +39,11 @@
   only to keep the readings grammatical, or to make way for that answer.
 - If Charon's sentence or the shared one is unfinished at the end, he adds one row of his own,
   provided that he finds a phrase that finishes both. Pluto's sentence is left as it is.
-- A word's explanation lasts for the sitting, and applies to lines written or revised after it.
-  A line is left out if its question is canceled or the input ends there.
+- A revision that doesn't read on from a locked line above is accepted, with a note.
+- A word's explanation, or Charon's guess at it, lasts for the sitting, and applies to lines written
+  or revised after it.
 - Charon never echoes a numeral, such as "248".
 - Charon gives a whole sentence a capital, unless that would change the word, as it would "ılık".
 - Blank lines are skipped, and a run of spaces becomes one. A line with control characters, or that
-  isn't UTF-8, is refused. A line that begins with a slash is a command, unless Charon is waiting
-  for an answer about a word.
+  isn't UTF-8, is refused, and a question gives way to it as to any other. A line that begins with a
+  slash is a command.

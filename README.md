@@ -33,6 +33,17 @@ Charon doesn't know, he asks what kind it is, and one letter answers him.
 
 Nothing is saved, so copy what you want to keep. Without `--seed`, his answers differ on each run.
 
+## Questions about words
+Enter accepts Charon's guess, and `/cancel` leaves the line out. If you type anything else that
+isn't an answer, or the input ends, the question gives way, so you can paste a whole poem. He takes
+his guess for each unknown word of the waiting line, tells you what it was, and writes the line.
+Then he carries out what you typed. A question that `/word` asked gives way too, but teaches nothing.
+
+There are two limits:
+- A line that's a valid answer, such as "a name", is always an answer, even if you meant it as verse.
+- A taught verb's form goes by its ending, so an irregular past that he doesn't know is taken for a
+  present.
+
 ## Openings and main clauses
 A sentence may open with a phrase or a clause that can't stand alone, such as "while I count your
 distances". None of Charon's words in that opening counts as part of the main clause, down his

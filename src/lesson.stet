@@ -1,5 +1,6 @@
 // The quick question about an unknown word, and what its answer teaches.
 import unicode
+import ./spelling { takes_an }
 import ./words { Form, Sense, name_sense }
 
 table Kind    | letter: Str | hint: Str {
@@ -23,7 +24,7 @@ pub fn question(word: Str) -> List<Text> {
 // Returns the senses that an answer gives the word, or none if it isn't an answer. It may name
 // several kinds, each by its letter or in full.
 pub fn learn(word: Str, answer: Str) -> List<Sense>? {
-  if answer.is_blank() { return senses(word, guess(word)) }
+  if answer.is_blank() { return guessed_senses(word) }
   var learned = List<Sense>()
   for choice in answer.lower_ascii().words() {
     kind = try Kind.all.first_where(kind => choice == kind.letter or choice == kind.name)
@@ -31,6 +32,13 @@ pub fn learn(word: Str, answer: Str) -> List<Sense>? {
   }
 
   learned
+}
+
+pub fn guessed_senses(word: Str) -> List<Sense> { senses(word, guess(word)) }
+
+pub fn describe_guess(word: Str) -> Text {
+  kind = guess(word).name
+  "\"{word}\" was taken for {if takes_an(kind) { "an" } else { "a" }} {kind}"
 }
 
 fn guess(word: Str) -> Kind {

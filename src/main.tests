@@ -59,17 +59,17 @@ test "an explanation applies to a line once it's revised" with scenarios {
 
 test "an unknown word is asked about once" with scenarios {
   with_tool(() => {
-    printed = transcript(["I am Tholin's tholin", "what?", "s", "under the tholin"])
-    expect printed.count("What is \"tholin\"") == 1 and printed.count("Please answer") == 1
+    printed = transcript(["I am Tholin's tholin", "s", "under the tholin"])
+    expect printed.count("What is \"tholin\"") == 1 and not printed.contains("was taken for")
     expect section(printed, "PLUTO") == ["I am Tholin's tholin", "under the tholin"]
   })
 }
 
-test "a line is left out if its question isn't answered" with scenarios {
+test "a line is left out only if its question is canceled" with scenarios {
   with_tool(() => {
     printed = transcript(["I am tholin", "/cancel", "I am ice", "and regolith"])
-    expect printed.count("That line was left out.") == 2
-    expect section(printed, "PLUTO") == ["I am ice"]
+    expect printed.count("That line was left out.") == 1
+    expect section(printed, "PLUTO") == ["I am ice", "and regolith"]
   })
 }
 

@@ -10,9 +10,9 @@ import ./lexicon { Lexicon }
 import ./line { Line }
 import ./poem { Poem }
 import ./report
-import ./talk
+import ./talk { Listener }
 
-type Session { input: io.Reader, rng: Rng, known: Lexicon, draft: Poem }
+type Session { poet: Listener, rng: Rng, known: Lexicon, draft: Poem }
 
 const welcome: List<Text> = [
   "You are Pluto. Write a short line, and Charon will answer beside it.",
@@ -22,27 +22,37 @@ const welcome: List<Text> = [
 pub fn run(take input: io.Reader, seed: u64) {
   claim Session.finish.calls.size == 1
 
-  var session = Session { input, rng: random.new(seed), known: Lexicon.new(), draft: Poem.new() }
-  talk.say(welcome)
-  session.converse() catch failure {
-    session.finish()  // The poem is kept nowhere else, so it's printed even if the input breaks.
-    fail failure
+  var session = Session {
+    poet: Listener.new(input),
+    rng: random.new(seed),
+    known: Lexicon.new(),
+    draft: Poem.new(),
   }
 
+  talk.say(welcome)
+  session.converse()
   session.finish()
+  if session.poet.failure is some(failure) { fail failure }
 }
 
 fn Session.converse(edit self) {
   // What's obeyed is what the poet has just typed.
   claim before Session.obey(session, asked) {
-    last talk.listen returned some(typed)
+    last Listener.listen returned :line(typed)
       and last command.parse(text, row_count) returned parsed
       and text == typed
       and row_count == session.draft.row_count()
       and parsed == asked
   }
 
-  while talk.listen(edit @input) is some(text) {
+  loop {
+    heard = @poet.listen()
+    if heard is :end { return }
+    :line(text) = heard else {
+      Console.print("That line has characters that can't be printed. Please type it again.")
+      continue
+    }
+
     if text.is_empty() { continue }
     asked = command.parse(text, @draft.row_count()) catch mistake {
       Console.print(mistake.message)
@@ -120,7 +130,7 @@ fn Session.answer_again(edit self, row: Size) {
 
 fn Session.teach(edit self, text: Str) {
   [word] = Line.parse(text, @known).spellings() else return Console.print("Give one word.")
-  if @ask_about(word) {
+  if @ask_about(word) is :answered {
     Console.print("Noted, for the lines that you write or revise from now on.")
   }
 }
@@ -130,31 +140,55 @@ fn Session.show(self) {
   talk.say(layout.numbered(@draft, @draft.rows()) + [report.status(@draft)])
 }
 
-// Asks about each unknown word. Returns none if the poet doesn't answer.
+// Asks about each unknown word, until a question gives way, and then guesses at the rest. Returns
+// none if the poet cancels.
 fn Session.understand(edit self, text: Str) -> Line? {
   claim @draft == old @draft
-  claim if succeeds and result is some(left) { left.words == unicode.words(text) }
+  claim if result is some(left) { left.words == unicode.words(text) }
 
-  for word in Line.parse(text, @known).spellings() {
-    if @known.senses(word).is_empty() and not @ask_about(word.trim_suffix("'s")) { return none }
+  // A line is left out only if the poet says so.
+  claim if result is none { last Listener.listen returned :line("/cancel") }
+
+  var is_guessing = false
+  for spelling in Line.parse(text, @known).spellings() {
+    if not @known.senses(spelling).is_empty() { continue }
+    word = spelling.trim_suffix("'s")
+    if not is_guessing {
+      match @ask_about(word) {
+        :answered => continue
+        :canceled => return none
+        :gave_way => is_guessing = true
+      }
+    }
+
+    @known.teach(word, lesson.guessed_senses(word))
+    Console.print(report.note(lesson.describe_guess(word)))
   }
 
   Line.parse(text, @known)
 }
 
-// Returns whether the poet answered.
-fn Session.ask_about(edit self, word: Str) -> Bool {
-  talk.say(lesson.question(word))
-  while talk.listen(edit @input) is some(answer) and answer != "/cancel" {
-    if lesson.learn(word, answer) is some(senses) {
-      @known.teach(word, senses)
-      return true
-    }
+type Reply = answered | canceled | gave_way
 
-    Console.print("Please answer with one of those letters, or /cancel.")
+fn Session.ask_about(edit self, word: Str) -> Reply {
+  // A question swallows nothing but its answer or "/cancel".
+  claim Listener.listen.calls.size == 1
+  claim last Listener.listen returned heard and match result {
+    :answered => heard is :line(answer) and lesson.learn(word, answer) is not none
+    :canceled => heard == :line("/cancel")
+    :gave_way => @poet.held == heard
   }
 
-  false
+  talk.say(lesson.question(word))
+  heard = @poet.listen()
+  if heard is :line("/cancel") { return :canceled }
+  if heard is :line(answer) and lesson.learn(word, answer) is some(senses) {
+    @known.teach(word, senses)
+    return :answered
+  }
+
+  @poet.put_back(heard)
+  :gave_way
 }
 
 fn explain(refusal: duet.Refusal) -> Text {

@@ -2,13 +2,38 @@
 import io
 import unicode
 
-// Returns the next line that can be shown safely, or none when the input has ended.
-pub fn listen(edit input: io.Reader) -> Text? {
-  loop {
-    bytes = try input.read_line()
-    if bytes.utf8() is some(text) and is_printable(text) { return unicode.trim(text) }
-    Console.print("That line has characters that can't be printed. Please type it again.")
+// A `line` can be shown safely.
+pub type Heard = line(Text) | unprintable | end
+
+// Input that breaks is heard as its end, so that the poem is still printed. `failure` says why.
+pub type Listener {
+  input: io.Reader,
+  pub readonly held: Heard? = none,
+  pub readonly failure: io.Error? = none,
+}
+
+pub fn Listener.new(take input: io.Reader) -> Listener { Listener { input } }
+
+pub fn Listener.listen(edit self) -> Heard {
+  // What was put back is heard next, and just once.
+  claim if old @held is some(heard) { result == heard }
+  claim @held is none
+
+  if @held.take() is some(heard) { return heard }
+  read = @input.read_line() catch failure {
+    @failure = failure
+    none
   }
+
+  bytes = read else return :end
+  if bytes.utf8() is some(text) and is_printable(text) { return :line(unicode.trim(text)) }
+  :unprintable
+}
+
+pub fn Listener.put_back(edit self, take heard: Heard) {
+  proved require @held is none
+
+  @held = heard
 }
 
 fn is_printable(text: Str) -> Bool {
