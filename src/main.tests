@@ -1,5 +1,5 @@
 // These tests run the real main on a simulated machine.
-import server/scenarios { run_command }
+import server/scenarios { becomes_true, run_command, start_command }
 
 fn with_tool(scene: fn()) { scenarios.run(main, autostart: false, scene) }
 
@@ -445,5 +445,25 @@ test "whatever follows a question, the poem is as if Enter had come first" with 
       and printed.contains("\"tenuous\" was taken for an adjective")
     expect printed.cut_text("\n  1  ").1
       == transcript([line, "", "", next.text]).cut_text("\n  1  ").1
+  })
+}
+
+// Types these lines, presses Ctrl-C once this much has been printed, and returns all that's
+// printed.
+fn interrupted(typed: [Str], awaited: Str) -> Text {
+  sitting = start_command("--seed 1")
+  for text in typed { sitting.type_text("{text}\n") }
+  expect becomes_true(5s, () => sitting.stdout().contains(awaited))
+  sitting.signal(:int)
+  expect sitting.wait_for_exit(5s) == 0 and sitting.stderr() == ""
+  sitting.stdout()
+}
+
+test "Ctrl-C finishes the poem as /done does" with scenarios {
+  with_tool(() => {
+    expect interrupted(["I keep a heart"], "(Pluto") == transcript(["I keep a heart", "/done"])
+    asked = interrupted(["I keep a heart", "the samovar sings"], "What is")
+    expect section(asked, "PLUTO") == ["I keep a heart", "the samovar sings"]
+    expect interrupted([], "/help").ends_with("No poem this time.\n")
   })
 }
