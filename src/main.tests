@@ -467,3 +467,24 @@ test "Ctrl-C finishes the poem as /done does" with scenarios {
     expect interrupted([], "/help").ends_with("No poem this time.\n")
   })
 }
+
+// The poet may press Ctrl-C before Charon has read all that they typed.
+test "Ctrl-C, /done and the end of the input finish any sitting alike" (typing: Typing)
+    with scenarios {
+  set_time_limit(120s)
+  with_tool(() => {
+    typed = typing.filter(next => next is not :done)
+    lines = typed.map(next => next.text)
+    printed = transcript(lines + ["/done"])
+    expect_outcome(typed, printed)
+    expect transcript(lines + [""]) == printed
+
+    seen = each(0, lines.size / 2, lines.size)
+    sitting = start_command("--seed 1")
+    for text in lines[..seen] { sitting.type_text("{text}\n") }
+    scenarios.wait(1s)
+    for text in lines[seen..] { sitting.type_text("{text}\n") }
+    sitting.signal(:int)
+    expect sitting.wait_for_exit(5s) == 0 and sitting.stdout() == printed
+  })
+}
