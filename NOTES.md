@@ -1,9 +1,7 @@
 # Notes
 
 ## Open questions
-1. Should the poem be printed after Ctrl-C or a crash? Today only `/done` and the end of the input
-   print it, and otherwise the poet has just what's on the screen.
-2. How much more English should the grammar have? Today it loses "the two moons", takes the "'s" in
+1. How much more English should the grammar have? Today it loses "the two moons", takes the "'s" in
    "the moon's gone" for a possessive, and lets Charon write "each darkest year".
 
 ## Rules that always hold
@@ -16,6 +14,8 @@
 7. No line of Charon's changes without my being shown it.
 8. Every line of verse that I type reaches Pluto's column, once and in order, unless I cancel it or
    I'm told that it's refused.
+9. `/done`, the end of the input and one Ctrl-C each print the poem all three ways, with every line
+   that I last saw unchanged.
 
 ## Other rules
 - A revision that would leave a locked line ungrammatical is refused, and the message names the row
@@ -42,6 +42,8 @@
 - A revision that doesn't read on from a locked line above is accepted, with a note.
 - A word's explanation, or Charon's guess at it, lasts for the sitting, and applies to lines written
   or revised after it.
+- After one Ctrl-C the exit code is 0, as it is after `/done`. A line that hasn't been entered yet
+  is dropped.
 - Charon never echoes a numeral, such as "248".
 - Charon gives a whole sentence a capital, unless that would change the word, as it would "ılık".
 - Blank lines are skipped, and a run of spaces becomes one. A line with control characters, or that

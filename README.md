@@ -29,7 +29,10 @@ Charon doesn't know, he asks what kind it is, and one letter answers him.
 | `/lock [ROW]`, `/unlock [ROW]` | keep Charon's line whatever else changes, or let it go |
 | `/word WORD` | tell him another way to read a word |
 | `/show`, `/help` | see the poem so far, or these commands |
-| `/done`, or Ctrl-D | finish |
+| `/done`, Ctrl-D or Ctrl-C | finish |
+
+After Ctrl-C, Charon first answers any lines that you've already entered. A second Ctrl-C stops the
+program at once without printing the poem, and a crash doesn't print it either.
 
 Nothing is saved, so copy what you want to keep. Without `--seed`, his answers differ on each run.
 

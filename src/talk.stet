@@ -1,13 +1,16 @@
 // Reads what the poet types, a line at a time.
 import io
+import tasks
 import unicode
 
 // A `line` can be shown safely.
 pub type Heard = line(Text) | unprintable | end
 
-// Input that breaks is heard as its end, so that the poem is still printed. `failure` says why.
+// Ctrl-C cancels the task, and is heard as the end of the input. So is input that breaks, so that
+// the poem is still printed, and then `failure` says why.
 pub type Listener {
   input: io.Reader,
+  is_interrupted: Bool = false,
   pub readonly held: Heard? = none,
   pub readonly failure: io.Error? = none,
 }
@@ -20,14 +23,34 @@ pub fn Listener.listen(edit self) -> Heard {
   claim @held is none
 
   if @held.take() is some(heard) { return heard }
-  read = @input.read_line() catch failure {
-    @failure = failure
-    none
-  }
-
-  bytes = read else return :end
+  bytes = @next_line() else return :end
   if bytes.utf8() is some(text) and is_printable(text) { return :line(unicode.trim(text)) }
   :unprintable
+}
+
+fn Listener.next_line(edit self) -> List<u8>? {
+  loop {
+    bytes = @input.read_line() catch failure {
+      if failure.reason is not :canceled { @failure = failure }
+      if failure.reason is not :canceled or @is_interrupted { return none }
+
+      // The lines that came before Ctrl-C still belong in the poem.
+      @is_interrupted = true
+      tasks.uncanceled(100ms, () => @read_ahead())
+      continue
+    }
+
+    // At Ctrl-C a terminal drops what's unread, so a paste is taken in before Charon answers it.
+    tasks.limit_waits(2ms, () => @read_ahead())
+    return bytes
+  }
+}
+
+const read_ahead_bytes = 64 * 1024  // as much as a pipe holds
+
+// This usually runs out of time. After any other failure, the next read fails in the same way.
+fn Listener.read_ahead(edit self) {
+  _ = @input.fill(read_ahead_bytes) catch _ {}
 }
 
 pub fn Listener.put_back(edit self, take heard: Heard) {
