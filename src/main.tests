@@ -488,3 +488,13 @@ test "Ctrl-C, /done and the end of the input finish any sitting alike" (typing: 
     expect sitting.wait_for_exit(5s) == 0 and sitting.stdout() == printed
   })
 }
+
+test "the poet's comma closes their opening" with scenarios {
+  (opening, seed) = (each("when I close my eyes,", "if you call my name,"), each(1, 4))
+  with_tool(() => {
+    printed = run_command("--seed {seed}", input: "{opening}\nI see the sea").stdout
+    statuses = printed.lines().filter(text => text.contains("(Pluto "))
+    expect statuses[0].contains("Pluto needs a clause") and statuses[1].contains("Pluto could end")
+    expect not printed.contains("lost Pluto's sentence")
+  })
+}
