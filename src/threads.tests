@@ -189,3 +189,83 @@ test "Pluto's subject waits for his verb, whatever Charon puts between them" (op
   passage = between.next_row().follow(parsed("follows me").tokens)
   expect passage.lost_at is none and passage.reading.can_end()
 }
+
+// Whole openings of the poet's. In each, the last words could also begin a main clause, or be one.
+table Ambiguous | text: Str {
+  object        | "when I close my eyes"
+  two_objects   | "if I give you my heart"
+  quality       | "when I grow cold"
+  bare_verb     | "while I watch the stars fall"
+  relative      | "when I read the letters you wrote"
+  gap           | "in the house I built"
+  compound      | "under the winter stars"
+  aside         | "when I close my eyes at night"
+  joined        | "when I turn and you call my name"
+  time          | "all night"
+  participle    | "burning leaves"
+}
+
+// Whether every way to read the sentence has its main clause still to come, and the likeliest has
+// nothing else.
+fn is_closed(thread: Reading) -> Bool {
+  thread.likeliest().needs == [:clause]
+    and thread.parses.all(move => move.parse.needs.first() is some(:clause))
+}
+
+test "the poet's comma closes any whole opening, wherever the rows break it" {
+  above = each("", "I shiver.", "in the dark,", "oh,", "but", "I shiver, but")
+  words = "{each(Ambiguous.all).text},".words().list()
+  cut = each(0..words.size)
+  rows = ["{above} {words[..cut].join(" ")} |", "{words[cut..].join(" ")} |"]
+  closed = after(rows.map(row => row[..])) else panic("silence fits")
+  expect is_closed(closed.pluto) and is_closed(closed.across)
+
+  // What follows is the main clause, and the next comma doesn't take it into the opening.
+  for clause in ["I see the sea", "I sing,", "the stars fall,", "the moon, in the dark, shines"] {
+    passage = closed.pluto.next_row().follow(parsed(clause).tokens)
+    expect passage.lost_at is none and passage.reading.can_end()
+  }
+}
+
+test "Charon can't give a verb to the last words of an opening that the poet closed" {
+  above = each("|", "I shiver | beside you", "I shiver | and I wait", "I shiver, | in the dark")
+  row = "{each(Ambiguous.all).text}, | {each("", "among the tender faces")}"
+  closed = after([above, row[..]]) else panic("the aside fits")
+  for verb in ["shines", "are ice", "is ice"] {
+    expect closed.across.next_row().fit(parsed(verb).tokens) is none
+  }
+}
+
+test "the poet's comma closes an opening that has Charon's aside in it" {
+  expect status(["when I close my eyes | among the tender faces", "at night, |"])
+    == "Pluto needs a clause; Charon needs a clause; across needs a clause"
+}
+
+test "a comma leaves alone a main clause that began before any opening, or after a whole one" {
+  (rows, need) = each<(List<Str>, Str)>(
+    (["when the snow falls I wait, |"], "could end"),
+    (["in the dark the moons turn, |"], "could end"),
+    (["I am cold and bright, |"], "could end"),
+    (["I wait |", "in the dark, |"], "could end"),
+    (["when the snow falls I wait |", "in the dark, |"], "could end"),
+    (["when I watch, the stars fall, |"], "could end"),
+    (["when I close my eyes, | among the tender faces", "I sing, |"], "could end"),
+    (["when the snow falls | in the dark", "I sing, |"], "could end"),
+    (["the moon |", "in the dark, |"], "needs a verb"),
+    (["under the ice |", "the river, |"], "needs a verb"),
+  )
+  expect status(rows).starts_with("Pluto {need};") and status(rows).ends_with("across {need}")
+}
+
+test "the poet's comma doesn't undo a main clause of Charon's" {
+  expect status(["while I watch | the moons drift", "at night, |"]).ends_with("across could end")
+}
+
+test "a comma between adjectives doesn't cut them off from their noun" {
+  passage = opening.follow(parsed("when I hold the cold, white stone, I wait").tokens)
+  expect passage.lost_at is none and passage.reading.can_end()
+}
+
+test "without a comma, the last words of the poet's opening may be a subject" {
+  expect status(["when I close my eyes |"]).starts_with("Pluto needs a verb")
+}
