@@ -1,7 +1,11 @@
 # Notes
 
 ## Open questions
-1. How much more English should the grammar have? Today it loses "the two moons", takes the "'s" in
+1. Should "in the dark I sing," be an opening? It is today, since it can be read as "in the dark
+   that I sing", and the grammar can't tell it from "in the song I sing,".
+2. Should a comma make an opening of words that also carry on the sentence before them? Today it
+   doesn't, so after "I wait / when I close my eyes," Pluto could end, though a main clause may follow.
+3. How much more English should the grammar have? Today it loses "the two moons", takes the "'s" in
    "the moon's gone" for a possessive, and lets Charon write "each darkest year".
 
 ## Rules that always hold
@@ -30,6 +34,12 @@
   the row's number. A trouble in the changed row itself is repeated each time.
 - Words of Charon's that read as easily as an opening as they do as a subject, such as "all night",
   are an opening once his line ends. So is the noun that he gives to Pluto's "while I count your".
+- A colon, a dash, an ellipsis or a parenthesis of the poet's closes an opening as a comma does. The
+  end of a row doesn't.
+- A comma doesn't make an opening out of a list, so "my love" in "when I close my eyes, my love," is
+  most likely a subject. Nor does it undo a finished sentence for a far-fetched opening.
+- If Charon's line would turn the rest of the poet's opening into a subject across, as in "when I
+  close | in the dark / my eyes,", the rows don't join.
 - An image of Charon's with no verb can stand alone, but can't be the main clause after an opening.
 - During an opening, the status for Charon and across is "needs a clause", even in mid-phrase.
   Pluto's names the nearest need, such as a noun.

@@ -55,9 +55,15 @@ after a comma. Until it comes, you're told that the reading "needs a clause".
 
 The rule's limit is that it goes by where words stand, and not by what they mean. Whatever can be
 read as a main clause from the start of his line, or from a comma, counts as one. So "while I count
-/ your distances shine" is a whole sentence, and so is "all night will hold us". The rule also binds
-only Charon. Your own lines need no comma, as in "when the snow falls I wait", and he may carry on a
-main clause that you began that way.
+/ your distances shine" is a whole sentence, and so is "all night will hold us". Your own lines
+need no comma, as in "when the snow falls I wait", and he may carry on a main clause that you began
+that way. Without a comma he has to guess, and may take the last words of "when I close my eyes" for
+a subject.
+
+Your comma settles it. If your words up to it can be read as a whole opening, they are one, down your
+column and across, and the main clause is still to come. This too goes by where words stand, so "in
+the dark I sing," is an opening, just as "in the song I sing," is. Write "in the dark, I sing," if
+you mean a sentence.
 
 ## What's proved, checked and tested
 **Proved,** of reading each command and carrying it out:

@@ -197,3 +197,14 @@ test "Charon's line leads into the poet's next, or he rewrites it, or it's known
       .ends_with(if Handover.a.takes.has(thing) { " an" } else { " a" })
   }
 }
+
+test "Charon rewrites a line that would keep the poet's comma from closing their opening" {
+  var rng = random.new(each(1..4))
+  (begun, rest) = each(("when I close", "my eyes,"), ("if you call", "my name,"))
+  var draft = poem_of(["{begun} | in the dark"])
+  expect not reads_on(draft.threads_after(1), parsed(rest))
+  write(edit draft, 1, parsed(rest), edit rng)
+  across = draft.threads_after(1).after_pluto(draft.pluto[1]).across
+  expect across.likeliest().needs.last() is not some(:verb(_))
+  expect reads_across(draft, 1) and not draft.charon[0].is_silent()
+}

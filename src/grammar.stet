@@ -40,7 +40,9 @@ pub type Last = stop | nothing | noun(Person) | pronoun(Person) | predicate | ad
 // `is_opening` is set until the sentence's main clause begins, as it is after "when I turn".
 pub data Parse { needs: List<Need>, last: Last, verb: Need? = none, is_opening: Bool = false }
 
-pub data Move { parse: Parse, strain: Int }
+// In a reading, `age` counts the poet's words since the parse began its opening or its main clause.
+// It's none where a comma of the poet's can neither overrule the parse nor favor it.
+pub data Move { parse: Parse, strain: Int, age: Int? = none }
 
 pub const start = Parse { needs: [], last: :stop }
 
@@ -74,6 +76,8 @@ pub fn Parse.is_like(self, other: Parse) -> Bool {
 pub fn Parse.can_pause(self) -> Bool {
   @last != :nothing and @needs.last() is none | some(:clause | :pause)
 }
+
+pub fn Parse.lacks_clause(self) -> Bool { @needs.first() is some(:clause) }
 
 // Whether a phrase or a clause has just ended, with the clause that it leans on still to come.
 pub fn Parse.awaits_clause(self) -> Bool { @last != :nothing and @needs.last() is some(:clause) }
@@ -125,7 +129,7 @@ fn Parse.apply(self, effect: Effect, kept: [Need]) -> Move? {
     Parse { needs: kept + effect.needs, last: effect.last, verb }
   }
 
-  parse.is_opening = (@is_opening or @last is :stop) and parse.needs.first() is some(:clause)
+  parse.is_opening = (@is_opening or @last is :stop) and parse.lacks_clause()
   if parse.needs.size <= max_needs { Move { parse, strain: effect.strain } } else { none }
 }
 

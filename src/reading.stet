@@ -60,6 +60,7 @@ pub fn Reading.fit(self, tokens: [Token]) -> Passage? {
 pub fn Reading.follow(take self, tokens: [Token]) -> Passage {
   var passage = Passage { reading: self }
   for token in tokens {
+    if token is :pause { passage.reading.close_opening() }
     var moves = passage.reading.moves(token, is_strict: false)
     if moves.is_empty() {
       moves = resume_at(token)
@@ -91,6 +92,11 @@ pub fn Reading.next_row(self) -> Reading {
 pub fn Reading.likeliest(self) -> read Parse { @parses[0].parse }
 pub fn Reading.can_end(self) -> Bool { @likeliest().is_finished() }
 
+// Whether the main clause most likely began in this many of the poet's latest words.
+pub fn Reading.began_clause_within(self, word_count: Size) -> Bool {
+  not @likeliest().lacks_clause() and @parses[0].age is some(age) and age <= word_count
+}
+
 // Decides whether the sentence is still in its opening, so that later words can't make a subject of
 // "all night". This happens at both ends of a line of Charon's, and at his punctuation.
 fn Reading.settle_opening(edit self) {
@@ -111,6 +117,55 @@ fn Reading.settle_opening(edit self) {
       if move.parse.is_opening { move.strain = max(move.strain, 1) }
     }
   }
+}
+
+// At the poet's comma, a whole opening overrules any main clause that began inside it, so that in
+// "when I close my eyes," the eyes aren't a subject. An earlier one stays, as in "I wait / at
+// night,".
+fn Reading.close_opening(edit self) {
+  // A far-fetched opening is better than a loose end, but not than a finished sentence.
+  whole =
+    @parses.filter(move => move.parse.awaits_clause() and (move.strain < license or not @can_end()))
+
+  if whole.filter(move => move.age is not none).max_by(move => move.age else 0) is some(oldest) {
+    least = @parses.first_where(move => begins_within(move, oldest))?.strain else oldest.strain
+    @parses.retain(move => not begins_within(move, oldest) or can_stay_opening(move.parse))
+    if edit @parses.first_where(move => move == oldest) is some(kept) { kept.strain = least }
+  }
+
+  for edit move in @parses {
+    if move.parse.awaits_clause() { move.age = 0 }
+  }
+}
+
+fn begins_within(move: Move, other: Move) -> Bool {
+  (move.age, other.age) is (some(age), some(other_age)) and age <= other_age
+}
+
+// The comma may also part two adjectives, as in "under the cold, white moon".
+fn can_stay_opening(parse: Parse) -> Bool {
+  parse.awaits_clause() or (parse.lacks_clause() and parse.last is :adjective)
+}
+
+fn Reading.age_after(self, before: Move, token: Token, after: Parse, is_strict: Bool) -> Int? {
+  // A list that goes on after a break is only a guess.
+  :word(word) = token else return if after == before.parse { before.age } else { none }
+
+  is_new = before.parse.last is :stop
+    or before.parse.lacks_clause() != after.lacks_clause()
+    or (word.senses.has(:conjunction) and after.needs == [:thing(:subject)])
+
+  if is_strict {
+    // Charon's main clause stands, and an opening that he takes up is counted afresh from there.
+    if after.lacks_clause() and (is_new or @likeliest().lacks_clause()) { return 0 }
+    return if is_new { none } else { before.age }
+  }
+
+  if is_new { return 1 }
+
+  // Once "in the dark" is closed, "I sing" isn't a way to say "that I sing".
+  if before.age == 0 and before.parse.awaits_clause() and after.needs.has(:gap) { return none }
+  before.age.map(age => age + 1)
 }
 
 pub fn Reading.suits_article(self, word: Str) -> Bool {
@@ -136,11 +191,17 @@ fn Reading.moves(self, token: Token, is_strict: Bool) -> List<Move> {
   for before in @parses {
     for move in @moves_from(before.parse, token, is_strict) {
       if is_strict and move.strain >= license { continue }
-      strain = before.strain + move.strain
+      next = Move {
+        parse: move.parse,
+        strain: before.strain + move.strain,
+        age: @age_after(before, token, move.parse, is_strict),
+      }
+
       if edit found.first_where(other => other.parse.is_like(move.parse)) is some(same) {
-        if strain < same.strain { same = Move { parse: move.parse, strain } }
+        if next.strain < same.strain { same = next }
+        if next.strain == same.strain and begins_within(same, next) { same.age = next.age }
       } else {
-        found.push(Move { parse: move.parse, strain })
+        found.push(next)
       }
     }
   }

@@ -51,5 +51,11 @@ pub fn Threads.friction(self, left: Line) -> Int {
 
   // `follow` lets any word come after "a" or "an", but across the page the article may be Charon's.
   is_clash = left.spellings().first() is some(first) and not @across.suits_article(first)
-  max(shared.strain - own.strain, if is_clash { license } else { 0 })
+
+  // In "when I close | in the dark / my eyes,", Charon's words have made a subject of the opening.
+  is_reopened = left.tokens.has(:pause)
+    and own.reading.likeliest().lacks_clause()
+    and shared.reading.began_clause_within(left.spellings().size)
+
+  max(shared.strain - own.strain, if is_clash or is_reopened { license } else { 0 })
 }
