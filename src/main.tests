@@ -498,3 +498,14 @@ test "the poet's comma closes their opening" with scenarios {
     expect not printed.contains("lost Pluto's sentence")
   })
 }
+
+// Whether Pluto's sentence is followed through this first line, and could end there.
+fn is_followed(verse: Str) -> Bool {
+  printed = transcript([verse])
+  printed.contains("(Pluto could end;") and not printed.contains("lost Pluto's sentence")
+}
+
+test "a number in words can follow \"the\" or a possessive" with scenarios {
+  verse = each("the two moons turn", "my two hands shake", "the first two nights pass")
+  with_tool(() => { expect is_followed(verse) })
+}
