@@ -52,3 +52,35 @@ test "any words at all can be followed" (any_tokens: List<Token>) {
 test "the numeral 1 doesn't take a plural" {
   expect not fits(after("I am the ghost of 1"), "gentle absences")
 }
+
+const numbers_in_words = """
+  two three four five six seven eight nine ten eleven twelve thirteen fourteen fifteen sixteen
+  seventeen eighteen nineteen twenty thirty forty fifty sixty seventy eighty ninety twenty-one
+  forty-two ninety-nine hundred thousand dozen
+  """
+
+fn is_followed(text: Str) -> Bool {
+  passage = opening.follow(tokens(text))
+  passage.lost_at is none and passage.reading.can_end()
+}
+
+test "any number in words can follow \"the\", \"these\", \"those\" or a possessive" {
+  owner = each("the", "these", "those", "my", "her", "its", "their", "Pluto's", "the planet's")
+  between = each("", "first", "last cold")
+  sentence = each("# moons turn", "I carry # old moons", "in # years I wait")
+  numbers = numbers_in_words.words().list() + ["two hundred", "twenty two"]
+  expect numbers.filter(
+    number => not is_followed(sentence.replace("#", "{owner} {between} {number}"))
+  ) == []
+}
+
+test "a number after a possessive agrees with its noun, even in the next row" {
+  (number, noun, other) = each(("one", "glacier", "glaciers"), ("three", "glaciers", "glacier"))
+  before = after("I carry my {number}").next_row()
+  expect fits(before, noun) and not fits(before, other)
+}
+
+test "a number can't follow \"a\", and Charon never puts his after another" {
+  expect opening.follow(tokens("I carry a two moons")).lost_at == "two"
+  expect not fits(after("I carry {each("three", "the three", "a thousand", "a few")}"), "two moons")
+}
