@@ -5,8 +5,8 @@
    that I sing", and the grammar can't tell it from "in the song I sing,".
 2. Should a comma make an opening of words that also carry on the sentence before them? Today it
    doesn't, so after "I wait / when I close my eyes," Pluto could end, though a main clause may follow.
-3. How much more English should the grammar have? Today it loses "the two moons", takes the "'s" in
-   "the moon's gone" for a possessive, and lets Charon write "each darkest year".
+3. How much more English should the grammar have? Today it takes the "'s" in "the moon's gone" for a
+   possessive, and lets Charon write "each darkest year".
 
 ## Rules that always hold
 1. Reading across gives exactly my words and then Charon's, row by row.
@@ -54,6 +54,9 @@
   or revised after it.
 - After one Ctrl-C the exit code is 0, as it is after `/done`. A line that hasn't been entered yet
   is dropped.
+- The poet's number in words may follow "the", "these", "those" or a possessive, with or without
+  adjectives between. Charon's own numbers only begin a phrase. None up to "ninety-nine" gets a
+  question.
 - Charon never echoes a numeral, such as "248".
 - Charon gives a whole sentence a capital, unless that would change the word, as it would "ılık".
 - Blank lines are skipped, and a run of spaces becomes one. A line with control characters, or that

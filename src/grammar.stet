@@ -215,6 +215,9 @@ fn continue_thing(role: Role, quantity: Quantity, sense: Sense) -> List<Effect> 
       opens([:noun(role, quantity)], marked)
     // the reach
     :verb(:base, _) => strained(end_thing(role, :third, :noun(:third)), license)
+    :cardinal(:many) if quantity is :whatever | :many => opens([:noun(role, :many)])
+    // "No one" and "the bright one" are more often whole.
+    :cardinal(:one) if quantity is :whatever => opens([:noun(role, :one)], marked)
     :possessive => opens([:noun(role, :whatever)])
     else => []
   }

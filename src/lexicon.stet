@@ -87,6 +87,17 @@ pub fn is_numeral(word: Str) -> Bool {
   word.replace(",", "").to_float() is not none and word.bytes.any(byte => byte.is_digit())
 }
 
+const units = "one two three four five six seven eight nine"
+const teens = "thirteen fourteen fifteen sixteen seventeen eighteen nineteen"
+const tens = "twenty thirty forty fifty sixty seventy eighty ninety"
+
+fn is_long_number(word: Str) -> Bool {
+  match word.cut('-') {
+    (ten, some(unit)) => tens.words().has(ten) and units.words().has(unit)
+    (_, none) => teens.words().has(word) or tens.words().has(word)
+  }
+}
+
 pub type Lexicon { taught: Map<Text, List<Sense>> }
 
 pub fn Lexicon.new() -> Lexicon { Lexicon { taught: Map() } }
@@ -107,12 +118,14 @@ fn Lexicon.listed_senses(self, word: Str) -> List<Sense> {
   senses
 }
 
-// Works out numerals, and words such as "moon's", "colder" and "coldly".
+// Works out numerals, and words such as "forty-two", "moon's", "colder" and "coldly".
 fn Lexicon.derived_senses(self, word: Str) -> List<Sense> {
   if word == "1" {
     [:determiner(:one), :noun(:singular), name_sense]
   } else if is_numeral(word) {
     [:determiner(:many), :adjective, name_sense]
+  } else if is_long_number(word) {
+    [:determiner(:many), :cardinal(:many), name_sense]
   } else if word.strip_suffix("'s") is some(owner) and not @listed_senses(owner).is_empty() {
     [:possessive]
   } else if @is_adjective_with(word, "er") or @is_adjective_with(word, "est") {

@@ -242,8 +242,11 @@ fn Reading.charons_moves(self, parse: Parse, word: Word) -> List<Move> {
   is_leaning = not @is_mid_line and word.senses.has(:subordinator)
   if is_leaning and parse.needs.last() is some(:verb(_)) { return [] }
 
+  // His numbers only begin a phrase, or he could add "two moons" to "a thousand".
+  senses = word.senses.filter(sense => sense is not :cardinal(_))
+
   // An image with no verb can stand alone, but it isn't the clause that an opening needs.
-  var moves = word.senses.flat_map(sense => parse.after_word(sense))
+  var moves = senses.flat_map(sense => parse.after_word(sense))
   if parse.is_opening {
     moves.retain(move => move.parse.needs.first() is not some(:pause))
   }

@@ -77,7 +77,8 @@ test "any number in words can follow \"the\", \"these\", \"those\" or a possessi
 test "a number after a possessive agrees with its noun, even in the next row" {
   (number, noun, other) = each(("one", "glacier", "glaciers"), ("three", "glaciers", "glacier"))
   before = after("I carry my {number}").next_row()
-  expect fits(before, noun) and not fits(before, other)
+  expect before.fit(tokens(noun))?.reading.can_end() == true
+  expect before.fit(tokens(other))?.reading.can_end() != true
 }
 
 test "a number can't follow \"a\", and Charon never puts his after another" {

@@ -1,12 +1,17 @@
 // The words that hold a sentence together. Those that carry its images are in lexicon.txt.
 import ./words { Sense, name_sense }
 
+const cardinals =
+  "two three four five six seven eight nine ten eleven twelve twenty thirty forty fifty"
+
 pub const small_words: List<(Sense, Text)> = [
   (:determiner(:whatever), "the my your his her its our their no some any whose thy"),
   (:determiner(:one), "a an each every another one either neither"),
   (:determiner(:not_many), "this that much"),
-  (:determiner(:many), "these those many few several both two three four five six seven eight"),
-  (:determiner(:many), "nine ten eleven twelve twenty thirty forty fifty"),
+  (:determiner(:many), "these those many few several both"),
+  (:determiner(:many), cardinals),
+  (:cardinal(:many), cardinals),
+  (:cardinal(:one), "one"),
   (:determiner(:not_one), "all more most less enough such"),
   (:possessive, "hundred thousand million billion dozen few"),  // "a thousand" takes a plural.
   (:focus, "all both half only even just not almost such"),

@@ -44,8 +44,9 @@ pub type Sense =
   | noun(Number)
   | pronoun(Person, Case)  // Names are pronouns too, as far as the grammar goes.
   | determiner(Quantity)
-  | possessive  // moon's
-  | focus       // "only" in "only the ice"
+  | cardinal(Quantity)  // "two" in "the two moons"
+  | possessive          // moon's
+  | focus               // "only" in "only the ice"
   | adjective
   | degree  // "so" in "so cold"
   | verb(Form, Frame)
