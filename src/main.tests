@@ -509,3 +509,11 @@ test "a number in words can follow \"the\" or a possessive" with scenarios {
   verse = each("the two moons turn", "my two hands shake", "the first two nights pass")
   with_tool(() => { expect is_followed(verse) })
 }
+
+test "the poet's 's can mean \"is\" or \"has\"" with scenarios {
+  verse = each("the moon's a stone", "the moon's in the water", "the moon's gone")
+  with_tool(() => {
+    expect is_followed(verse)
+    expect transcript(["the moon's face"]).contains("(Pluto needs a verb;")
+  })
+}
