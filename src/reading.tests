@@ -85,3 +85,59 @@ test "a number can't follow \"a\", and Charon never puts his after another" {
   expect opening.follow(tokens("I carry a two moons")).lost_at == "two"
   expect not fits(after("I carry {each("three", "the three", "a thousand", "a few")}"), "two moons")
 }
+
+const owners: List<Str> = [
+  "the moon",
+  "my old mother",
+  "winter",
+  "mother",
+  "Pluto",
+  "nothing",
+  "the light of the moon",
+  "when I wait the moon",
+  "I shiver, and the moon",
+]
+
+test "after any noun, 's can stand for \"is\" or \"has\"" {
+  owner = each(owners)
+  rests = [
+    "a stone",
+    "in the water",
+    "gone",
+    "bright",
+    "so pale",
+    "not here",
+    "rising",
+    "broken",
+    "my mother's face",
+    "fallen",
+    "been a stone",
+    "taken my name",
+    "come and the stars turn",
+  ]
+  expect rests.filter(rest => not is_followed("{owner}'s {rest}")) == []
+
+  // The row may end at the "'s".
+  expect rests.filter(rest => {
+    passage = after("{owner}'s").next_row().follow(tokens(rest))
+    passage.lost_at is not none or not passage.reading.can_end()
+  }) == []
+}
+
+test "a possessive that reads through to a noun stays one, whoever gives the noun" {
+  begun = after("{each(owners)}'s")
+  expect begun.likeliest().needs.last() is some(:noun(_, _))
+
+  rest = tokens(each("face", "light", "cold", "pale light", "rising tide", "shadow's cold light"))
+  charons = begun.fit(rest) else panic("the noun fits")
+  for ended in [begun.follow(rest), begun.next_row().follow(rest), charons] {
+    expect ended.reading.parses.all(move => move.parse.verb != :verb(:third))
+    expect ended.reading.follow(tokens("is ice")).reading.can_end()
+  }
+}
+
+test "'s is a verb only where \"is\" could be, and only for the poet" {
+  text = each("I carry the moon's a stone", "the children's a stone", "you and the moon's a stone")
+  expect opening.follow(tokens(text)).lost_at == "a"
+  expect not fits(opening, "the moon's a stone")
+}
