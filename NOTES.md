@@ -5,8 +5,6 @@
    that I sing", and the grammar can't tell it from "in the song I sing,".
 2. Should a comma make an opening of words that also carry on the sentence before them? Today it
    doesn't, so after "I wait / when I close my eyes," Pluto could end, though a main clause may follow.
-3. How much more English should the grammar have? Today it takes the "'s" in "the moon's gone" for a
-   possessive, and lets Charon write "each darkest year".
 
 ## Rules that always hold
 1. Reading across gives exactly my words and then Charon's, row by row.
@@ -57,6 +55,7 @@
 - The poet's number in words may follow "the", "these", "those" or a possessive, with or without
   adjectives between. Charon's own numbers only begin a phrase. None up to "ninety-nine" gets a
   question.
+- The poet's "'s" can also mean "is" or "has" after a name, or a word such as "nothing".
 - Charon never echoes a numeral, such as "248".
 - Charon gives a whole sentence a capital, unless that would change the word, as it would "ılık".
 - Blank lines are skipped, and a run of spaces becomes one. A line with control characters, or that

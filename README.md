@@ -65,6 +65,12 @@ column and across, and the main clause is still to come. This too goes by where 
 the dark I sing," is an opening, just as "in the song I sing," is. Write "in the dark, I sing," if
 you mean a sentence.
 
+## Possessives and contractions
+Your "'s" after a noun can mean "is" or "has", as in "the moon's a stone" or "the moon's gone". The
+limit is that wherever a possessive reads through to a noun, it stays a possessive. That's right for
+"the moon's face" and "the moon's light", but "the moon's cold" and "the moon's gone dark" then need
+a verb too, so spell those out. Charon writes no such contractions himself.
+
 ## What's proved, checked and tested
 **Proved,** of reading each command and carrying it out:
 - A command is read as the row that it names, and every row can be named.

@@ -42,7 +42,8 @@ pub data Parse { needs: List<Need>, last: Last, verb: Need? = none, is_opening: 
 
 // In a reading, `age` counts the poet's words since the parse began its opening or its main clause.
 // It's none where a comma of the poet's can neither overrule the parse nor favor it.
-pub data Move { parse: Parse, strain: Int, age: Int? = none }
+// `is_contracted` is set while the parse takes an "'s" for a verb that may yet prove a possessive.
+pub data Move { parse: Parse, strain: Int, age: Int? = none, is_contracted: Bool = false }
 
 pub const start = Parse { needs: [], last: :stop }
 
@@ -98,6 +99,21 @@ pub fn Parse.after_word(self, sense: Sense) -> List<Move> {
     is_joining = sense is :pairing and need is :verb(_) and @last is :noun(_) | :pronoun(_)
     effects = if is_joining { opens([:thing(:joint_subject)]) } else { meet(need, sense) }
     moves.append(effects.filter_map(effect => @apply(effect, rest)))
+  }
+
+  moves
+}
+
+// Reads "moon's" as the end of a subject, and then "is" or "has". Like a possessive, it needn't
+// have a determiner, as in "mother's gone".
+pub fn Parse.after_noun_and_verb(self) -> List<Move> {
+  var moves = List<Move>()
+  for subject in @after_word(:noun(:singular)) + @after_word(:noun(:mass)) {
+    if subject.parse.needs.last() is not some(:verb(_)) { continue }
+    for frame in [Frame.being, :perfect] {
+      moves += subject.parse.after_word(:verb(:third, frame))
+        .map(verb => Move { ..verb, strain: subject.strain + verb.strain, is_contracted: true })
+    }
   }
 
   moves

@@ -127,7 +127,11 @@ fn Lexicon.derived_senses(self, word: Str) -> List<Sense> {
   } else if is_long_number(word) {
     [:determiner(:many), :cardinal(:many), name_sense]
   } else if word.strip_suffix("'s") is some(owner) and not @listed_senses(owner).is_empty() {
-    [:possessive]
+    if @listed_senses(owner).any(is_third_person) {
+      [:possessive, :noun_and_verb]
+    } else {
+      [:possessive]
+    }
   } else if @is_adjective_with(word, "er") or @is_adjective_with(word, "est") {
     [:adjective]
   } else if @is_adjective_with(word, "ly") {
@@ -137,6 +141,10 @@ fn Lexicon.derived_senses(self, word: Str) -> List<Sense> {
   } else {
     []
   }
+}
+
+fn is_third_person(sense: Sense) -> Bool {
+  sense is :noun(:singular | :mass) | :pronoun(:third, :subject | :either)
 }
 
 fn Lexicon.is_adjective_with(self, word: Str, ending: Str) -> Bool {

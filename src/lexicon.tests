@@ -14,7 +14,7 @@ test "irregular forms take the place of regular ones" {
 }
 
 test "words made from known ones need no question" {
-  expect senses_of("moon's") == [:possessive]
+  expect senses_of("moon's") == [:possessive, :noun_and_verb]
   expect senses_of(each("colder", "loneliest")) == [:adjective]
   expect senses_of("gently").has(:adverb)
   expect senses_of("smallness") == [:noun(:mass)]

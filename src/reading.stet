@@ -187,14 +187,17 @@ fn Reading.moves(self, token: Token, is_strict: Bool) -> List<Move> {
     }
   }
 
+  possessive = @possessive_at(token)
   var found = List<Move>()
   for before in @parses {
+    if before.is_contracted and possessive is :reads_through { continue }
     for move in @moves_from(before.parse, token, is_strict) {
       if is_strict and move.strain >= license { continue }
       next = Move {
         parse: move.parse,
         strain: before.strain + move.strain,
         age: @age_after(before, token, move.parse, is_strict),
+        is_contracted: move.is_contracted or (before.is_contracted and possessive is :waiting),
       }
 
       if edit found.first_where(other => other.parse.is_like(move.parse)) is some(same) {
@@ -206,11 +209,33 @@ fn Reading.moves(self, token: Token, is_strict: Bool) -> List<Move> {
     }
   }
 
-  // If Charon's words read as easily as an opening as they do otherwise, they're an opening.
+  // If Charon's words read as easily as an opening as they do otherwise, they're an opening. An
+  // "'s" is more likely a possessive than an "is" with nothing after it.
   found.sort_by(
-    move => (move.strain, move.parse.needs.size, is_strict and not move.parse.is_opening)
+    move => (
+      move.strain,
+      move.is_contracted and move.parse.last is :nothing,
+      move.parse.needs.size,
+      is_strict and not move.parse.is_opening,
+    )
   )
+
   found
+}
+
+// How an "'s" fares as a possessive, while other parses take it for "is" or "has".
+type Possessive = waiting | reads_through | ruled_out
+
+fn Reading.possessive_at(self, token: Token) -> Possessive {
+  is_noun = token is :word(word) and word.senses.any(sense => sense is :noun(_))
+  var possessive = Possessive.ruled_out
+  for move in @parses {
+    if move.is_contracted { continue }
+    if is_noun and move.parse.needs.last() is some(:noun(_, _)) { return :reads_through }
+    if move.parse.needs.any(need => need is :noun(_, _)) { possessive = :waiting }
+  }
+
+  possessive
 }
 
 fn Reading.moves_from(self, parse: Parse, token: Token, is_strict: Bool) -> List<Move> {
@@ -224,7 +249,9 @@ fn Reading.moves_from(self, parse: Parse, token: Token, is_strict: Bool) -> List
 
   match token {
     :word(word) if is_strict => @charons_moves(parse, word)
-    :word(word) => word.senses.flat_map(sense => parse.after_word(sense))
+    :word(word) => word.senses.flat_map(sense => {
+      if sense is :noun_and_verb { parse.after_noun_and_verb() } else { parse.after_word(sense) }
+    })
     :pause => if is_strict and not parse.can_pause() { [] } else { parse.after_pause() }
     :stop if parse.is_finished() => [Move { parse: grammar.start, strain: 0 }]
     :stop => parse.after_pause().filter(move => move.parse == grammar.start)

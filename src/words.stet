@@ -46,6 +46,7 @@ pub type Sense =
   | determiner(Quantity)
   | cardinal(Quantity)  // "two" in "the two moons"
   | possessive          // moon's
+  | noun_and_verb       // "moon's" as "moon is" or "moon has"
   | focus               // "only" in "only the ice"
   | adjective
   | degree  // "so" in "so cold"
