@@ -56,7 +56,8 @@
   adjectives between. Charon's own numbers only begin a phrase. None up to "ninety-nine" gets a
   question.
 - The poet's "'s" can also mean "is" or "has" after a name, or a word such as "nothing".
-- Charon never echoes a numeral, such as "248".
+- Charon never echoes a numeral, such as "248", or a superlative in "-est". Any word with that
+  ending that he has to ask about counts as one, apart from a list of others such as "tempest".
 - Charon gives a whole sentence a capital, unless that would change the word, as it would "ılık".
 - Blank lines are skipped, and a run of spaces becomes one. A line with control characters, or that
   isn't UTF-8, is refused, and a question gives way to it as to any other. A line that begins with a

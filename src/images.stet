@@ -69,7 +69,7 @@ fn images_in(left: Line, edit context: Reading) -> List<Entry> {
 // A word that the poet taught comes back only in the form that they used, which can't be
 // misspelled.
 fn echoes_of(word: Word, meant: [Sense]) -> List<Entry> {
-  if lexicon.is_numeral(word.spelling) { return [] }
+  if lexicon.is_numeral(word.spelling) or lexicon.is_superlative(word.spelling) { return [] }
   if not lexicon.is_built_in(word.spelling) {
     return meant.map(sense => Entry {
       spelling: word.spelling,

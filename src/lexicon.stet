@@ -87,6 +87,18 @@ pub fn is_numeral(word: Str) -> Bool {
   word.replace(",", "").to_float() is not none and word.bytes.any(byte => byte.is_digit())
 }
 
+// Any adjective can have a superlative, so it's the other words in "-est" that are listed.
+const not_superlatives = """
+  arrest attest behest bequest congest conquest contest crest detest digest dishonest divest earnest
+  guest immodest infest ingest inquest interest invest jest manifest midwest modest molest northwest
+  pest priest protest quest request southwest suggest tempest test unrest vest wrest zest
+  """
+
+// A built-in word, such as "forest", is left to its entries.
+pub fn is_superlative(word: Str) -> Bool {
+  word.ends_with("est") and not is_built_in(word) and not not_superlatives.words().has(word)
+}
+
 const units = "one two three four five six seven eight nine"
 const teens = "thirteen fourteen fifteen sixteen seventeen eighteen nineteen"
 const tens = "twenty thirty forty fifty sixty seventy eighty ninety"
