@@ -43,7 +43,7 @@ pub data Parse { needs: List<Need>, last: Last, verb: Need? = none, is_opening: 
 // In a reading, `age` counts the poet's words since the parse began its opening or its main clause.
 // It's none where a comma of the poet's can neither overrule the parse nor favor it.
 // `is_contracted` is set while the parse takes an "'s" for a verb that may yet prove a possessive.
-pub data Move { parse: Parse, strain: Int, age: Int? = none, is_contracted: Bool = false }
+pub data Move { parse: Parse, strain: Int, age: u32? = none, is_contracted: Bool = false }
 
 pub const start = Parse { needs: [], last: :stop }
 

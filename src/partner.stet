@@ -47,11 +47,15 @@ pub fn offers(before: Threads, pluto: [Line], nearby: [Line], edit rng: Rng) -> 
     before.across.likeliest() == grammar.start and pluto.last()?.ends_sentence() == true
   if is_new_sentence { drafts += drafts.filter_map(draft => draft.then(full_stop)) }
 
-  var found = drafts.map(draft => Offer {
-    line: if is_new_sentence { draft.phrase.line.capitalized() } else { draft.phrase.line },
-    threads: Threads { ..before, charon: draft.charon, across: draft.across },
-    cost: draft.roughness(habits) + draft.loose_ends(before),
-  })
+  var found = List<Offer>()
+  for draft in take drafts {
+    cost = draft.roughness(habits) + draft.loose_ends(before)
+    found.push(Offer {
+      line: if is_new_sentence { draft.phrase.line.capitalized() } else { draft.phrase.line },
+      threads: Threads { pluto: before.pluto, charon: draft.charon, across: draft.across },
+      cost,
+    })
+  }
 
   found.sort_by(offer => offer.cost)
   found

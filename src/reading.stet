@@ -120,8 +120,7 @@ fn Reading.settle_opening(edit self) {
 }
 
 // At the poet's comma, a whole opening overrules any main clause that began inside it, so that in
-// "when I close my eyes," the eyes aren't a subject. An earlier one stays, as in "I wait / at
-// night,".
+// "when I close my eyes," the eyes aren't a subject. One that began earlier stays.
 fn Reading.close_opening(edit self) {
   // A far-fetched opening is better than a loose end, but not than a finished sentence.
   whole =
@@ -147,18 +146,25 @@ fn can_stay_opening(parse: Parse) -> Bool {
   parse.awaits_clause() or (parse.lacks_clause() and parse.last is :adjective)
 }
 
-fn Reading.age_after(self, before: Move, token: Token, after: Parse, is_strict: Bool) -> Int? {
+fn Reading.age_after(self, before: Move, token: Token, after: Parse, is_strict: Bool) -> u32? {
   // A list that goes on after a break is only a guess.
-  :word(word) = token else return if after == before.parse { before.age } else { none }
+  if token is not :word(_) {
+    return if after == before.parse { before.age } else { none }
+  }
 
   is_new = before.parse.last is :stop
     or before.parse.lacks_clause() != after.lacks_clause()
-    or (word.senses.has(:conjunction) and after.needs == [:thing(:subject)])
+    or (after.needs is [:thing(:subject)]
+      and token is :word(word)
+      and word.senses.has(:conjunction))
 
   if is_strict {
-    // Charon's main clause stands, and an opening that he takes up is counted afresh from there.
+    // An opening that Charon takes up is counted afresh from there, and his main clause stands.
     if after.lacks_clause() and (is_new or @likeliest().lacks_clause()) { return 0 }
-    return if is_new { none } else { before.age }
+
+    // Forgetting an age that can't matter lets the search merge more of its paths.
+    is_contested = @parses.any(other => other.parse.lacks_clause() and begins_within(before, other))
+    return if is_contested and not is_new { before.age } else { none }
   }
 
   if is_new { return 1 }
@@ -187,22 +193,18 @@ fn Reading.moves(self, token: Token, is_strict: Bool) -> List<Move> {
     }
   }
 
-  possessive = @possessive_at(token)
   var found = List<Move>()
   for before in @parses {
-    if before.is_contracted and possessive is :reads_through { continue }
-    for move in @moves_from(before.parse, token, is_strict) {
+    if before.is_contracted and @possessive_at(token) is :reads_through { continue }
+    for move in take @moves_from(before.parse, token, is_strict) {
       if is_strict and move.strain >= license { continue }
-      next = Move {
-        parse: move.parse,
-        strain: before.strain + move.strain,
-        age: @age_after(before, token, move.parse, is_strict),
-        is_contracted: move.is_contracted or (before.is_contracted and possessive is :waiting),
-      }
-
-      if edit found.first_where(other => other.parse.is_like(move.parse)) is some(same) {
+      age = @age_after(before, token, move.parse, is_strict)
+      is_contracted =
+        move.is_contracted or (before.is_contracted and @possessive_at(token) is :waiting)
+      next = Move { parse: move.parse, strain: before.strain + move.strain, age, is_contracted }
+      if edit found.first_where(other => other.parse.is_like(next.parse)) is some(same) {
+        if next.strain == same.strain and begins_within(same, next) { same.age = age }
         if next.strain < same.strain { same = next }
-        if next.strain == same.strain and begins_within(same, next) { same.age = next.age }
       } else {
         found.push(next)
       }
@@ -270,10 +272,11 @@ fn Reading.charons_moves(self, parse: Parse, word: Word) -> List<Move> {
   if is_leaning and parse.needs.last() is some(:verb(_)) { return [] }
 
   // His numbers only begin a phrase, or he could add "two moons" to "a thousand".
-  senses = word.senses.filter(sense => sense is not :cardinal(_))
+  var moves = word.senses.flat_map(sense => {
+    if sense is :cardinal(_) { List<Move>() } else { parse.after_word(sense) }
+  })
 
   // An image with no verb can stand alone, but it isn't the clause that an opening needs.
-  var moves = senses.flat_map(sense => parse.after_word(sense))
   if parse.is_opening {
     moves.retain(move => move.parse.needs.first() is not some(:pause))
   }
