@@ -4,7 +4,8 @@
 1. Should "in the dark I sing," be an opening? It is today, since it can be read as "in the dark
    that I sing", and the grammar can't tell it from "in the song I sing,".
 2. Should a comma make an opening of words that also carry on the sentence before them? Today it
-   doesn't, so after "I wait / when I close my eyes," Pluto could end, though a main clause may follow.
+   doesn't, so after "I wait / when I close my eyes," Pluto could end, though a main clause may
+   follow.
 
 ## Rules that always hold
 1. Reading across gives exactly my words and then Charon's, row by row.

@@ -31,8 +31,9 @@ Charon doesn't know, he asks what kind it is, and one letter answers him.
 | `/show`, `/help` | see the poem so far, or these commands |
 | `/done`, Ctrl-D or Ctrl-C | finish |
 
-After Ctrl-C, Charon first answers any lines that you've already entered. A second Ctrl-C stops the
-program at once without printing the poem, and a crash doesn't print it either.
+After Ctrl-C, Charon first answers any lines that you've already entered, up to 64 KB of them. A
+second Ctrl-C stops the program at once without printing the poem, and a crash doesn't print it
+either.
 
 Nothing is saved, so copy what you want to keep. Without `--seed`, his answers differ on each run.
 
@@ -80,12 +81,14 @@ a verb too, so spell those out. Charon writes no such contractions himself.
 - A change that Charon refuses leaves the poem as it was.
 - When you change a row by writing, revising or asking again, you're shown it. If Charon's words
   changed in any other, you're shown that too, and told that he rewrote it.
+- A question reads one line, and keeps it only if it's an answer or `/cancel`. Anything else is
+  handed back, and is the next thing to be read. Only `/cancel` makes a question leave your line out.
 - Finishing changes no line, and adds none of yours. It prints each voice alone and then the across
   reading, each row of which is exactly Pluto's words and then Charon's.
 
 These proofs go one command at a time. They don't say that a change is ever accepted, that nothing
 touches the poem between commands, or that the program never crashes. They take the splitting of a
-line at its spaces, and the wording of a numbered row or a note, as given.
+line at its spaces, which lines are answers, and the wording of a numbered row or a note, as given.
 
 **Checked on every change,** and it's proved that no poem gets past either check:
 - Every line of Charon's follows from the words before it, both down his column and across. It's
@@ -100,15 +103,17 @@ If his search ever proposed a line that failed one, the program would stop there
 the poem.
 
 **Only tested:**
-- That the grammar's moves are good English, how it follows your own words, and the rule about
-  openings.
+- That the grammar's moves are good English, how it follows your own words, numbers and "'s", and
+  the rules about openings and your comma.
 - That your next line reads on from Charon's, including after his "a" or "an", or else that he
   rewrites his line or tells you.
-- That Charon finds a line, echoes your images and closes the poem, and that he refuses a revision
-  only for a locked line.
+- That Charon finds a line, echoes your images but no numeral or superlative, and closes the poem,
+  and that he refuses a revision only for a locked line.
 - That he uses a word that you taught, or one such as "colder", in the sense that you did.
-- Reading your input: that no line is skipped, that a mistaken command changes nothing, telling
-  words from punctuation, the questions about words, and refusing control characters.
+- That over a whole sitting, each line of your verse reaches Pluto's column once and in order, and
+  that Ctrl-C and the end of the input finish the poem as `/done` does.
+- Reading your input: that a mistaken command changes nothing, telling words from punctuation, which
+  words Charon asks about and what he guesses, and refusing control characters.
 - The layout in two columns, the status, and the other notes.
 
 The grammar is a small one and knows nothing of meaning, so a line can fit and still be nonsense.
