@@ -432,7 +432,9 @@ fn expect_outcome(typing: [Typed], printed: Str) {
 test "every line of verse reaches Pluto's column, once and in order" (typing: Typing)
     with scenarios {
   set_time_limit(120s)
-  with_tool(() => expect_outcome(typing, transcript(typing.map(typed => typed.text))))
+
+  // The last line needs its newline, since a blank one would be nothing without it.
+  with_tool(() => expect_outcome(typing, transcript(typing.map(typed => typed.text) + [""])))
 }
 
 test "whatever follows a question, the poem is as if Enter had come first" with scenarios {
