@@ -1,11 +1,8 @@
 # Notes
 
 ## Open questions
-1. Should "in the dark I sing," be an opening? It is today, since it can be read as "in the dark
-   that I sing", and the grammar can't tell it from "in the song I sing,".
-2. Should a comma make an opening of words that also carry on the sentence before them? Today it
-   doesn't, so after "I wait / when I close my eyes," Pluto could end, though a main clause may
-   follow.
+1. If any answer to a row with no bar would cost a line of Charon's that fits, which gives way?
+   Today he keeps the line, is silent in the new row and says so. `/again` then gets an answer.
 
 ## Rules that always hold
 1. Reading across gives exactly my words and then Charon's, row by row.
@@ -19,6 +16,10 @@
    I'm told that it's refused.
 9. `/done`, the end of the input and one Ctrl-C each print the poem all three ways, with every line
    that I last saw unchanged.
+10. A file that I haven't edited opens just as I left it, with the same words, locks and status.
+11. However the program stops, the file holds a whole poem, with every change that I was shown and
+    not told was unsaved.
+12. A poem from a file keeps every rule of a typed one.
 
 ## Other rules
 - A revision that would leave a locked line ungrammatical is refused, and the message names the row
@@ -37,6 +38,12 @@
   end of a row doesn't.
 - A comma doesn't make an opening out of a list, so "my love" in "when I close my eyes, my love," is
   most likely a subject. Nor does it undo a finished sentence for a far-fetched opening.
+- A phrase that begins with a preposition, and then the poet's subject and its verb, are a sentence
+  at the comma. An adverb may come first, as in "alone in the dark I sing,". They stay an opening if
+  the verb still needs an object, or if they read as easily as one, like "before the cold rains
+  fall,".
+- Words that carry on the sentence before them aren't made an opening by a comma, so after "I wait /
+  when I close my eyes," Pluto could end.
 - If Charon's line would turn the rest of the poet's opening into a subject across, as in "when I
   close | in the dark / my eyes,", the rows don't join.
 - An image of Charon's with no verb can stand alone, but can't be the main clause after an opening.
@@ -49,10 +56,10 @@
 - If Charon's sentence or the shared one is unfinished at the end, he adds one row of his own,
   provided that he finds a phrase that finishes both. Pluto's sentence is left as it is.
 - A revision that doesn't read on from a locked line above is accepted, with a note.
-- A word's explanation, or Charon's guess at it, lasts for the sitting, and applies to lines written
-  or revised after it.
-- After one Ctrl-C the exit code is 0, as it is after `/done`. A line that hasn't been entered yet
-  is dropped.
+- A word's explanation, or Charon's guess at it, is saved with the poem, even if its line is then
+  left out. It applies to lines written, revised or edited after it.
+- After one Ctrl-C the exit code is what it would be after `/done`. A line that hasn't been entered
+  yet is dropped.
 - The poet's number in words may follow "the", "these", "those" or a possessive, with or without
   adjectives between. Charon's own numbers only begin a phrase. None up to "ninety-nine" gets a
   question.
@@ -63,3 +70,19 @@
 - Blank lines are skipped, and a run of spaces becomes one. A line with control characters, or that
   isn't UTF-8, is refused, and a question gives way to it as to any other. A line that begins with a
   slash is a command.
+- A file of nothing but blank lines is empty. In any other, the heading has to be the very first
+  line. A new poem's file isn't made until there's something to save.
+- In a row with no bar, "[locked]" is verse.
+- On opening, Charon goes from the top down, and rewrites a line only if it doesn't fit after the
+  rows above, or to make a locked line below it fit. For that he tries the six nearest unlocked rows.
+  He never rewrites one to mend a join.
+- He first reads a line that wasn't edited as he did when it was saved. If one of his no longer fits
+  that way, he reads it afresh before he gives it up.
+- In Charon's column, a built-in word has only its built-in senses, whatever `/word` has added.
+- Every opening repeats the notes of lost sentences and broken joins.
+- A file that was removed during the sitting counts as changed. One that's back to the bytes that
+  Charon last saw doesn't.
+- After a save fails, he tries again at each change and once more at the end. A `/save` that's
+  refused or fails leaves the poem's file, and the exit code, as they were.
+- All that follows `/save` is the file's name, spaces included. No shell reads it, so "~" is just a
+  character.
