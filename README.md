@@ -62,9 +62,10 @@ that way. Without a comma he has to guess, and may take the last words of "when 
 a subject.
 
 Your comma settles it. If your words up to it can be read as a whole opening, they are one, down your
-column and across, and the main clause is still to come. This too goes by where words stand, so "in
-the dark I sing," is an opening, just as "in the song I sing," is. Write "in the dark, I sing," if
-you mean a sentence.
+column and across, and the main clause is still to come. But a phrase that begins with a preposition,
+and then your subject and its verb, are a sentence, as in "In the morning I wake,". The limit is that
+this too goes by where words stand, so "in the song I sing," is a sentence as well. Write "in the
+song that I sing," if you mean an opening.
 
 ## Possessives and contractions
 Your "'s" after a noun can mean "is" or "has", as in "the moon's a stone" or "the moon's gone". The

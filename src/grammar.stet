@@ -43,7 +43,17 @@ pub data Parse { needs: List<Need>, last: Last, verb: Need? = none, is_opening: 
 // In a reading, `age` counts the poet's words since the parse began its opening or its main clause.
 // It's none where a comma of the poet's can neither overrule the parse nor favor it.
 // `is_contracted` is set while the parse takes an "'s" for a verb that may yet prove a possessive.
-pub data Move { parse: Parse, strain: Int, age: u32? = none, is_contracted: Bool = false }
+pub data Move {
+  parse: Parse,
+  strain: Int,
+  age: u32? = none,
+  lead: Lead = :undecided,
+  is_contracted: Bool = false,
+}
+
+// How the sentence's opening began: as in "in the dark", or as in "when I turn" or "holding you".
+// It's undecided wherever `age` is none.
+pub type Lead = undecided | preposition | other
 
 pub const start = Parse { needs: [], last: :stop }
 

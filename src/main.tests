@@ -507,6 +507,27 @@ fn is_followed(verse: Str) -> Bool {
   printed.contains("(Pluto could end;") and not printed.contains("lost Pluto's sentence")
 }
 
+test "a phrase that begins with a preposition, a subject and its verb are a sentence"
+    with scenarios {
+  with_tool(() => {
+    for verse in [
+      "In the morning I wake,",
+      "through the night I burn,",
+      "in the dark I call your name,",
+      "in the song I sing,",
+      "out of the dark I call,",
+    ] {
+      expect is_followed(verse)
+    }
+
+    expect not transcript(["In the morning I wake,", "and the house is cold."])
+      .contains("lost Pluto's")
+    for verse in ["when I close my eyes,", "under the winter stars,"] {
+      expect transcript([verse]).contains("(Pluto needs a clause;")
+    }
+  })
+}
+
 test "a number in words can follow \"the\" or a possessive" with scenarios {
   verse = each("the two moons turn", "my two hands shake", "the first two nights pass")
   with_tool(() => { expect is_followed(verse) })

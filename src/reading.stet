@@ -1,6 +1,6 @@
 // Follows one reading of the poem, keeping every way in which its sentence can be understood.
 import ./fitting { article_after, is_move, leads_to, suits }
-import ./grammar { Move, Parse, license }
+import ./grammar { Lead, Move, Parse, license }
 import ./spelling
 import ./words { Token, Word }
 
@@ -123,8 +123,11 @@ fn Reading.settle_opening(edit self) {
 // "when I close my eyes," the eyes aren't a subject. One that began earlier stays.
 fn Reading.close_opening(edit self) {
   // A far-fetched opening is better than a loose end, but not than a finished sentence.
-  whole =
-    @parses.filter(move => move.parse.awaits_clause() and (move.strain < license or not @can_end()))
+  whole = @parses.filter(move => {
+    move.parse.awaits_clause()
+      and (move.strain < license or not @can_end())
+      and not @parses.any(other => outranks(other, move))
+  })
 
   if whole.filter(move => move.age is not none).max_by(move => move.age else 0) is some(oldest) {
     least = @parses.first_where(move => begins_within(move, oldest))?.strain else oldest.strain
@@ -133,8 +136,19 @@ fn Reading.close_opening(edit self) {
   }
 
   for edit move in @parses {
-    if move.parse.awaits_clause() { move.age = 0 }
+    if move.parse.awaits_clause() {
+      move.age = 0
+      move.lead = :undecided
+    }
   }
+}
+
+// "In the morning I wake," is a sentence, and not a way to say "in the morning that I wake,".
+fn outranks(sentence: Move, whole: Move) -> Bool {
+  sentence.lead is :preposition
+    and sentence.parse.is_finished()
+    and sentence.strain < min(whole.strain, license)
+    and begins_within(sentence, whole)
 }
 
 fn begins_within(move: Move, other: Move) -> Bool {
@@ -174,6 +188,36 @@ fn Reading.age_after(self, before: Move, token: Token, after: Parse, is_strict: 
   before.age.map(age => age + 1)
 }
 
+fn lead_after(before: Move, token: Token, after: Parse, is_strict: Bool) -> Lead {
+  // A phrase may begin afresh in a new row, or once Charon's words have made an opening whole.
+  :word(word) = token else {
+    return if after.awaits_clause() and before.lead is :other { :undecided } else { before.lead }
+  }
+
+  if is_strict and after.awaits_clause() { return :undecided }
+
+  was_opening = before.parse.lacks_clause()
+  if not after.lacks_clause() {
+    // The main clause keeps its lead if it has a subject, so "in the morning light" isn't a
+    // command.
+    is_command = was_opening and after.verb is some(:bare_verb)
+    return if is_command or before.parse.last is :stop { :undecided } else { before.lead }
+  }
+
+  if word.senses.has(:subordinator) and after.needs.last() is some(:thing(:subject)) {
+    :other
+  } else if was_opening and before.lead is not :undecided {
+    before.lead
+  } else if word.senses.any(sense => sense is :preposition | :of)
+      and after.needs is [_, :thing(:object)] {
+    :preposition
+  } else if word.senses.any(sense => sense is :verb(:base | :ing | :participle, _)) {
+    :other
+  } else {
+    :undecided
+  }
+}
+
 pub fn Reading.suits_article(self, word: Str) -> Bool {
   article = @article else return true
   spelling.takes_an(word) == (article is :an)
@@ -201,9 +245,26 @@ fn Reading.moves(self, token: Token, is_strict: Bool) -> List<Move> {
       age = @age_after(before, token, move.parse, is_strict)
       is_contracted =
         move.is_contracted or (before.is_contracted and @possessive_at(token) is :waiting)
-      next = Move { parse: move.parse, strain: before.strain + move.strain, age, is_contracted }
+      lead: Lead = if age is none {
+        :undecided
+      } else {
+        lead_after(before, token, move.parse, is_strict)
+      }
+
+      next = Move {
+        parse: move.parse,
+        strain: before.strain + move.strain,
+        age,
+        lead,
+        is_contracted,
+      }
+
       if edit found.first_where(other => other.parse.is_like(next.parse)) is some(same) {
-        if next.strain == same.strain and begins_within(same, next) { same.age = age }
+        if next.strain == same.strain and begins_within(same, next) {
+          same.age = age
+          same.lead = lead
+        }
+
         if next.strain < same.strain { same = next }
       } else {
         found.push(next)

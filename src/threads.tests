@@ -274,3 +274,38 @@ test "a comma between adjectives doesn't cut them off from their noun" {
 test "without a comma, the last words of the poet's opening may be a subject" {
   expect status(["when I close my eyes |"]).starts_with("Pluto needs a verb")
 }
+
+test "a phrase with a preposition, a subject and its verb are a sentence, wherever the rows break" {
+  above = each("", "I shiver.", "oh,", "when the snow falls,", "I shiver, but")
+  phrase = each("in the morning", "at the edge of the light", "alone in the dark", "before dawn")
+  var unfinished = List<Text>()
+  for clause in ["I wake", "she calls your name", "I'm singing", "I wake when the snow falls"] {
+    words = "{phrase} {clause},".words().list()
+    for cut in 0..words.size {
+      rows = ["{above} {words[..cut].join(" ")} |", "{words[cut..].join(" ")} |"]
+      if status(rows.map(row => row[..])) != all_could_end { unfinished.push(rows.join(" ")) }
+    }
+  }
+
+  expect unfinished == []
+}
+
+test "the phrase may have Charon's words in it, or after it" {
+  rows = each<List<Str>>(
+    ["in the morning | under the ice", "I wake, |"],
+    ["in the | old light of the", "morning I wake, |"],
+  )
+  expect status(rows).starts_with("Pluto could end;") and status(rows).ends_with("across could end")
+}
+
+test "a comma still closes an opening that only looks like a phrase and a sentence" {
+  left = each(
+    "in the morning light,",
+    "under the dark green leaves,",
+    "before the cold rains fall,",
+    "in the house I built,",
+    "in the dark when I read the letters you wrote,",
+    "in the dark, waiting for the song you sing,",
+  )
+  expect status(["{left} |"]) == "Pluto needs a clause; Charon could end; across needs a clause"
+}
