@@ -59,7 +59,7 @@ pub fn Listener.put_back(edit self, take heard: Heard) {
   @held = heard
 }
 
-fn is_printable(text: Str) -> Bool {
+pub fn is_printable(text: Str) -> Bool {
   text.char_list().all(char => char.is_space() or not char.is_unsafe_to_print())
 }
 
