@@ -110,7 +110,7 @@ fn is_long_number(word: Str) -> Bool {
   }
 }
 
-pub type Lexicon { taught: Map<Text, List<Sense>> }
+pub type Lexicon { pub readonly taught: Map<Text, List<Sense>> }
 
 pub fn Lexicon.new() -> Lexicon { Lexicon { taught: Map() } }
 
