@@ -22,7 +22,7 @@ const silence_cost = 3_000
 const broken_cost = 10_000  // A line of Pluto's follows his own column, but not the row above.
 
 const broken_friction = grammar.license - 1
-const nearby_rows = 6
+pub const nearby_rows = 6
 
 // Answers the poet's line in this row, which may be a new last row.
 pub fn write(edit draft: Poem, row: Size, left: Line, edit rng: Rng) {
@@ -105,7 +105,7 @@ fn Search.run(self, edit rng: Rng) -> List<Line> {
 fn Search.best_path(self, reach: Reach, edit rng: Rng) -> Path {
   first = max(@row - reach.above, 0)
   var paths: List<Path> = [Path { threads: @draft.threads_after(first) }]
-  paths[0].cost = @handover_cost(paths[0].threads, first)
+  paths[0].cost = handover_cost(paths[0].threads, @pluto, first)
   for at in first..@pluto.size {
     var next = paths.filter_map(path => @keep(path, at))
     is_locked = @draft.locks.get(at) == true
@@ -126,7 +126,7 @@ fn Search.keep(self, path: Path, at: Size) -> Path? {
   after = try path.threads.after_pluto(@pluto[at]).after_charon(try @draft.charon.get(at))
 
   cost = if at == @row { stale_cost } else { 0 }
-  Path { ..path, threads: after, cost: path.cost + cost + @handover_cost(after, at + 1) }
+  Path { ..path, threads: after, cost: path.cost + cost + handover_cost(after, @pluto, at + 1) }
 }
 
 // Extends the path with each new line that could go in this row.
@@ -148,13 +148,13 @@ fn Search.replace(self, path: Path, at: Size, edit rng: Rng) -> List<Path> {
   found.map(offer => Path {
     threads: offer.threads,
     changes: path.changes + [(at, offer.line)],
-    cost: spent + offer.cost + @handover_cost(offer.threads, at + 1),
+    cost: spent + offer.cost + handover_cost(offer.threads, @pluto, at + 1),
   })
 }
 
 // The cost of reading on from here into Pluto's line in this row, if there is one.
-fn Search.handover_cost(self, so_far: Threads, at: Size) -> Int {
-  friction = so_far.friction(@pluto.get(at) else return 0)
+pub fn handover_cost(so_far: Threads, pluto: [Line], at: Size) -> Int {
+  friction = so_far.friction(pluto.get(at) else return 0)
   if friction >= broken_friction { broken_cost } else { 4 * friction }
 }
 

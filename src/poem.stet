@@ -30,6 +30,15 @@ pub fn Poem.new() -> Poem {
   Poem {}
 }
 
+// Returns none unless there's a line of Charon's for every row, and they all fit.
+pub fn of(pluto: [Line], charon: [Line], locks: [Bool]) -> Poem? {
+  require locks.size == pluto.size
+
+  if charon.size != pluto.size or threads.after_rows(pluto, charon) is none { return none }
+  if not charon.all(right => right.reads_as_printed()) { return none }
+  Poem { pluto, charon, locks }
+}
+
 pub fn Poem.row_count(self) -> Size { @pluto.size }
 pub fn Poem.rows(self) -> List<Int> { List.filled_by(@pluto.size, at => at) }
 

@@ -1,0 +1,153 @@
+// Makes a poem of a file's rows, changing as little of Charon's column as it can.
+//
+// This goes down the rows, keeping the best way to reach each state of the readings. It tries new
+// lines only at a row that none of those ways can get past.
+import random { Rng }
+import ./duet { nearby_rows }
+import ./line { Line, silence }
+import ./partner
+import ./poem { Poem }
+import ./threads { Threads }
+
+// `readings` has each way to read Charon's line, the best first. It's empty if he has yet to
+// answer.
+pub data Given { left: Line, readings: List<Line>, is_locked: Bool }
+
+// The locked line in this row can't be made to fit.
+pub data Stranded { row: Size }
+
+const width = 12          // how many paths to try new lines from
+const rows_to_reopen = 6  // how many unlocked rows may change for the sake of a locked one below
+
+pub fn mend(rows: [Given], edit rng: Rng) -> Poem {
+  search = Search { rows, pluto: rows.map(row => row.left) }
+  locks = rows.map(row => row.is_locked)
+  if poem.of(search.pluto, rows.filter_map(row => row.readings.first()), locks) is some(whole) {
+    return whole
+  }
+
+  column = search.run(edit rng)
+  poem.of(search.pluto, column, locks) else panic("the search only finds lines that fit")
+}
+
+data Search { rows: [Given], pluto: List<Line> }
+
+// Charon's column so far. Each count outweighs those after it.
+data Path {
+  threads: Threads = Threads {},
+  column: List<Frozen<Line>> = [],
+  rewrites: Int = 0,
+  silences: Int = 0,
+  rereadings: Int = 0,
+  cost: Int = 0,
+}
+
+fn Search.run(self, edit rng: Rng) -> List<Line> {
+  var paths: List<Path> = [Path {}]
+
+  // the latest such rows, and the paths that reached them
+  var unlocked = List<(Size, List<Path>)>()
+  for at, row in @rows {
+    if not row.is_locked {
+      if unlocked.size == rows_to_reopen { _ = unlocked.remove(0) }
+      unlocked.push((at, paths))
+    }
+
+    paths = @step(paths, at, is_reopened: false, edit rng)
+    if paths.is_empty() { paths = @lead_up_to(at, unlocked, edit rng) }
+  }
+
+  paths[0].column.map(right => right.value)
+}
+
+// Rewrites the nearest unlocked row so that this locked one fits, or failing that, any of them.
+fn Search.lead_up_to(
+  self,
+  locked: Size,
+  unlocked: [(Size, List<Path>)],
+  edit rng: Rng,
+) -> List<Path> {
+  for (first, above) in unlocked.last_items(1) + unlocked.first_items(1) {
+    var paths = copy above
+    for at in first..=locked { paths = @step(paths, at, is_reopened: true, edit rng) }
+    if paths.first()?.rewrites is some(fewest) {
+      return paths.filter(path => path.rewrites == fewest)
+    }
+  }
+
+  fail Stranded { row: locked }
+}
+
+// Extends the paths by a row, and returns them best first. Only a locked line can leave none.
+fn Search.step(self, paths: [Path], at: Size, is_reopened: Bool, edit rng: Rng) -> List<Path> {
+  var next = paths.flat_map(path => @keep(path, at))
+  if not @rows[at].is_locked and (is_reopened or next.is_empty()) {
+    next += @replace(paths, at, edit rng)
+  }
+
+  next.sort_by(path => (path.rewrites, path.silences, path.rereadings, path.cost))
+  var seen = Set<Threads>()
+  next.retain(path => seen.add(path.threads))
+  next
+}
+
+fn Search.keep(self, path: Path, at: Size) -> List<Path> {
+  before = path.threads.after_pluto(@pluto[at])
+  var found = List<Path>()
+  for choice, right in @rows[at].readings {
+    after = before.after_charon(right) else continue
+    found.push(Path { ..@extend(path, right, after), rereadings: path.rereadings + choice })
+  }
+
+  found
+}
+
+fn Search.replace(self, paths: [Path], at: Size, edit rng: Rng) -> List<Path> {
+  var found = List<Path>()
+
+  // Any answer will do, unless it has to lead into a line that's there already.
+  is_followed = @rows.get(at + 1)?.readings.is_empty() == false
+  for path in paths.first_items(width) {
+    found += @answer(path, at, edit rng)
+    if not is_followed and not found.is_empty() { break }
+  }
+
+  // Every path may go on in silence, so that no answer can cost a line below that would have
+  // fitted.
+  has_lines_below = @rows[at + 1..].any(row => not row.readings.is_empty())
+  for path in if has_lines_below { paths } else { paths.first_items(width) } {
+    quiet =
+      path.threads.after_pluto(@pluto[at]).after_charon(silence) else panic("silence always fits")
+    found.push(Path { ..@extend(path, silence, quiet), silences: path.silences + 1 })
+  }
+
+  if not @rows[at].readings.is_empty() {
+    for edit path in found { path.rewrites += 1 }
+  }
+
+  found
+}
+
+// Extends the path with each new line that could go in this row.
+fn Search.answer(self, path: Path, at: Size, edit rng: Rng) -> List<Path> {
+  nearby = path.column.last_items(nearby_rows).map(right => right.value)
+    + @rows[at..].first_items(nearby_rows).filter_map(row => row.readings.first())
+
+  var found =
+    partner.offers(path.threads.after_pluto(@pluto[at]), @pluto[..at + 1], nearby, edit rng)
+  found.retain(offer => @rows[at].readings.all(was => was.words != offer.line.words))
+
+  // Of the offers that leave the readings in the same state, only the best matters.
+  var seen = Set<Threads>()
+  found.retain(offer => seen.add(offer.threads))
+  found.map(offer => @extend(path, offer.line, offer.threads, offer.cost))
+}
+
+fn Search.extend(self, path: Path, right: Line, after: Threads, cost: Int = 0) -> Path {
+  Path {
+    ..path,
+    threads: after,
+    column: path.column + [Frozen.of(right)],
+    cost: path.cost + cost + duet.handover_cost(after, @pluto, path.column.size + 1),
+  }
+}
