@@ -123,6 +123,11 @@ pub fn Lexicon.senses(self, word: Str) -> List<Sense> {
   if is_built_in(word) { listed } else { @derived_senses(word) + listed }
 }
 
+// Returns the word that Charon would have to learn, if he doesn't know this one.
+pub fn Lexicon.stranger_in(self, word: Str) -> Text? {
+  if @senses(word).is_empty() { word.trim_suffix("'s") } else { none }
+}
+
 fn Lexicon.listed_senses(self, word: Str) -> List<Sense> {
   var senses = List<Sense>()
   if built_in.get(word) is some(known) { senses.extend(known) }

@@ -40,6 +40,17 @@ fn can_read_as(printed: Token, token: Token) -> Bool {
       or not lexicon.is_built_in(seen.spelling))
 }
 
+// Drops what the poet has taught about built-in words, since Charon can't use those senses.
+pub fn Line.with_built_in_senses(take self) -> Line {
+  for edit token in @tokens {
+    if edit token is :word(word) and lexicon.is_built_in(word.spelling) {
+      word.senses = Lexicon.new().senses(word.spelling)
+    }
+  }
+
+  self
+}
+
 pub fn Line.ends_sentence(self) -> Bool {
   @tokens.last() is some(:stop) and not @text().ends_with(";")
 }

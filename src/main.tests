@@ -1,5 +1,7 @@
 // These tests run the real main on a simulated machine.
-import server/scenarios { becomes_true, run_command, start_command }
+import server/scenarios {
+  becomes_true, read_file, read_file_bytes, run_command, start_command, write_file,
+}
 
 fn with_tool(scene: fn()) { scenarios.run(main, autostart: false, scene) }
 
@@ -538,5 +540,99 @@ test "the poet's 's can mean \"is\" or \"has\"" with scenarios {
   with_tool(() => {
     expect is_followed(verse)
     expect transcript(["the moon's face"]).contains("(Pluto needs a verb;")
+  })
+}
+
+// The tests below keep the poem in a file.
+const heading = "# Poem for Two Moons"
+
+fn write_poem(rows: [Str]) { write_file("a.poem", "{heading}\n{rows.join("\n")}\n") }
+
+// Opens a.poem, types these lines, and returns what's printed.
+fn with_file(seed: Int, typed: [Str] = []) -> Text {
+  ran = run_command("a.poem --seed {seed}", input: typed.join("\n"))
+  expect ran.exit_code == 0 and ran.stderr == ""
+  ran.stdout
+}
+
+// Expects a.poem to be refused and left alone, and returns why.
+fn refusal() -> Text {
+  before = read_file_bytes("a.poem")
+  ran = run_command("a.poem", input: "I wait")
+  expect ran.exit_code == 1 and ran.stdout == "" and read_file_bytes("a.poem") == before
+  ran.stderr
+}
+
+test "a file that was written by hand opens with just its words" with scenarios {
+  with_tool(() => {
+    write_poem([
+      "I keep a heart of ice | beyond the last door [locked]",
+      "at the edge of the light|I am the bright one",
+    ])
+    before = read_file("a.poem")
+    printed = with_file(each(1, 2))
+    expect rows_in(printed).values() == [
+      Row { left: "I keep a heart of ice", right: "beyond the last door", is_locked: true },
+      Row { left: "at the edge of the light", right: "I am the bright one", is_locked: false },
+    ]
+    expect printed.contains("(Pluto could end; Charon could end; across could end)")
+    expect section(printed, "ACROSS") == [
+      "I keep a heart of ice beyond the last door",
+      "at the edge of the light I am the bright one",
+    ]
+    expect read_file("a.poem") == before
+  })
+}
+
+test "every command works on a file's rows, and the next line is the next row" with scenarios {
+  with_tool(() => {
+    write_poem(["I shiver | and I wait [locked]", "| in the dark", "I sing |"])
+    printed =
+      with_file(1, ["/unlock 1", "/again 1", "/revise 2 I listen", "/lock", "I stay", "/show"])
+    rows = rows_in(printed).values()
+    expect rows.map(row => row.left) == ["I shiver", "I listen", "I sing", "I stay"]
+    expect rows[0].right != "and I wait"
+      and rows.map(row => row.is_locked) == [false, false, true, false]
+  })
+}
+
+test "opening asks nothing, and tells of guesses, lost sentences and broken joins" with scenarios {
+  with_tool(() => {
+    write_poem([
+      "I keep a samovar | and I shiver",
+      "of ice | in the tenuous dark",
+      "the the moon |",
+    ])
+    printed = with_file(1)
+    expect not printed.contains("What is") and not printed.contains("rewrote")
+    for note in [
+      "(\"samovar\" was taken for a noun)",
+      "(\"tenuous\" was taken for an adjective)",
+      "(read across, row 2 doesn't follow from row 1)",
+      "(Charon lost Pluto's sentence at \"the\" in row 3, and picked it up from there)",
+    ] {
+      expect printed.count(note) == 1
+    }
+  })
+}
+
+test "a file that Charon can't take is refused, with the reason and any row" with scenarios {
+  with_tool(() => {
+    write_poem([
+      "I keep a heart | beyond the last door [locked]",
+      "I wait for you | the of am [locked]",
+      "the snow falls",
+    ])
+    expect refusal().contains("locked line in row 2")
+    write_file("a.poem", "Dear Charon,")
+    expect refusal().contains("first line")
+    write_poem(["I wait", "", "ice\u{7}"])
+    expect refusal().contains("row 2 has control characters")
+    write_file("a.poem", concat([heading, "\ncaf", [0xe9]]))
+    expect refusal().contains("row 1 isn't UTF-8")
+    write_poem(["I wait"])
+    scenarios.main_host().edit_disk(disk => disk.denied = ["a.poem"])
+    ran = run_command("a.poem", input: "I wait")
+    expect ran.exit_code == 1 and ran.stdout == "" and ran.stderr.contains("denied")
   })
 }

@@ -40,6 +40,32 @@ pub spec fn hides_nothing(said: [Text], draft: Poem, row: Size, was: [Line]) -> 
 
 fn rewrote(at: Int) -> Text { note("Charon rewrote row {at + 1} to fit") }
 
+// Shows the whole poem, with any notes about it.
+pub fn of_poem(draft: Poem, notes: [Text] = []) -> List<Text> {
+  if draft.row_count() == 0 { return ["There are no rows yet."] }
+  layout.numbered(draft, draft.rows()) + notes + [status(draft)]
+}
+
+// Shows a poem from a file. `was` has Charon's words there, or none for a row with no bar.
+pub fn of_reopening(draft: Poem, was: [Text?]) -> List<Text> {
+  require was.size == draft.row_count()
+
+  var notes = List<Text>()
+  for at, right in draft.charon {
+    if was[at] is some(text) and text != right.text() { notes.push(dropped(at, text)) }
+    if right.is_silent() and was[at] != "" {
+      notes.push(note("Charon found nothing to fit both readings in row {at + 1}"))
+    }
+  }
+
+  of_poem(draft, notes + troubles(draft).map(trouble => note(trouble.describe(none))))
+}
+
+fn dropped(at: Int, text: Str) -> Text {
+  quoted = if text.is_empty() { "his silence" } else { "\"{text}\"" }
+  note("Charon rewrote row {at + 1} to fit, and dropped {quoted}")
+}
+
 // A row's line of Pluto's may be outside the grammar from some word, or not follow the row above.
 type Trouble = lost(Size, Text) | unjoined(Size)
 
@@ -78,7 +104,7 @@ fn Trouble.touches(self, row: Size) -> Bool {
   }
 }
 
-fn Trouble.describe(self, changed: Size) -> Text {
+fn Trouble.describe(self, changed: Size?) -> Text {
   match self {
     :lost(at, word) => {
       place = if at == changed { "" } else { " in row {at + 1}" }

@@ -9,6 +9,8 @@ import ./lesson
 import ./lexicon { Lexicon }
 import ./line { Line }
 import ./poem { Poem }
+import ./poem_file
+import ./reopening
 import ./report
 import ./talk { Listener }
 
@@ -19,8 +21,8 @@ const welcome: List<Text> = [
   "/done finishes the poem, and /help lists what else you can do.",
 ]
 
-pub fn run(take input: io.Reader, seed: u64) {
-  claim Session.finish.calls.size == 1
+pub fn run(take input: io.Reader, seed: u64, path: Path?) {
+  claim Session.finish.calls.size == 1 or Session.open failed
 
   var session = Session {
     poet: Listener.new(input),
@@ -29,10 +31,18 @@ pub fn run(take input: io.Reader, seed: u64) {
     draft: Poem.new(),
   }
 
-  talk.say(welcome)
+  if path is some(named) { session.open(named) } else { talk.say(welcome) }
   session.converse()
   session.finish()
   if session.poet.failure is some(failure) { fail failure }
+}
+
+fn Session.open(edit self, path: Path) {
+  file = poem_file.open(path)
+  reopened = reopening.reopen(file.contents(), edit @rng)
+  @draft = reopened.draft
+  @known = reopened.known
+  talk.say(welcome + reopened.shown)
 }
 
 fn Session.converse(edit self) {
@@ -107,7 +117,7 @@ fn Session.obey(edit self, asked: Command) {
       talk.say(layout.numbered(@draft, [row]))
     }
     :teach(word) => @teach(word)
-    :show => @show()
+    :show => talk.say(report.of_poem(@draft))
     :help => talk.say(command.help)
     :done => {}
   }
@@ -135,11 +145,6 @@ fn Session.teach(edit self, text: Str) {
   }
 }
 
-fn Session.show(self) {
-  if @draft.row_count() == 0 { return Console.print("There are no rows yet.") }
-  talk.say(layout.numbered(@draft, @draft.rows()) + [report.status(@draft)])
-}
-
 // Asks about each unknown word, until a question gives way, and then guesses at the rest. Returns
 // none if the poet cancels.
 fn Session.understand(edit self, text: Str) -> Line? {
@@ -151,8 +156,7 @@ fn Session.understand(edit self, text: Str) -> Line? {
 
   var is_guessing = false
   for spelling in Line.parse(text, @known).spellings() {
-    if not @known.senses(spelling).is_empty() { continue }
-    word = spelling.trim_suffix("'s")
+    word = @known.stranger_in(spelling) else continue
     if not is_guessing {
       match @ask_about(word) {
         :answered => continue
