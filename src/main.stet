@@ -19,7 +19,7 @@ fn main() -> u8 {
   seed = options.seed else Random.bytes(8).load_le64(0)
 
   // Ctrl-C is one more way to finish, so it isn't passed on as the exit code.
-  _ = sockets.until_signal(
+  (ending, _) = sockets.until_signal(
     [:int],
     forever,
     () => session.run(io.stdin(), seed, options.file?.path()),
@@ -30,6 +30,10 @@ fn main() -> u8 {
       Stranded(stranded) =>
         refuse("Charon can't make his locked line in row {stranded.row + 1} fit")
     }
+  }
+
+  if ending is :unsaved {
+    return io.report(1, "two-moons: the latest changes are not saved")
   }
 
   0

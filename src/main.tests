@@ -1,6 +1,6 @@
 // These tests run the real main on a simulated machine.
 import server/scenarios {
-  becomes_true, read_file, read_file_bytes, run_command, start_command, write_file,
+  HostProcess, becomes_true, read_file, read_file_bytes, run_command, start_command, write_file,
 }
 
 fn with_tool(scene: fn()) { scenarios.run(main, autostart: false, scene) }
@@ -634,5 +634,171 @@ test "a file that Charon can't take is refused, with the reason and any row" wit
     scenarios.main_host().edit_disk(disk => disk.denied = ["a.poem"])
     ran = run_command("a.poem", input: "I wait")
     expect ran.exit_code == 1 and ran.stdout == "" and ran.stderr.contains("denied")
+  })
+}
+
+// Returns the last poem that was shown whole in this output, with its status.
+fn last_shown(printed: Str) -> List<Text> {
+  shown = printed.lines().filter(text => text.contains("  |  ") or text.contains("(Pluto "))
+  first = shown.find_last_where(text => text.starts_with("  1  ")) else return []
+  shown[first..].map(text => "{text}")
+}
+
+test "a poem comes back as it was left, and so do its words" with scenarios {
+  with_tool(() => {
+    left = with_file(each(1, 2), ["I keep a heart", "/lock", "the samovar sings", "n", "/show"])
+    before = read_file("a.poem")
+    opened = with_file(3)
+    expect last_shown(opened) == last_shown(left) and rows_in(opened).size == 2
+    expect read_file("a.poem") == before
+
+    printed = with_file(4, ["/again 1", "I keep a samovar"])
+    expect printed.contains("Row 1 is locked") and rows_in(printed)[2].left == "I keep a samovar"
+    expect not printed.contains("What is") and not printed.contains("was taken for")
+  })
+}
+
+test "a word that was taught twice, and verse that looks like the file's form, come back"
+    with scenarios {
+  with_tool(() => {
+    left = with_file(each(1, 2), [
+      "I keep a samovar",
+      "n",
+      "/word samovar",
+      "v",
+      "we samovar",
+      "I wait | you go [locked]",
+      heading,
+      "/show",
+    ])
+    opened = with_file(3)
+    expect last_shown(opened) == last_shown(left) and not opened.contains("rewrote")
+    expect rows_in(opened).values().map(row => (row.left, row.is_locked)) == [
+      ("I keep a samovar", false),
+      ("we samovar", false),
+      ("I wait | you go [locked]", false),
+      (heading, false),
+    ]
+  })
+}
+
+test "the closing row is printed, but never saved" with scenarios {
+  with_tool(() => {
+    expect with_file(1, ["when I shiver"]).contains("Charon adds a last row")
+    expect rows_in(with_file(1)).size == 1
+  })
+}
+
+test "what Charon changes on opening is saved" with scenarios {
+  with_tool(() => {
+    write_poem([
+      "I keep a heart | beyond the last door [locked]",
+      "I wait for you | the of am",
+      "the snow falls",
+    ])
+    printed = with_file(each(1, 2))
+    rows = rows_in(printed).values()
+    expect rows[0] == Row { left: "I keep a heart", right: "beyond the last door", is_locked: true }
+    expect rows[1].right is not "" | "the of am" and rows[2].right != ""
+    expect printed.contains("(Charon rewrote row 2 to fit, and dropped \"the of am\")")
+
+    before = read_file("a.poem")
+    again = with_file(3)
+    expect last_shown(again) == last_shown(printed) and not again.contains("rewrote")
+    expect read_file("a.poem") == before
+  })
+}
+
+test "a guess on opening is saved, and Charon's column can have a word that was taught"
+    with scenarios {
+  with_tool(() => {
+    write_poem(["I wait | beside the samovar"])
+    expect with_file(1, ["/word moon", "v"]).contains("was taken for")
+    write_file("a.poem", "{read_file("a.poem") else ""}I moon | under the moon [locked]")
+    printed = with_file(1)
+    expect not printed.contains("was taken for") and not printed.contains("lost Pluto's")
+    expect rows_in(printed).values().map(row => row.right)
+      == ["beside the samovar", "under the moon"]
+  })
+}
+
+test "rows can be removed, moved and added in an editor" with scenarios {
+  with_tool(() => {
+    was = rows_in(with_file(each(1, 2), ["I keep a heart", "of ice", "I wait for you"])).values()
+    lines = (read_file("a.poem") else "").lines().map(text => "{text}")
+    (moved, memos) = ([lines[0], lines[3], lines[1]], lines[4..].join("\n"))
+    rest = each("the snow falls\n{memos}", "{memos}\nthe snow falls")
+    write_file("a.poem", "{moved.join("\n")}\n{rest}")
+
+    printed = with_file(3)
+    rows = rows_in(printed).values()
+    expect rows.map(row => row.left) == ["I wait for you", "I keep a heart", "the snow falls"]
+    for at, right in [was[2].right, was[0].right] {
+      expect (rows[at].right == right)
+        != printed.contains("row {at + 1} to fit, and dropped \"{right}\"")
+    }
+  })
+}
+
+test "nothing is written until something changes" with scenarios {
+  with_tool(() => {
+    _ = with_file(1, ["/show", "/help", "/lock", "the samovar sings", "/cancel"])
+    expect read_file("a.poem") is none
+    write_file("a.poem", "")
+    expect with_file(1).ends_with("No poem this time.\n") and read_file("a.poem") == ""
+
+    by_hand = "\u{feff}{heading}\r\nI wait|in the dark  [locked]\r\n"
+    write_file("a.poem", by_hand)
+    _ = with_file(1, ["/lock", "/again", "/revise 1 I wait like an"])
+    expect read_file("a.poem") == by_hand
+  })
+}
+
+// Types a line, and waits until what's printed after it has this text.
+fn type_until(sitting: HostProcess, text: Str, awaited: Str) {
+  seen = sitting.stdout().size
+  sitting.type_text("{text}\n")
+  expect becomes_true(5s, () => sitting.stdout()[seen..].contains(awaited))
+}
+
+test "a file that's edited during the sitting is left alone" with scenarios {
+  with_tool(() => {
+    sitting = start_command("a.poem")
+    type_until(sitting, "I wait", "(Pluto")
+    edited = (read_file("a.poem") else "").replace("I wait", "I stay")
+    write_file("a.poem", edited)
+    for text in ["the snow falls", "/lock", "/unlock", "/word moon\nv"] {
+      type_until(sitting, text, "not saved")
+    }
+
+    if each(false, true) { sitting.signal(:int) } else { sitting.type_text("/done\n") }
+    expect sitting.wait_for_exit(5s) == 1 and read_file("a.poem") == edited
+    expect section(sitting.stdout(), "PLUTO") == ["I wait", "the snow falls"]
+  })
+}
+
+test "once the disk works again, the next change or the end of the sitting saves everything"
+    with scenarios {
+  with_tool(() => {
+    sitting = start_command("a.poem")
+    type_until(sitting, "I wait", "(Pluto")
+    scenarios.set_disk_fault(:full)
+    type_until(sitting, "the snow falls", "not saved")
+    scenarios.set_disk_fault(:ok)
+    if each(false, true) { type_until(sitting, "/lock", "[locked]") }
+    sitting.type_text("/done\n")
+    expect sitting.wait_for_exit(5s) == 0 and sitting.stdout().count("not saved") == 1
+    expect rows_in(with_file(1)).values() == rows_in(sitting.stdout()).values()
+  })
+}
+
+test "lines that came before Ctrl-C are saved" with scenarios {
+  with_tool(() => {
+    sitting = start_command("a.poem")
+    type_until(sitting, "I wait", "(Pluto")
+    sitting.type_text("the snow falls\nthe samovar sings\n")
+    sitting.signal(:int)
+    expect sitting.wait_for_exit(5s) == 0
+    expect section(with_file(1), "PLUTO") == ["I wait", "the snow falls", "the samovar sings"]
   })
 }

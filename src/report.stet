@@ -1,4 +1,5 @@
 // What the poet is told after a change to the poem.
+import io
 import ./duet
 import ./layout
 import ./line { Line }
@@ -113,6 +114,8 @@ fn Trouble.describe(self, changed: Size?) -> Text {
     :unjoined(at) => "read across, row {at + 1} doesn't follow from row {at}"
   }
 }
+
+pub fn unsaved(failure: io.Error) -> Text { note("that change is not saved: {failure}") }
 
 pub fn status(draft: Poem) -> Text { note(layout.status(draft.threads_after(draft.row_count()))) }
 

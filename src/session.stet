@@ -8,20 +8,24 @@ import ./layout
 import ./lesson
 import ./lexicon { Lexicon }
 import ./line { Line }
+import ./manuscript
+import ./memo
 import ./poem { Poem }
-import ./poem_file
+import ./poem_file { PoemFile }
 import ./reopening
 import ./report
 import ./talk { Listener }
 
-type Session { poet: Listener, rng: Rng, known: Lexicon, draft: Poem }
+type Session { poet: Listener, rng: Rng, known: Lexicon, draft: Poem, file: PoemFile? = none }
 
 const welcome: List<Text> = [
   "You are Pluto. Write a short line, and Charon will answer beside it.",
   "/done finishes the poem, and /help lists what else you can do.",
 ]
 
-pub fn run(take input: io.Reader, seed: u64, path: Path?) {
+pub type Ending = complete | unsaved
+
+pub fn run(take input: io.Reader, seed: u64, path: Path?) -> Ending {
   claim Session.finish.calls.size == 1 or Session.open failed
 
   var session = Session {
@@ -33,16 +37,39 @@ pub fn run(take input: io.Reader, seed: u64, path: Path?) {
 
   if path is some(named) { session.open(named) } else { talk.say(welcome) }
   session.converse()
+
+  // A save that failed gets one more try. It has to come first, since the closing row isn't saved.
+  is_saved = session.save() is none
   session.finish()
   if session.poet.failure is some(failure) { fail failure }
+  if is_saved { :complete } else { :unsaved }
 }
 
 fn Session.open(edit self, path: Path) {
-  file = poem_file.open(path)
+  var file = poem_file.open(path)
   reopened = reopening.reopen(file.contents(), edit @rng)
   @draft = reopened.draft
   @known = reopened.known
-  talk.say(welcome + reopened.shown)
+  if not reopened.is_changed { file.mark_saved(file_text(@draft, @known)) }
+  @file = file
+  @announce(welcome + reopened.shown)
+}
+
+fn file_text(draft: Poem, known: Lexicon) -> Text {
+  manuscript.render(draft, memo.write(draft, known))
+}
+
+// Returns why the poem isn't saved, if it has a file and isn't.
+fn Session.save(edit self) -> io.Error? {
+  edit file = @file else return none
+  file.save(file_text(@draft, @known)) catch failure { return failure }
+  none
+}
+
+// Saves a change, and only then shows it.
+fn Session.announce(edit self, shown: [Text]) {
+  failure = @save() else return talk.say(shown)
+  talk.say(shown + [report.unsaved(failure)])
 }
 
 fn Session.converse(edit self) {
@@ -114,7 +141,7 @@ fn Session.obey(edit self, asked: Command) {
     :again(row) => @answer_again(row)
     :set_lock(row, is_locked) => {
       @draft.set_lock(row, is_locked)
-      talk.say(layout.numbered(@draft, [row]))
+      @announce(layout.numbered(@draft, [row]))
     }
     :teach(word) => @teach(word)
     :show => talk.say(report.of_poem(@draft))
@@ -129,19 +156,19 @@ fn Session.write(edit self, row: Size, text: Str) {
   left = @understand(text) else return Console.print("That line was left out.")
   was = copy @draft
   duet.write(edit @draft, row, left, edit @rng) catch e { return Console.print(explain(e)) }
-  talk.say(report.of_change(@draft, row, was))
+  @announce(report.of_change(@draft, row, was))
 }
 
 fn Session.answer_again(edit self, row: Size) {
   was = copy @draft
   duet.answer_again(edit @draft, row, edit @rng) catch e { return Console.print(explain(e)) }
-  talk.say(report.of_change(@draft, row, was))
+  @announce(report.of_change(@draft, row, was))
 }
 
 fn Session.teach(edit self, text: Str) {
   [word] = Line.parse(text, @known).spellings() else return Console.print("Give one word.")
   if @ask_about(word) is :answered {
-    Console.print("Noted, for the lines that you write or revise from now on.")
+    @announce(["Noted, for the lines that you write or revise from now on."])
   }
 }
 
@@ -159,14 +186,17 @@ fn Session.understand(edit self, text: Str) -> Line? {
     word = @known.stranger_in(spelling) else continue
     if not is_guessing {
       match @ask_about(word) {
-        :answered => continue
+        :answered => {
+          @announce([])
+          continue
+        }
         :canceled => return none
         :gave_way => is_guessing = true
       }
     }
 
     @known.teach(word, lesson.guessed_senses(word))
-    Console.print(report.note(lesson.describe_guess(word)))
+    @announce([report.note(lesson.describe_guess(word))])
   }
 
   Line.parse(text, @known)

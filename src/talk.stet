@@ -63,8 +63,11 @@ pub fn is_printable(text: Str) -> Bool {
   text.char_list().all(char => char.is_space() or not char.is_unsafe_to_print())
 }
 
+// The lines go out together, so that a kill can't come between a change and the note that it's
+// unsaved.
 pub fn say(lines: [Text]) {
-  claim Console.print.calls.map(call => call.args.t) == lines
+  claim Console.print.calls.size == min(lines.size, 1)
+  claim every call in Console.print.calls { call.args.t == lines.join("\n") }
 
-  for text in lines { Console.print(text) }
+  if not lines.is_empty() { Console.print(lines.join("\n")) }
 }
