@@ -2,4 +2,6 @@ stet 55 sha384:26ddffcae810c9e652173bd82c143449b901fbec22662ef3d37be99e9c436ea6b
 
 // All that this program may access. If its code needs more, stet check says what to add.
 limits src/main.stet
-  may edit $1
+  may edit anything  // /save takes any name that the poet types.
+  only src/poem_file may use system.any_path, files except files.read
+  only src/main, src/talk, src/poem_file may use files.read  // Standard input may be a file.

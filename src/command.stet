@@ -7,6 +7,7 @@ pub type Command =
   | again(Size)
   | set_lock(Size, Bool)
   | teach(Text)
+  | save(Text)
   | show
   | help
   | done
@@ -19,6 +20,7 @@ pub const help: List<Text> = [
   "  /lock [ROW]        keep Charon's line, whatever else changes",
   "  /unlock [ROW]      let him change it again",
   "  /word WORD         tell him another way to read a word",
+  "  /save FILE         save the poem to a new file, and keep it there",
   "  /show              show the poem so far",
   "  /done              finish, and print the poem all three ways",
   "Without a ROW, a command means the last row. Anything else is Pluto's next line.",
@@ -45,6 +47,8 @@ pub fn parse(text: Str, row_count: Size) -> Command {
     ["/lock", ..] => :set_lock(parse_row(parts[1..], row_count), true)
     ["/unlock", ..] => :set_lock(parse_row(parts[1..], row_count), false)
     ["/word", word] => :teach(word)
+    ["/save", _, ..] => :save(unicode.trim(text.trim_prefix("/save")))
+    ["/save"] => fail Mistake { message: "Give a new file's name, as in /save moons.poem" }
     ["/show"] => :show
     ["/help"] => :help
     ["/done"] => :done
@@ -63,6 +67,7 @@ spec fn asks_for(typed: [Str], row_count: Int, asked: Command) -> Bool {
     :set_lock(row, true) => name == "/lock" and names_row(typed[1..], row_count, row)
     :set_lock(row, false) => name == "/unlock" and names_row(typed[1..], row_count, row)
     :teach(word) => name == "/word" and typed.size == 2 and word == typed[1]
+    :save(_) => name == "/save" and typed.size > 1
     :show => name == "/show"
     :help => name == "/help"
     :done => name == "/done"

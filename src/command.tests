@@ -26,3 +26,8 @@ test "a line that begins with a slash is never verse" {
     ..,
   }
 }
+
+test "all that follows /save is the file's name" {
+  expect parse("/save  ../my  moons.poem", 0) == :save("../my  moons.poem")
+  expect parse(each("/save", "/saved moons"), 0) fails Mistake { .. }
+}

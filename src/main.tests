@@ -802,3 +802,41 @@ test "lines that came before Ctrl-C are saved" with scenarios {
     expect section(with_file(1), "PLUTO") == ["I wait", "the snow falls", "the samovar sings"]
   })
 }
+
+test "/save keeps the poem in a new file, even through a kill" with scenarios {
+  with_tool(() => {
+    sitting = start_command("")
+    type_until(sitting, "I wait", "(Pluto")
+    expect scenarios.main_host().edit_disk(disk => disk.files.is_empty())
+    type_until(sitting, "/save a.poem", "Saved")
+    type_until(sitting, "the snow falls", "  2  ")
+    sitting.signal(:kill)
+    _ = sitting.wait_for_exit(5s)
+    rows = rows_in(with_file(1)).values()
+    expect rows.size == 2 and rows == rows_in(sitting.stdout()).values()
+  })
+}
+
+test "/save refuses a file that exists, and the poem stays where it was" with scenarios {
+  contents = each("", "{heading}\nI stay |\n")
+  with_tool(() => {
+    write_file("b.poem", contents)
+    expect transcript(["I wait", "/save b.poem", "I sing"]).contains("not saved there")
+    printed = with_file(1, ["I wait", "/save b.poem", "/save a.poem", "/save no/c.poem", "I sing"])
+    expect printed.count("not saved there") == 3 and read_file("b.poem") == contents
+    expect section(with_file(1), "PLUTO") == ["I wait", "I sing"]
+  })
+}
+
+test "/save rescues a poem whose file was edited during the sitting" with scenarios {
+  with_tool(() => {
+    sitting = start_command("a.poem")
+    type_until(sitting, "I wait", "(Pluto")
+    edited = (read_file("a.poem") else "").replace("I wait", "I stay")
+    write_file("a.poem", edited)
+    type_until(sitting, "the snow falls", "not saved")
+    sitting.type_text("/save c.poem\n/done\n")
+    expect sitting.wait_for_exit(5s) == 0 and read_file("a.poem") == edited
+    expect section(run_command("c.poem").stdout, "PLUTO") == ["I wait", "the snow falls"]
+  })
+}

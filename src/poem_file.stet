@@ -3,6 +3,8 @@
 // Ctrl-C cancels the task, but the lines that came before it still have to be saved. So every call
 // here is `uncanceled`.
 import file_changes { Snapshot }
+import io
+import system
 import tasks
 
 // `seen` is what the file held when Charon last read or wrote it, and `doubtful` is what he last
@@ -18,6 +20,13 @@ pub type PoemFile {
 pub fn open(take path: Path) -> PoemFile {
   seen = tasks.uncanceled(forever, () => file_changes.snapshot(path))
   PoemFile { path, seen }
+}
+
+// Fails if anything has this name. The poet typed it, so it may lead anywhere that FILE could.
+pub fn create(name: Str, text: Str) -> PoemFile {
+  path = system.any_path(name)
+  tasks.uncanceled(forever, () => io.save_new(path, text))
+  PoemFile { path, seen: Snapshot { bytes: copy text.bytes }, saved: text }
 }
 
 // A missing file is empty.

@@ -115,7 +115,9 @@ fn Trouble.describe(self, changed: Size?) -> Text {
   }
 }
 
-pub fn unsaved(failure: io.Error) -> Text { note("that change is not saved: {failure}") }
+pub fn unsaved(failure: io.Error) -> Text {
+  note("that change is not saved: {failure}. /save FILE keeps the poem in a new file")
+}
 
 pub fn status(draft: Poem) -> Text { note(layout.status(draft.threads_after(draft.row_count()))) }
 

@@ -144,6 +144,7 @@ fn Session.obey(edit self, asked: Command) {
       @announce(layout.numbered(@draft, [row]))
     }
     :teach(word) => @teach(word)
+    :save(name) => @save_as(name)
     :show => talk.say(report.of_poem(@draft))
     :help => talk.say(command.help)
     :done => {}
@@ -170,6 +171,14 @@ fn Session.teach(edit self, text: Str) {
   if @ask_about(word) is :answered {
     @announce(["Noted, for the lines that you write or revise from now on."])
   }
+}
+
+fn Session.save_as(edit self, name: Str) {
+  @file = poem_file.create(name, file_text(@draft, @known)) catch failure {
+    return Console.print("The poem was not saved there: {failure}")
+  }
+
+  Console.print("Saved. The poem is kept in \"{name}\" from now on.")
 }
 
 // Asks about each unknown word, until a question gives way, and then guesses at the rest. Returns
