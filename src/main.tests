@@ -840,3 +840,95 @@ test "/save rescues a poem whose file was edited during the sitting" with scenar
     expect section(run_command("c.poem").stdout, "PLUTO") == ["I wait", "the snow falls"]
   })
 }
+
+// Whether the poet was shown this, and not told in the same breath that it's unsaved.
+fn is_promised(printed: Str, shown: Str) -> Bool {
+  (_, some(rest)) = printed.cut_text(shown) else return false
+  not rest.lines().first_items(3).any(text => text.contains("not saved"))
+}
+
+test "whatever fails, the file is whole and has every change that was shown as saved"
+    with scenarios {
+  set_time_limit(120s)
+  with_tool(() => {
+    write_poem(["I shiver | and I wait", "I listen | in the dark", "I sing | beside you"])
+    ran = simulate(() => run_command("a.poem", input: "/lock 1\n/show\n/lock 2\n/show\n"))
+    scenarios.power_loss()
+
+    rows = rows_in(with_file(1)).values()
+    expect rows.map(row => row.right) == ["and I wait", "in the dark", "beside you"]
+    for at, shown in ["and I wait  [locked]", "in the dark  [locked]"] {
+      if ran.exit_code == 0 or is_promised(ran.stdout, shown) { expect rows[at].is_locked }
+    }
+
+    // Charon never takes a failed save of his own for somebody else's change.
+    expect not ran.stdout.contains("changed")
+  })
+}
+
+test "/save makes the whole file or none of it" with scenarios {
+  set_time_limit(120s)
+  with_tool(() => {
+    write_poem(["I shiver | and I wait"])
+    ran = simulate(() => run_command("a.poem", input: "/save b.poem\n"))
+    scenarios.power_loss()
+    if ran.stdout.contains("Saved.") or read_file("b.poem") is not none {
+      expect section(run_command("b.poem").stdout, "ACROSS") == ["I shiver and I wait"]
+    }
+  })
+}
+
+test "of two sittings with one file, one saves and the other is told that it can't" with scenarios {
+  set_time_limit(120s)
+  with_tool(() => {
+    write_poem(["I shiver | and I wait", "I listen | in the dark"])
+    sittings = [start_command("a.poem"), start_command("a.poem")]
+    expect becomes_true(5s, () => sittings.all(sitting => sitting.stdout().contains("(Pluto")))
+    codes = simulate(only: [], () => {
+      for at, sitting in sittings { sitting.type_text("/lock {at + 1}\n/done\n") }
+      sittings.map(sitting => sitting.wait_for_exit(1m))
+    })
+
+    rows = rows_in(with_file(1)).values()
+    expect rows[0].is_locked != rows[1].is_locked
+    for at, row in rows {
+      expect codes[at] == if row.is_locked { 0 } else { 1 }
+      expect sittings[at].stdout().contains("not saved") != row.is_locked
+    }
+  })
+}
+
+test "a word is saved as soon as it's taught or guessed" with scenarios {
+  (typed, awaited) = each(
+    ("/word samovar\nn", "Noted"),
+    ("my samovar's tholin\nn", "What is \"tholin\""),
+    ("my samovar's tholin\nn\n/cancel", "left out"),
+    ("/revise 1 my samovar is an\n/help", "nothing changed"),
+  )
+  with_tool(() => {
+    write_poem(["I shiver | in the dark [locked]"])
+    sitting = start_command("a.poem")
+    type_until(sitting, typed, awaited)
+    sitting.signal(:kill)
+    _ = sitting.wait_for_exit(5s)
+    expect not with_file(1, ["I keep a samovar"]).contains("What is")
+  })
+}
+
+test "after any sitting, the file opens as it was left" (steps: Steps, typing: Typing)
+    with scenarios {
+  set_time_limit(120s)
+  with_tool(() => {
+    var typed: List<Text> = ["I keep a heart"]
+    for next in typing.filter(next => next is not :done) { typed.push(next.text) }
+    for at, step in steps {
+      typed.push(step.typed(1 + steps[..at].count(earlier => earlier is :append(_))).1)
+    }
+
+    left = with_file(1, (typed + ["/show"]).map(text => text[..]))
+    before = read_file("a.poem")
+    opened = with_file(2)
+    expect last_shown(opened) == last_shown(left) and read_file("a.poem") == before
+    expect not opened.contains("rewrote") and not opened.contains("was taken for")
+  })
+}
