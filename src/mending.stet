@@ -16,7 +16,7 @@ pub data Given { left: Line, readings: List<Line>, is_locked: Bool }
 // The locked line in this row can't be made to fit.
 pub data Stranded { row: Size }
 
-const width = 12          // how many paths to try new lines from
+const width = 4           // how many paths to try new lines from
 const rows_to_reopen = 6  // how many unlocked rows may change for the sake of a locked one below
 
 pub fn mend(rows: [Given], edit rng: Rng) -> Poem {
@@ -32,7 +32,8 @@ pub fn mend(rows: [Given], edit rng: Rng) -> Poem {
 
 data Search { rows: [Given], pluto: List<Line> }
 
-// Charon's column so far. Each count outweighs those after it.
+// Charon's column so far. Each count outweighs those after it. `is_as_given` is set while he has
+// neither changed a line nor added a word.
 data Path {
   threads: Threads = Threads {},
   column: List<Frozen<Line>> = [],
@@ -40,12 +41,13 @@ data Path {
   silences: Int = 0,
   rereadings: Int = 0,
   cost: Int = 0,
+  is_as_given: Bool = true,
 }
 
 fn Search.run(self, edit rng: Rng) -> List<Line> {
   var paths: List<Path> = [Path {}]
 
-  // the latest such rows, and the paths that reached them
+  // The latest unlocked rows, each with the paths that reached it.
   var unlocked = List<(Size, List<Path>)>()
   for at, row in @rows {
     if not row.is_locked {
@@ -86,8 +88,8 @@ fn Search.step(self, paths: [Path], at: Size, is_reopened: Bool, edit rng: Rng) 
   }
 
   next.sort_by(path => (path.rewrites, path.silences, path.rereadings, path.cost))
-  var seen = Set<Threads>()
-  next.retain(path => seen.add(path.threads))
+  var seen = Set<(Threads, Bool)>()
+  next.retain(path => seen.add((path.threads, path.is_as_given)))
   next
 }
 
@@ -112,17 +114,19 @@ fn Search.replace(self, paths: [Path], at: Size, edit rng: Rng) -> List<Path> {
     if not is_followed and not found.is_empty() { break }
   }
 
-  // Every path may go on in silence, so that no answer can cost a line below that would have
-  // fitted.
-  has_lines_below = @rows[at + 1..].any(row => not row.readings.is_empty())
-  for path in if has_lines_below { paths } else { paths.first_items(width) } {
+  // The column as it was given always goes on, so that if its lines all fit, they're all kept.
+  for rank, path in paths {
+    if rank >= width and not path.is_as_given { continue }
     quiet =
       path.threads.after_pluto(@pluto[at]).after_charon(silence) else panic("silence always fits")
     found.push(Path { ..@extend(path, silence, quiet), silences: path.silences + 1 })
   }
 
   if not @rows[at].readings.is_empty() {
-    for edit path in found { path.rewrites += 1 }
+    for edit path in found {
+      path.rewrites += 1
+      path.is_as_given = false
+    }
   }
 
   found
@@ -140,7 +144,10 @@ fn Search.answer(self, path: Path, at: Size, edit rng: Rng) -> List<Path> {
   // Of the offers that leave the readings in the same state, only the best matters.
   var seen = Set<Threads>()
   found.retain(offer => seen.add(offer.threads))
-  found.map(offer => @extend(path, offer.line, offer.threads, offer.cost))
+  found.map(offer => Path {
+    ..@extend(path, offer.line, offer.threads, offer.cost),
+    is_as_given: false,
+  })
 }
 
 fn Search.extend(self, path: Path, right: Line, after: Threads, cost: Int = 0) -> Path {

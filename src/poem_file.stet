@@ -18,7 +18,15 @@ pub type PoemFile {
 }
 
 pub fn open(take path: Path) -> PoemFile {
-  seen = tasks.uncanceled(forever, () => file_changes.snapshot(path))
+  seen = tasks.uncanceled(forever, () => {
+    // A pipe or a device might never end. A folder is left to fail in its own words.
+    if io.stat(path)?.kind is some(kind) and kind is not :file | :folder {
+      fail io.error(path, :not_file)
+    }
+
+    file_changes.snapshot(path)
+  })
+
   PoemFile { path, seen }
 }
 
