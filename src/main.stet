@@ -1,4 +1,5 @@
 import cli
+import file_changes
 import io
 import sockets
 import system
@@ -13,6 +14,9 @@ data Options {
 }
 
 Options is cli.Cli { file as "FILE", seed as "--seed NUMBER" }
+
+// A file is only ever made new, or replaced if nobody else has changed it.
+claim never uses files except [files.read, io.save_new, file_changes.Snapshot.replace_if_unchanged]
 
 fn main() -> u8 {
   options = cli.read<Options>("two-moons") catch e { return cli.report(e) }

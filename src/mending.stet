@@ -20,14 +20,26 @@ const width = 4           // how many paths to try new lines from
 const rows_to_reopen = 6  // how many unlocked rows may change for the sake of a locked one below
 
 pub fn mend(rows: [Given], edit rng: Rng) -> Poem {
-  search = Search { rows, pluto: rows.map(row => row.left) }
-  locks = rows.map(row => row.is_locked)
-  if poem.of(search.pluto, rows.filter_map(row => row.readings.first()), locks) is some(whole) {
-    return whole
+  // The poet's column and locks are taken as written, and so is every locked line.
+  claim if succeeds {
+    result.row_count() == rows.size and every at, row in rows {
+      result.pluto[at] == row.left
+        and result.locks[at] == row.is_locked
+        and (not row.is_locked or row.readings.has(result.charon[at]))
+    }
   }
 
+  search = Search { rows, pluto: rows.map(row => row.left) }
+  locks = rows.map(row => row.is_locked)
+  as_given = rows.map(row => row.readings.first() else silence)
+  is_answered = rows.all(row => not row.readings.is_empty())
+  if is_answered and poem.of(search.pluto, as_given, locks) is some(whole) { return whole }
+
   column = search.run(edit rng)
-  poem.of(search.pluto, column, locks) else panic("the search only finds lines that fit")
+  mended = poem.of(search.pluto, column, locks) else panic("the search only finds lines that fit")
+  keeps_locks = every at, row in rows { not row.is_locked or row.readings.has(column[at]) }
+  if not keeps_locks { panic("the search leaves locked lines alone") }
+  mended
 }
 
 data Search { rows: [Given], pluto: List<Line> }

@@ -34,6 +34,10 @@ pub fn Poem.new() -> Poem {
 pub fn of(pluto: [Line], charon: [Line], locks: [Bool]) -> Poem? {
   require locks.size == pluto.size
 
+  claim if result is some(made) {
+    made.pluto == pluto and made.charon == charon and made.locks == locks
+  }
+
   if charon.size != pluto.size or threads.after_rows(pluto, charon) is none { return none }
   if not charon.all(right => right.reads_as_printed()) { return none }
   Poem { pluto, charon, locks }

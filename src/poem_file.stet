@@ -45,6 +45,14 @@ pub fn PoemFile.mark_saved(edit self, text: Str) { @saved = text }
 
 // Replaces the whole file or none of it, and leaves it alone if something else has changed it.
 pub fn PoemFile.save(edit self, text: Str) {
+  // A poem counts as saved only once it has been written, and then it isn't written again.
+  claim succeeds == (@saved == text)
+  claim if succeeds and old @saved != text {
+    last Snapshot.replace_if_unchanged(_, _, written, _) returned _ and written == text.bytes
+  }
+
+  claim if old @saved == text { Snapshot.replace_if_unchanged never called }
+
   if @saved == text { return }
   @saved = none
   tasks.uncanceled(forever, () => @write(text))

@@ -61,6 +61,9 @@ fn file_text(draft: Poem, known: Lexicon) -> Text {
 
 // Returns why the poem isn't saved, if it has a file and isn't.
 fn Session.save(edit self) -> io.Error? {
+  claim @draft == old @draft and identical(@known, old @known)
+  claim if result is none and @file is some(file) { file.saved == file_text(@draft, @known) }
+
   edit file = @file else return none
   file.save(file_text(@draft, @known)) catch failure { return failure }
   none
@@ -68,6 +71,11 @@ fn Session.save(edit self) -> io.Error? {
 
 // Saves a change, and only then shows it.
 fn Session.announce(edit self, shown: [Text]) {
+  claim before talk.say(said) {
+    last Session.save returned outcome
+      and said == if outcome is some(failure) { shown + [report.unsaved(failure)] } else { shown }
+  }
+
   failure = @save() else return talk.say(shown)
   talk.say(shown + [report.unsaved(failure)])
 }
@@ -134,6 +142,11 @@ fn Session.obey(edit self, asked: Command) {
   // No line changes without the poet seeing it.
   claim if asked is :write(row, _) | :again(row) and @draft != old @draft {
     last talk.say(said) returned _ and report.hides_nothing(said, @draft, row, old @draft.charon)
+  }
+
+  // Any change to a row or a lock goes to be saved.
+  claim if @draft != old @draft {
+    last Session.announce(session, _) returned _ and session.draft == @draft
   }
 
   match asked {
