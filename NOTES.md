@@ -72,6 +72,7 @@
   slash is a command.
 - A file of nothing but blank lines is empty. In any other, the heading has to be the very first
   line. A new poem's file isn't made until there's something to save.
+- A FILE that's a pipe or a device is refused, as one that can't be read.
 - In a row with no bar, "[locked]" is verse.
 - On opening, Charon goes from the top down, and rewrites a line only if it doesn't fit after the
   rows above, or to make a locked line below it fit. For that he tries the six nearest unlocked rows.

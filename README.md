@@ -5,7 +5,7 @@ Charon answers beside it with a phrase that continues both his own sentence and 
 straight across. When you finish, the poem prints in columns, and then all three ways.
 
     stet build
-    tmp/main
+    tmp/main moons.poem
 
 To see one without typing:
 
@@ -28,6 +28,7 @@ Charon doesn't know, he asks what kind it is, and one letter answers him.
 | `/again [ROW]` | ask Charon for another line |
 | `/lock [ROW]`, `/unlock [ROW]` | keep Charon's line whatever else changes, or let it go |
 | `/word WORD` | tell him another way to read a word |
+| `/save FILE` | save the poem to a new file, and keep it there from then on |
 | `/show`, `/help` | see the poem so far, or these commands |
 | `/done`, Ctrl-D or Ctrl-C | finish |
 
@@ -35,7 +36,48 @@ After Ctrl-C, Charon first answers any lines that you've already entered, up to 
 second Ctrl-C stops the program at once without printing the poem, and a crash doesn't print it
 either.
 
-Nothing is saved, so copy what you want to keep. Without `--seed`, his answers differ on each run.
+Without `--seed`, his answers differ on each run.
+
+## Keeping a poem in a file
+Name a file when you start, or with `/save`, which refuses one that exists. If you name none, nothing
+is written. Every change is saved before you're shown it, including the words that Charon learns.
+His closing row is never saved, so you can carry on the next time that you open the file.
+
+If he can't save, or something else has changed the file, he leaves it alone and tells you after each
+change. `/save` to another name rescues the poem. The exit code is 1 if a change is still unsaved at
+the end. Edit between sittings, since an edit made in the very instant that he saves can be lost.
+
+The file is plain UTF-8:
+
+```
+# Poem for Two Moons
+I keep a heart of ice | beyond the last door [locked]
+at the edge of the light | I am the bright one
+I wait |
+the snow falls
+
+#charon: This is how I read the words. You never have to touch it.
+#charon: {"word":["samovar",[{"noun":"singular"}]]}
+```
+
+- After the heading, each row is your words, a bar, his words, and `[locked]` if it is. Either side
+  may be empty for a silence. Spaces around the bar, blank lines, Windows line endings and a byte
+  order mark don't matter.
+- A row divides at its **last** bar, so your words can have bars, or anything else, just as they are.
+- A row with no bar gets an answer. If your words have a bar of their own, end the row with another,
+  and use `/again`.
+- A line with no bar that begins with `#charon:` is a memo of his, and rows may go above or below
+  those. The memos hold the words that he has learned, and the senses in which he read each line. If
+  one is missing or damaged, he reads those words afresh.
+
+You may change, add, remove or reorder rows, in both columns. On opening, he takes your column as
+written, guesses at unknown words, and tells you of lost sentences and broken joins. He keeps every
+line in his column if they all fit. Otherwise he rewrites unlocked ones as needed, and quotes each
+line that he drops. What he changed is saved, and if he changed nothing, the file isn't written.
+
+He refuses a file that he can't read, whose first line is wrong, that isn't UTF-8, that has control
+characters, or that has a locked line which he can't make fit. He says why, leaves the file alone
+and exits with 1.
 
 ## Questions about words
 Enter accepts Charon's guess, and `/cancel` leaves the line out. If you type anything else that
@@ -87,11 +129,19 @@ a verb too, so spell those out. Charon writes no such contractions himself.
 - Finishing changes no line, and adds none of yours. It prints each voice alone and then the across
   reading, each row of which is exactly Pluto's words and then Charon's.
 
+**Proved,** of the file:
+- A command that changes a row or a lock tries to save the poem as it then stands. What it shows
+  comes after that try, with a note if the try failed. A poem counts as saved only if it was written
+  without a failure, or is the one that he last marked as saved.
+- The program changes files in just two ways: by making one whose name is free, or by replacing one
+  whose bytes are those that he expects. That he expects the right ones is only tested.
+- Once a file's rows have been read, mending them changes no word of yours and no lock.
+
 These proofs go one command at a time. They don't say that a change is ever accepted, that nothing
 touches the poem between commands, or that the program never crashes. They take the splitting of a
 line at its spaces, which lines are answers, and the wording of a numbered row or a note, as given.
 
-**Checked on every change,** and it's proved that no poem gets past either check:
+**Checked on every change and every opening,** and it's proved that no poem gets past either check:
 - Every line of Charon's follows from the words before it, both down his column and across. It's
   proved that the check passes a line only if a chain of the grammar's moves leads through all of
   its words, with none of the moves that are kept for the poet, and with the right "a" or "an"
@@ -99,6 +149,8 @@ line at its spaces, which lines are answers, and the wording of a numbered row o
   your own words leave the sentence.
 - His printed words, read afresh, are the words and punctuation that were fitted. If one is in the
   built-in lexicon, it was fitted in a sense that it has there.
+
+On opening, it's also checked that he has left every locked line alone.
 
 If his search ever proposed a line that failed one, the program would stop there, without printing
 the poem.
@@ -115,6 +167,11 @@ the poem.
   that Ctrl-C and the end of the input finish the poem as `/done` does.
 - Reading your input: that a mistaken command changes nothing, telling words from punctuation, which
   words Charon asks about and what he guesses, and refusing control characters.
+- The file's form, that any verse survives in it, which files are refused, and that one that you
+  haven't edited opens with the same words, locks and status.
+- That on opening he keeps lines that fit, rewrites only as needed and quotes what he drops.
+- That words are saved as they're learned, that the closing row isn't, the exit codes, and that the
+  file stays whole through a kill, a power cut, a failing disk or a second sitting.
 - The layout in two columns, the status, and the other notes.
 
 The grammar is a small one and knows nothing of meaning, so a line can fit and still be nonsense.
@@ -125,5 +182,7 @@ That's what `/again` is for.
   means to fit them, for the proofs alone.
 - `images`, `phrases` and `partner` propose lines for a row, and `duet` chooses among them.
 - `poem` holds the rules, and accepts or refuses each change.
+- `manuscript` and `memo` are the file's form, and `poem_file` reads and writes it. `reopening` takes
+  up its poem, and `mending` makes that fit.
 - `session`, `command`, `lesson`, `talk`, `report` and `layout` are the conversation.
 - The `.txt` files are Charon's words and phrases. Add to them, and build again.
