@@ -131,8 +131,9 @@ a verb too, so spell those out. Charon writes no such contractions himself.
 
 **Proved,** of the file:
 - A command that changes a row or a lock tries to save the poem as it then stands. What it shows
-  comes after that try, with a note if the try failed. A poem counts as saved only if it was written
-  without a failure, or is the one that he last marked as saved.
+  comes after that try, with a note if the try failed. A try succeeds only if the poem was written
+  without a failure, or already counted as saved. That one that he opened and didn't change, or that
+  `/save` wrote, rightly counts as saved is only tested.
 - The program changes files in just two ways: by making one whose name is free, or by replacing one
   whose bytes are those that he expects. That he expects the right ones is only tested.
 - Once a file's rows have been read, mending them changes no word of yours and no lock.
