@@ -1,8 +1,7 @@
 # Notes
 
 ## Open questions
-1. If any answer to a row with no bar would cost a line of Charon's that fits, which gives way?
-   Today he keeps the line, is silent in the new row and says so. `/again` then gets an answer.
+None.
 
 ## Rules that always hold
 1. Reading across gives exactly my words and then Charon's, row by row.
@@ -13,17 +12,25 @@
 6. Charon never counts an opening of his as a whole sentence.
 7. No line of Charon's changes without my being shown it.
 8. Every line of verse that I type reaches Pluto's column, once and in order, unless I cancel it or
-   I'm told that it's refused.
+   I'm told that it's refused. It stays there until I revise it or take it back.
 9. `/done`, the end of the input and one Ctrl-C each print the poem all three ways, with every line
    that I last saw unchanged.
 10. A file that I haven't edited opens just as I left it, with the same words, locks and status.
 11. However the program stops, the file holds a whole poem, with every change that I was shown and
     not told was unsaved.
 12. A poem from a file keeps every rule of a typed one.
+13. An `/undo` that's carried out gives back exactly the words and the status that I had before that
+    step. Charon never writes a fresh line in place of an old one.
+14. `/undo` never makes him forget a word.
 
 ## Other rules
 - A revision that would leave a locked line ungrammatical is refused, and the message names the row
   to unlock.
+- An `/undo` that would change or remove a locked line of Charon's is refused, by rule 3, and the
+  message names the row to unlock. That step stays the next one to be taken back.
+- A revision that Charon accepted is a step even if it changed no word.
+- `/undo` is a change like any other: it's saved first, each row that it puts back is shown, and so
+  is a note of any lost sentence or broken join that comes back with it.
 - If no phrase fits both readings, Charon is silent in that row.
 - A line of the poet's that's outside the grammar is kept as written. The program says where it lost
   the thread, and picks the sentence up from that word. The poet's full stop ends a sentence even if
@@ -77,6 +84,8 @@
 - On opening, Charon goes from the top down, and rewrites a line only if it doesn't fit after the
   rows above, or to make a locked line below it fit. For that he tries the six nearest unlocked rows.
   He never rewrites one to mend a join.
+- If any answer to a row with no bar would cost a line of his that fits, he keeps the line, is silent
+  in the new row and says so. `/again` then gets an answer.
 - He first reads a line that wasn't edited as he did when it was saved. If one of his no longer fits
   that way, he reads it afresh before he gives it up.
 - In Charon's column, a built-in word has only its built-in senses, whatever `/word` has added.
