@@ -24,6 +24,7 @@ pub spec fn keeps_locked_lines(was: Poem, now: Poem) -> Bool {
 }
 
 pub data Misfit {}
+pub data Locked { row: Size }
 
 pub fn Poem.new() -> Poem {
   prove fitting.rows_fit([], [], Threads {})
@@ -73,6 +74,18 @@ pub fn with_line(take column: List<Line>, row: Size, written: Line) -> List<Line
 
   if row == column.size { column.push(written) } else { column[row] = written }
   column
+}
+
+// Puts back the columns of an earlier version, which may be shorter. The locks stay as they are, so
+// this fails if it would change or remove a locked line.
+pub fn Poem.restore(edit self, pluto: [Line], charon: [Line]) {
+  require pluto.size <= @pluto.size
+
+  if @rows().first_where(at => @locks[at] and charon.get(at) != @charon[at]) is some(row) {
+    fail Locked { row }
+  }
+
+  self = of(pluto, charon, @locks[..pluto.size]) else panic("an earlier version still fits")
 }
 
 pub fn Poem.set_lock(edit self, row: Size, is_locked: Bool) {
