@@ -26,6 +26,7 @@ Charon doesn't know, he asks what kind it is, and one letter answers him.
 |-|-|
 | `/revise ROW LINE` | rewrite one of your lines |
 | `/again [ROW]` | ask Charon for another line |
+| `/undo` | take back the latest new row, revision or `/again` |
 | `/lock [ROW]`, `/unlock [ROW]` | keep Charon's line whatever else changes, or let it go |
 | `/word WORD` | tell him another way to read a word |
 | `/save FILE` | save the poem to a new file, and keep it there from then on |

@@ -5,6 +5,7 @@ import unicode
 pub type Command =
   | write(Size, Text)
   | again(Size)
+  | undo
   | set_lock(Size, Bool)
   | teach(Text)
   | save(Text)
@@ -17,6 +18,7 @@ pub data Mistake { message: Text }
 pub const help: List<Text> = [
   "  /revise ROW LINE   rewrite one of your lines",
   "  /again [ROW]       ask Charon for another line",
+  "  /undo              take back the latest new row, revision or /again",
   "  /lock [ROW]        keep Charon's line, whatever else changes",
   "  /unlock [ROW]      let him change it again",
   "  /word WORD         tell him another way to read a word",
@@ -44,6 +46,7 @@ pub fn parse(text: Str, row_count: Size) -> Command {
       message: "Give a row and its new line, as in /revise 1 I keep a heart",
     }
     ["/again", ..] => :again(parse_row(parts[1..], row_count))
+    ["/undo"] => :undo
     ["/lock", ..] => :set_lock(parse_row(parts[1..], row_count), true)
     ["/unlock", ..] => :set_lock(parse_row(parts[1..], row_count), false)
     ["/word", word] => :teach(word)
@@ -64,6 +67,7 @@ spec fn asks_for(typed: [Str], row_count: Int, asked: Command) -> Bool {
       and names_row(typed[1..2], row_count, row)
       and verse == typed[2..].join(" ")
     :again(row) => name == "/again" and names_row(typed[1..], row_count, row)
+    :undo => name == "/undo" and typed.size == 1
     :set_lock(row, true) => name == "/lock" and names_row(typed[1..], row_count, row)
     :set_lock(row, false) => name == "/unlock" and names_row(typed[1..], row_count, row)
     :teach(word) => name == "/word" and typed.size == 2 and word == typed[1]

@@ -31,3 +31,8 @@ test "all that follows /save is the file's name" {
   expect parse("/save  ../my  moons.poem", 0) == :save("../my  moons.poem")
   expect parse(each("/save", "/saved moons"), 0) fails Mistake { .. }
 }
+
+test "/undo takes nothing after it" {
+  expect parse("/undo", each(0, 3)) == :undo
+  expect parse(each("/undo 1", "/undo all", "/undone"), 3) fails Mistake { .. }
+}

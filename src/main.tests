@@ -932,3 +932,105 @@ test "after any sitting, the file opens as it was left" (steps: Steps, typing: T
     expect not opened.contains("rewrote") and not opened.contains("was taken for")
   })
 }
+
+// The tests below take steps back.
+const nothing_to_take_back = "There's nothing to take back.\n"
+
+// Types each piece in turn, and returns the reply to each and then the finished poem.
+fn replies_to(seed: Int, typed: [Str], file: Str = "") -> List<Text> {
+  ran = run_command("{file} --seed {seed}", input: "/\n{typed.join("\n/\n")}\n/\n")
+  expect ran.exit_code == 0 and ran.stderr == ""
+  ran.stdout.split_text("That isn't a command. /help lists them.\n").map(text => "{text}")[1..]
+}
+
+test "each /undo brings back the answer before" with scenarios {
+  with_tool(() => {
+    typed: List<Str> = ["I keep a heart\nthe snow falls", "/show", "/again", "/again"]
+    [_, first, second, third, once, twice, last, _] =
+      replies_to(each(1..4), typed + ["/undo", "/undo", "/show"]) else panic("one reply each")
+    expect rows_in(third)[1] != rows_in(second)[1] and rows_in(once)[1] == rows_in(second)[1]
+    expect once.starts_with("Took back /again in row 2.\n")
+    expect rows_in(twice)[1] == rows_in(first)[1] and last == first
+  })
+}
+
+test "/undo takes back a revision, with any other row that Charon rewrote for it" with scenarios {
+  with_tool(() => {
+    var rewrites = 0
+    for seed in 1..6 {
+      typed: List<Str> = ["I keep a heart\nof ice\nI wait", "/show", "/revise 1 I keep a"]
+      [_, before, revised, undone, after, _] =
+        replies_to(seed, typed + ["/undo", "/show"]) else panic("one reply each")
+      expect after == before and rows_in(undone).keys() == rows_in(revised).keys()
+      rewrites += revised.count("Charon rewrote row")
+    }
+
+    expect rewrites > 0
+  })
+}
+
+test "the next line takes the place of a row that was taken back" with scenarios {
+  with_tool(() => {
+    [_, _, sung, finished] = replies_to(each(1..4), ["I wait\nthe snow falls", "/undo", "I sing"])
+      else panic("one reply each")
+    expect rows_in(sung)[1].left == "I sing" and section(finished, "PLUTO") == ["I wait", "I sing"]
+    expect not finished.contains("the snow falls")
+  })
+}
+
+test "/undo goes back as far as an empty poem, and takes nothing after it" with scenarios {
+  with_tool(() => {
+    expect transcript(["I wait", "/undo 1", "/undo", "/undo", "/done"]).lines().last_items(4) == [
+      "That isn't a command. /help lists them.",
+      "Took back row 1, \"I wait\".",
+      "There's nothing to take back.",
+      "No poem this time.",
+    ]
+  })
+}
+
+test "Charon still knows the words of a row that was taken back" with scenarios {
+  written = each("the samovar sings\nn\n/undo", "the samovar sings\n/undo")
+  with_tool(() => {
+    [_, before, undone, after, next, _] = replies_to(each(1..4), [
+      "I wait",
+      "/show",
+      written,
+      "/show",
+      "I keep a samovar",
+    ]) else panic("one reply each")
+    expect rows_in(undone)[1].left == "the samovar sings" and after == before
+    expect rows_in(next)[1].left == "I keep a samovar" and not next.contains("What is")
+  })
+}
+
+test "/undo passes over other commands, and doesn't take them back" with scenarios {
+  with_tool(() => {
+    typed: List<Str> = ["I keep a heart\n/lock", "/show", "the snow falls", "/again 1", "/help"]
+    [_, before, _, refused, help, _, after, _] =
+      replies_to(each(1..4), typed + ["/undo", "/show"]) else panic("one reply each")
+    expect refused.starts_with("Row 1 is locked") and help.contains("  /undo ")
+    expect after == before and after.contains("[locked]")
+  })
+}
+
+test "/undo is saved, and stops at the start of the sitting" with scenarios {
+  with_tool(() => {
+    left = replies_to(each(1..4), ["I wait\nthe snow falls\n/undo", "/show"], "a.poem")[1]
+    before = read_file("a.poem")
+    printed = with_file(4, ["/undo"])
+    expect last_shown(printed) == last_shown(left) and rows_in(printed).size == 1
+    expect printed.contains(nothing_to_take_back) and read_file("a.poem") == before
+  })
+}
+
+test "/undo waits until a line that it would change or remove is unlocked" with scenarios {
+  (step, row) = each(("I sing", 2), ("/again", 1), ("/revise 1 I sing", 1))
+  with_tool(() => {
+    typed: List<Str> = ["I wait", "/show", "{step}\n/lock", "/show", "/undo", "/show"]
+    [_, before, _, locked, refused, kept, _, after, _] =
+      replies_to(1, typed + ["/unlock\n/undo", "/show"]) else panic("one reply each")
+    expect refused.ends_with("locked line in row {row}, so nothing changed. Try /unlock {row}.\n")
+    expect kept == locked and after == before
+  })
+}

@@ -1,6 +1,7 @@
 // What the poet is told after a change to the poem.
 import io
 import ./duet
+import ./history { Step }
 import ./layout
 import ./line { Line }
 import ./poem { Poem }
@@ -40,6 +41,29 @@ pub spec fn hides_nothing(said: [Text], draft: Poem, row: Size, was: [Line]) -> 
 }
 
 fn rewrote(at: Int) -> Text { note("Charon rewrote row {at + 1} to fit") }
+
+// Says which step was taken back, and shows each row that it had changed and that's still there.
+pub fn of_undo(draft: Poem, step: Step, was: Poem) -> List<Text> {
+  said: List<Text> = [took_back(step, was)]
+  if draft.row_count() == 0 { return said }
+
+  changed = draft.rows().filter(at => at == step.row or draft.charon[at] != was.charon[at])
+  returns =
+    changed.filter(at => at != step.row).map(at => "Charon's earlier line is back in row {at + 1}")
+  said
+    + layout.numbered(draft, changed)
+    + (returns + troubles_to_tell(draft, step.row, was)).map(note)
+    + [status(draft)]
+}
+
+fn took_back(step: Step, was: Poem) -> Text {
+  (number, verse) = (step.row + 1, was.pluto[step.row].text())
+  match step.kind {
+    :new_row => "Took back row {number}, \"{verse}\"."
+    :revision => "Took back the revision of row {number}, \"{verse}\"."
+    :again => "Took back /again in row {number}."
+  }
+}
 
 // Shows the whole poem, with any notes about it.
 pub fn of_poem(draft: Poem, notes: [Text] = []) -> List<Text> {
@@ -85,12 +109,15 @@ fn troubles(draft: Poem) -> List<Trouble> {
 }
 
 // Tells of any trouble that touches the changed row, and any that's new in the rest of the poem.
-fn warnings(draft: Poem, row: Size, was: Poem) -> List<Text> {
+fn troubles_to_tell(draft: Poem, row: Size, was: Poem) -> List<Text> {
   known = troubles(was)
-  var found = troubles(draft)
+  troubles(draft)
     .filter(trouble => trouble.touches(row) or not known.has(trouble))
     .map(trouble => trouble.describe(row))
+}
 
+fn warnings(draft: Poem, row: Size, was: Poem) -> List<Text> {
+  var found = troubles_to_tell(draft, row, was)
   if draft.charon[row].is_silent() and not draft.locks[row] {
     found.push("Charon found nothing to fit both readings")
   }

@@ -87,3 +87,30 @@ test "the poet is told of any trouble that a change causes, however far below, a
 
   expect of_change(draft, 0, was).filter(said => said.contains(" row ")) == expected.map(note)
 }
+
+test "/undo names the step, and shows every row that came back and no other" {
+  draft = poem_of(["I shiver | and I wait", "I listen | in the dark", "I sing |"])
+  was = poem_of(["I stay | and I wait", "I listen | in the dark", "I sing | beside you"])
+  expect of_undo(draft, Step { kind: :revision, row: 0 }, was) == [
+    "Took back the revision of row 1, \"I stay\".",
+    "  1  I shiver  |  and I wait",
+    "  3  I sing    |  (silence)",
+    "     (Charon's earlier line is back in row 3)",
+    all_could_end,
+  ]
+}
+
+test "a row that's taken back isn't shown, and the last one leaves no status" {
+  (one, two) = (poem_of(["I shiver | and I wait"]), poem_of(["I shiver | and I wait", "I sing |"]))
+  expect of_undo(one, Step { kind: :new_row, row: 1 }, two)
+    == ["Took back row 2, \"I sing\".", all_could_end]
+  expect of_undo(Poem.new(), Step { kind: :new_row, row: 0 }, one)
+    == ["Took back row 1, \"I shiver\"."]
+}
+
+test "the poet is told of a broken join that /undo brings back" {
+  draft = poem_of(["we | wait, and the star", "slowly |", "vanish |"])
+  was = poem_of(["we | wait, and the stars", "slowly |", "vanish |"])
+  expect of_undo(draft, Step { kind: :again, row: 0 }, was)
+    .has("     (read across, row 3 doesn't follow from row 2)")
+}

@@ -4,6 +4,7 @@ import random { Rng }
 import unicode
 import ./command { Command }
 import ./duet
+import ./history { History, Step }
 import ./layout
 import ./lesson
 import ./lexicon { Lexicon }
@@ -16,7 +17,14 @@ import ./reopening
 import ./report
 import ./talk { Listener }
 
-type Session { poet: Listener, rng: Rng, known: Lexicon, draft: Poem, file: PoemFile? = none }
+type Session {
+  poet: Listener,
+  rng: Rng,
+  known: Lexicon,
+  draft: Poem,
+  past: History,
+  file: PoemFile? = none,
+}
 
 const welcome: List<Text> = [
   "You are Pluto. Write a short line, and Charon will answer beside it.",
@@ -33,6 +41,7 @@ pub fn run(take input: io.Reader, seed: u64, path: Path?) -> Ending {
     rng: random.new(seed),
     known: Lexicon.new(),
     draft: Poem.new(),
+    past: History.new(),
   }
 
   if path is some(named) { session.open(named) } else { talk.say(welcome) }
@@ -110,9 +119,10 @@ fn Session.converse(edit self) {
 }
 
 fn Session.obey(edit self, asked: Command) {
-  // A line of the poet's changes only when they write that row, and then to just what they typed.
+  // A line of the poet's changes only when they take back a step, or write that row, and then to
+  // just what they typed.
   claim every at, was in old @draft.pluto {
-    @draft.pluto.get(at) == was or (asked is :write(row, _) and row == at)
+    @draft.pluto.get(at) == was or asked is :undo or (asked is :write(row, _) and row == at)
   }
 
   claim if asked is :write(row, verse) {
@@ -120,6 +130,7 @@ fn Session.obey(edit self, asked: Command) {
   }
 
   claim @draft.row_count() == (old @draft).row_count()
+    or asked is :undo
     or (asked is :write(row, _) and row + 1 == @draft.row_count())
 
   // Only the poet locks or unlocks a row, and a locked line stays as it is.
@@ -132,9 +143,10 @@ fn Session.obey(edit self, asked: Command) {
 
   claim poem.keeps_locked_lines(old @draft, @draft)
 
-  // Charon's column changes only for a new line, or to give another answer where it's asked for.
+  // Charon's column changes only for a new line, to take back a step, or to give another answer
+  // where it's asked for.
   claim @draft.charon == old @draft.charon or match asked {
-    :write(_, _) => true
+    :write(_, _) | :undo => true
     :again(row) => @draft.charon[row].words != (old @draft.charon)[row].words
     else => false
   }
@@ -152,6 +164,7 @@ fn Session.obey(edit self, asked: Command) {
   match asked {
     :write(row, verse) => @write(row, verse)
     :again(row) => @answer_again(row)
+    :undo => @undo()
     :set_lock(row, is_locked) => {
       @draft.set_lock(row, is_locked)
       @announce(layout.numbered(@draft, [row]))
@@ -170,13 +183,32 @@ fn Session.write(edit self, row: Size, text: Str) {
   left = @understand(text) else return Console.print("That line was left out.")
   was = copy @draft
   duet.write(edit @draft, row, left, edit @rng) catch e { return Console.print(explain(e)) }
+  @past.record(
+    Step { kind: if row < was.row_count() { :revision } else { :new_row }, row },
+    was,
+    @draft,
+  )
   @announce(report.of_change(@draft, row, was))
 }
 
 fn Session.answer_again(edit self, row: Size) {
   was = copy @draft
   duet.answer_again(edit @draft, row, edit @rng) catch e { return Console.print(explain(e)) }
+  @past.record(Step { kind: :again, row }, was, @draft)
   @announce(report.of_change(@draft, row, was))
+}
+
+fn Session.undo(edit self) {
+  was = copy @draft
+  taken = @past.take_back(edit @draft) catch locked {
+    number = locked.row + 1
+    return Console.print(
+      "That would take back Charon's locked line in row {number}, so nothing changed. Try /unlock {number}."
+    )
+  }
+
+  step = taken else return Console.print("There's nothing to take back.")
+  @announce(report.of_undo(@draft, step, was))
 }
 
 fn Session.teach(edit self, text: Str) {
