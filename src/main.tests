@@ -1034,3 +1034,116 @@ test "/undo waits until a line that it would change or remove is unlocked" with 
     expect kept == locked and after == before
   })
 }
+
+test "/undo brings back the senses that a line had, and keeps the one that was taught"
+    with scenarios {
+  with_tool(() => {
+    // With the lock, the revision changes no word at all.
+    typed: List<Str> = ["I moon\n/lock", "/show", "/word moon\nv", "/revise 1 I moon", "/undo"]
+    [_, before, _, revised, undone, after, _] =
+      replies_to(1, typed + ["/show"], "a.poem") else panic("one reply each")
+    expect revised != before and after == before and undone.contains("lost Pluto's sentence")
+
+    [opened, again, _] =
+      replies_to(2, ["/show", "/revise 1 I moon"], "a.poem") else panic("one reply each")
+    expect opened == before and again == revised
+  })
+}
+
+test "what Charon changed on opening isn't a step" with scenarios {
+  with_tool(() => {
+    write_poem(["I wait for you | the of am", "the snow falls"])
+    [opened, _, undone, after, _] = replies_to(
+      1,
+      ["/show", "I sing\n/undo", "/undo", "/show"],
+      "a.poem",
+    ) else panic("one reply each")
+    expect undone == nothing_to_take_back and after == opened
+  })
+}
+
+test "/undo goes back past /save, and is in the file by the time that it's shown" with scenarios {
+  with_tool(() => {
+    sitting = start_command("")
+    type_until(sitting, "I keep a samovar\nn\n/save a.poem\n/undo", "Took back")
+    sitting.signal(:kill)
+    _ = sitting.wait_for_exit(5s)
+    expect with_file(1).ends_with("No poem this time.\n")
+    expect not with_file(1, ["I keep a samovar"]).contains("What is")
+  })
+}
+
+test "the poet is told if an /undo can't be saved" with scenarios {
+  with_tool(() => {
+    sitting = start_command("a.poem")
+    type_until(sitting, "I wait", "(Pluto")
+    before = read_file("a.poem")
+    scenarios.set_disk_fault(:full)
+    type_until(sitting, "/undo", "not saved")
+    sitting.type_text("/done\n")
+    expect sitting.wait_for_exit(5s) == 1 and read_file("a.poem") == before
+  })
+}
+
+// A row may be one that's been taken back, and then its command is a mistake.
+type Move = step(Step) | teach | undo
+type Moves = List<Move> where it.size <= 6
+
+fn Move.typed(self) -> Text {
+  match self {
+    :step(step) => step.typed(3).1
+    :teach => "/word moons\nv"
+    :undo => "/undo"
+  }
+}
+
+// Checks an /undo against what /show printed around it, and before each step that's left.
+fn expect_undo(edit earlier: List<Text>, reply: Str, was: Str, now: Str) {
+  wanted = earlier.last() else {
+    expect reply == nothing_to_take_back and now == was
+    return
+  }
+
+  (rows, restored) = (rows_in(was).values(), rows_in(wanted).values())
+  for at, row in rows {
+    if row.is_locked and restored.get(at)?.right != row.right {
+      expect reply.ends_with("Try /unlock {at + 1}.\n") and now == was
+      return
+    }
+  }
+
+  expect reply.starts_with("Took back")
+  expect now.replace("  [locked]", "") == wanted.replace("  [locked]", "")
+  expect reply.contains("(Pluto ") == (restored.size > 0)
+  if restored.size > 0 { expect reply.lines().last() == now.lines().last() }
+  for at, row in rows_in(now) {
+    expect row.is_locked == rows[at].is_locked
+    if row != rows[at] { expect rows_in(reply).get(at) == row }
+  }
+
+  _ = earlier.pop()
+}
+
+test "in any sitting, /undo gives back what /show printed before the step" (moves: Moves)
+    with scenarios {
+  set_time_limit(120s)
+  with_tool(() => {
+    begun = [Verse.subject, :relative, :whole].map(verse => Move.step(:append(verse)))
+    sitting = begun + moves + List.filled(3, Move.undo)
+    var typed: List<Str> = ["/show"]
+    texts = sitting.map(move => move.typed())
+    for text in texts { typed += [text, "/show"] }
+
+    replies = replies_to(1, typed, "a.poem")
+    var earlier = List<Text>()
+    for at, move in sitting {
+      (was, reply, now) = (replies[2 * at], replies[2 * at + 1], replies[2 * at + 2])
+      if move is :undo { expect_undo(edit earlier, reply, was, now) }
+      if move is :step(:append(_) | :revise(_, _) | :again(_)) and reply.contains("(Pluto ") {
+        earlier.push(was)
+      }
+    }
+
+    expect replies_to(2, ["/show"], "a.poem")[0] == replies[2 * sitting.size]
+  })
+}
