@@ -81,6 +81,15 @@ pub fn with_line(take column: List<Line>, row: Size, written: Line) -> List<Line
 pub fn Poem.restore(edit self, pluto: [Line], charon: [Line]) {
   require pluto.size <= @pluto.size
 
+  claim succeeds == every at, is_locked in old @locks {
+    if is_locked { charon.get(at) == (old @charon).get(at) }
+  }
+
+  claim if fails { self == old self }
+  claim if succeeds {
+    @pluto == pluto and @charon == charon and @locks == (old @locks)[..pluto.size]
+  }
+
   if @rows().first_where(at => @locks[at] and charon.get(at) != @charon[at]) is some(row) {
     fail Locked { row }
   }

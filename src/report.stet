@@ -44,6 +44,10 @@ fn rewrote(at: Int) -> Text { note("Charon rewrote row {at + 1} to fit") }
 
 // Says which step was taken back, and shows each row that it had changed and that's still there.
 pub fn of_undo(draft: Poem, step: Step, was: Poem) -> List<Text> {
+  require draft.row_count() <= was.row_count()
+
+  claim shows_changed_rows(result, draft, was)
+
   said: List<Text> = [took_back(step, was)]
   if draft.row_count() == 0 { return said }
 
@@ -54,6 +58,15 @@ pub fn of_undo(draft: Poem, step: Step, was: Poem) -> List<Text> {
     + layout.numbered(draft, changed)
     + (returns + troubles_to_tell(draft, step.row, was)).map(note)
     + [status(draft)]
+}
+
+// The poet sees each row where Charon's words aren't what they were.
+pub spec fn shows_changed_rows(said: [Text], draft: Poem, was: Poem) -> Bool {
+  every at, before in was.charon {
+    if at < draft.row_count() and draft.charon[at].words != before.words {
+      said.has(layout.numbered_row(draft, at, layout.left_width(draft)))
+    }
+  }
 }
 
 fn took_back(step: Step, was: Poem) -> Text {

@@ -90,6 +90,8 @@ fn Session.announce(edit self, shown: [Text]) {
 }
 
 fn Session.converse(edit self) {
+  proved require @past.earlier.is_empty()
+
   // What's obeyed is what the poet has just typed.
   claim before Session.obey(session, asked) {
     last Listener.listen returned :line(typed)
@@ -100,6 +102,8 @@ fn Session.converse(edit self) {
   }
 
   loop {
+    invariant @past.leads_back_from(@draft)
+
     heard = @poet.listen()
     if heard is :end { return }
     :line(text) = heard else {
@@ -119,6 +123,10 @@ fn Session.converse(edit self) {
 }
 
 fn Session.obey(edit self, asked: Command) {
+  proved require @past.leads_back_from(@draft)
+
+  claim @past.leads_back_from(@draft)
+
   // A line of the poet's changes only when they take back a step, or write that row, and then to
   // just what they typed.
   claim every at, was in old @draft.pluto {
@@ -156,6 +164,34 @@ fn Session.obey(edit self, asked: Command) {
     last talk.say(said) returned _ and report.hides_nothing(said, @draft, row, old @draft.charon)
   }
 
+  claim if asked is :undo and @draft != old @draft {
+    last talk.say(said) returned _ and report.shows_changed_rows(said, @draft, old @draft)
+  }
+
+  // A row or an answer that Charon accepts is a step, and nothing else is.
+  claim if asked is not :undo {
+    if (asked is :write(_, _) and duet.write returned _) or duet.answer_again returned _ {
+      @past.earlier == old @past.earlier + [old @draft]
+    } else {
+      @past.earlier == old @past.earlier
+    }
+  }
+
+  // /undo gives back both columns as they were before the latest step, unless there's none or that
+  // would alter a locked line.
+  claim if asked is :undo {
+    if (old @past.earlier).last() is some(wanted) and poem.keeps_locked_lines(old @draft, wanted) {
+      @draft.pluto == wanted.pluto
+        and @draft.charon == wanted.charon
+        and @past.earlier + [wanted] == old @past.earlier
+    } else {
+      @draft == old @draft and @past.earlier == old @past.earlier
+    }
+  }
+
+  // It never makes him forget a word.
+  claim if asked is :undo { identical(@known, old @known) }
+
   // Any change to a row or a lock goes to be saved.
   claim if @draft != old @draft {
     last Session.announce(session, _) returned _ and session.draft == @draft
@@ -179,6 +215,7 @@ fn Session.obey(edit self, asked: Command) {
 
 fn Session.write(edit self, row: Size, text: Str) {
   require row <= @draft.row_count()
+  proved require @past.leads_back_from(@draft)
 
   left = @understand(text) else return Console.print("That line was left out.")
   was = copy @draft
@@ -192,6 +229,8 @@ fn Session.write(edit self, row: Size, text: Str) {
 }
 
 fn Session.answer_again(edit self, row: Size) {
+  proved require @past.leads_back_from(@draft)
+
   was = copy @draft
   duet.answer_again(edit @draft, row, edit @rng) catch e { return Console.print(explain(e)) }
   @past.record(Step { kind: :again, row }, was, @draft)
@@ -199,6 +238,8 @@ fn Session.answer_again(edit self, row: Size) {
 }
 
 fn Session.undo(edit self) {
+  proved require @past.leads_back_from(@draft)
+
   was = copy @draft
   taken = @past.take_back(edit @draft) catch locked {
     number = locked.row + 1
