@@ -102,6 +102,7 @@ fn Session.converse(edit self) {
   }
 
   loop {
+    // Whatever has been typed so far, every step's earlier poem can still be worked out.
     invariant @past.leads_back_from(@draft)
 
     heard = @poet.listen()
