@@ -360,6 +360,7 @@ table Typed   | text: Str                    | strangers: List<Text> {
   blank       | ""                           | []
   cancel      | "/cancel"                    | []
   show        | "/show"                      | []
+  undo        | "/undo"                      | []
   unprintable | "ice\u{7}"                   | []
   done        | "/done"                      | []
 }
@@ -369,6 +370,7 @@ type Typing = List<Typed> where it.size <= 7
 // What a sitting should come to, going by README.md. `waiting` is what's being asked about.
 data Outcome {
   pluto: List<Text> = [],
+  earlier: List<List<Text>> = [],
   learned: List<Text> = [],
   guessed: List<Text> = [],
   waiting: Typed? = none,
@@ -382,6 +384,7 @@ fn Outcome.unknown_in(self, typed: Typed) -> List<Text> {
 fn Outcome.offer(edit self, typed: Typed) {
   @waiting = if @unknown_in(typed).is_empty() { none } else { typed }
   if @waiting is not none { return }
+  @earlier.push(@pluto)
   if typed is :revision { @pluto[0] = "I hold regolith" } else { @pluto.push(typed.text) }
 }
 
@@ -411,6 +414,7 @@ fn Outcome.hear(edit self, typed: Typed) {
         :known | :one_word | :two_words | :answer => @offer(typed)
         :revision => if not @pluto.is_empty() { @offer(typed) }
         :teach => @waiting = typed
+        :undo => if @earlier.pop() is some(before) { @pluto = before }
         :blank | :cancel | :show | :unprintable | :done => {}
       }
     }
@@ -925,7 +929,8 @@ test "after any sitting, the file opens as it was left" (steps: Steps, typing: T
       typed.push(step.typed(1 + steps[..at].count(earlier => earlier is :append(_))).1)
     }
 
-    left = with_file(1, (typed + ["/show"]).map(text => text[..]))
+    // Every row may have been taken back, so only the reply to the last /show counts.
+    left = replies_to(1, [typed.join("\n")[..], "/show"], "a.poem").last_items(2)[0]
     before = read_file("a.poem")
     opened = with_file(2)
     expect last_shown(opened) == last_shown(left) and read_file("a.poem") == before
