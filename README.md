@@ -39,6 +39,16 @@ either.
 
 Without `--seed`, his answers differ on each run.
 
+## Taking a step back
+A step is a new row, a revision or an `/again` that Charon accepted. `/undo` takes back the latest
+one. Both columns get back the words that they had, including any other line that he rewrote in that
+step, and a new row is removed. Each further `/undo` takes back the step before, as far as the start
+of this sitting. There's no redo.
+
+Nothing else is a step, so your locks stay as they are, he still knows every word that he learned,
+and what he changed on opening a file stays changed. If `/undo` would change or remove a line that
+you've since locked, nothing changes, and he tells you which row to unlock.
+
 ## Keeping a poem in a file
 Name a file when you start, or with `/save`, which refuses one that exists. If you name none, nothing
 is written. Every change is saved before you're shown it, including the words that Charon learns.
@@ -120,11 +130,17 @@ a verb too, so spell those out. Charon writes no such contractions himself.
 **Proved,** of reading each command and carrying it out:
 - A command is read as the row that it names, and every row can be named.
 - Writing or revising a row puts just your words there, or changes nothing. No other line of yours
-  changes, and no other command changes any.
+  changes, and no other command but `/undo` changes any.
 - No command alters a locked line, and only `/lock` and `/unlock` change a lock.
 - A change that Charon refuses leaves the poem as it was.
 - When you change a row by writing, revising or asking again, you're shown it. If Charon's words
   changed in any other, you're shown that too, and told that he rewrote it.
+- Each new row, revision or `/again` that he accepts is a step, and nothing else in a sitting is.
+  `/undo` gives back both columns exactly as they were before the latest step that's left, with each
+  word in the sense that it had. If there's no such step, or it would change or remove a locked line,
+  the poem and its steps stay as they are.
+- `/undo` leaves the words that he has learned alone, and shows you each remaining row in which it
+  changed his words.
 - A question reads one line, and keeps it only if it's an answer or `/cancel`. Anything else is
   handed back, and is the next thing to be read. Only `/cancel` makes a question leave your line out.
 - Finishing changes no line, and adds none of yours. It prints each voice alone and then the across
@@ -139,9 +155,10 @@ a verb too, so spell those out. Charon writes no such contractions himself.
   whose bytes are those that he expects. That he expects the right ones is only tested.
 - Once a file's rows have been read, mending them changes no word of yours and no lock.
 
-These proofs go one command at a time. They don't say that a change is ever accepted, that nothing
-touches the poem between commands, or that the program never crashes. They take the splitting of a
-line at its spaces, which lines are answers, and the wording of a numbered row or a note, as given.
+These proofs go one command at a time. They don't say that a new line is ever accepted, that nothing
+touches the poem or its steps between commands, or that the program never crashes. They take the
+splitting of a line at its spaces, which lines are answers, and the wording of a numbered row or a
+note, as given.
 
 **Checked on every change and every opening,** and it's proved that no poem gets past either check:
 - Every line of Charon's follows from the words before it, both down his column and across. It's
@@ -174,6 +191,8 @@ the poem.
 - That on opening he keeps lines that fit, rewrites only as needed and quotes what he drops.
 - That words are saved as they're learned, that the closing row isn't, the exit codes, and that the
   file stays whole through a kill, a power cut, a failing disk or a second sitting.
+- That `/undo` says what it took back or why it can't, and shows the revised row and the status that
+  you had.
 - The layout in two columns, the status, and the other notes.
 
 The grammar is a small one and knows nothing of meaning, so a line can fit and still be nonsense.
@@ -183,7 +202,7 @@ That's what `/again` is for.
 - `grammar`, `reading` and `threads` follow the three unfinished sentences. `fitting` says what it
   means to fit them, for the proofs alone.
 - `images`, `phrases` and `partner` propose lines for a row, and `duet` chooses among them.
-- `poem` holds the rules, and accepts or refuses each change.
+- `poem` holds the rules, and accepts or refuses each change. `history` keeps the steps for `/undo`.
 - `manuscript` and `memo` are the file's form, and `poem_file` reads and writes it. `reopening` takes
   up its poem, and `mending` makes that fit.
 - `session`, `command`, `lesson`, `talk`, `report` and `layout` are the conversation.
