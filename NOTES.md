@@ -84,8 +84,8 @@ None.
 - On opening, Charon goes from the top down, and rewrites a line only if it doesn't fit after the
   rows above, or to make a locked line below it fit. For that he tries the six nearest unlocked rows.
   He never rewrites one to mend a join.
-- If any answer to a row with no bar would cost a line of his that fits, he keeps the line, is silent
-  in the new row and says so. `/again` then gets an answer.
+- If any answer to a row with no bar would cost a line of his that fits, he keeps the line, is
+  silent in the new row and says so. `/again` then gets an answer.
 - He first reads a line that wasn't edited as he did when it was saved. If one of his no longer fits
   that way, he reads it afresh before he gives it up.
 - In Charon's column, a built-in word has only its built-in senses, whatever `/word` has added.

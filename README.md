@@ -137,8 +137,8 @@ a verb too, so spell those out. Charon writes no such contractions himself.
   changed in any other, you're shown that too, and told that he rewrote it.
 - Each new row, revision or `/again` that he accepts is a step, and nothing else in a sitting is.
   `/undo` gives back both columns exactly as they were before the latest step that's left, with each
-  word in the sense that it had. If there's no such step, or it would change or remove a locked line,
-  the poem and its steps stay as they are.
+  word in the sense that it had. If there's no such step, or it would change or remove a locked
+  line, the poem and its steps stay as they are.
 - `/undo` leaves the words that he has learned alone, and shows you each remaining row in which it
   changed his words.
 - A question reads one line, and keeps it only if it's an answer or `/cancel`. Anything else is
@@ -155,7 +155,7 @@ a verb too, so spell those out. Charon writes no such contractions himself.
   whose bytes are those that he expects. That he expects the right ones is only tested.
 - Once a file's rows have been read, mending them changes no word of yours and no lock.
 
-These proofs go one command at a time. They don't say that a new line is ever accepted, that nothing
+These proofs go one command at a time. They don't say that a step is ever accepted, that nothing
 touches the poem or its steps between commands, or that the program never crashes. They take the
 splitting of a line at its spaces, which lines are answers, and the wording of a numbered row or a
 note, as given.
