@@ -127,56 +127,55 @@ limit is that wherever a possessive reads through to a noun, it stays a possessi
 a verb too, so spell those out. Charon writes no such contractions himself.
 
 ## What's proved, checked and tested
-**Proved,** of reading each command and carrying it out:
+**Proved,** of each command:
 - A command is read as the row that it names, and every row can be named.
-- Writing or revising a row puts just your words there, or changes nothing. No other line of yours
-  changes, and no other command but `/undo` changes any.
+- Writing or revising a row puts just your words there, or leaves the poem as it was. No other line
+  of yours changes. The only other command that changes a line of yours is `/undo`.
 - No command alters a locked line, and only `/lock` and `/unlock` change a lock.
 - A change that Charon refuses leaves the poem as it was.
 - When you change a row by writing, revising or asking again, you're shown it. If Charon's words
-  changed in any other, you're shown that too, and told that he rewrote it.
-- Each new row, revision or `/again` that he accepts is a step, and nothing else in a sitting is.
-  `/undo` gives back both columns exactly as they were before the latest step that's left, with each
-  word in the sense that it had. If there's no such step, or it would change or remove a locked
-  line, the poem and its steps stay as they are.
-- `/undo` leaves the words that he has learned alone, and shows you each remaining row in which it
-  changed his words.
-- A question reads one line, and keeps it only if it's an answer or `/cancel`. Anything else is
-  handed back, and is the next thing to be read. Only `/cancel` makes a question leave your line out.
+  changed in any other row, you're shown that too, and told that he rewrote it.
+- Each new row, revision or `/again` that he accepts is a step, and nothing else is.
+- `/undo` gives back both columns exactly as they were before the latest step that's left, with each
+  word in the sense that it had. If no step is left, or a locked line would change or go, it changes
+  nothing.
+- `/undo` forgets no word, and shows you each remaining row in which it changed Charon's words.
+- When he asks about a word, whatever you type that isn't an answer or `/cancel` is read next as
+  ordinary input. Only `/cancel` makes a question leave your line out.
 - Finishing changes no line, and adds none of yours. It prints each voice alone and then the across
   reading, each row of which is exactly Pluto's words and then Charon's.
 
 **Proved,** of the file:
-- A command that changes a row or a lock tries to save the poem as it then stands. What it shows
-  comes after that try, with a note if the try failed. A try succeeds only if the poem was written
-  without a failure, or already counted as saved. That one that he opened and didn't change, or that
-  `/save` wrote, rightly counts as saved is only tested.
-- The program changes files in just two ways: by making one whose name is free, or by replacing one
-  whose bytes are those that he expects. That he expects the right ones is only tested.
-- Once a file's rows have been read, mending them changes no word of yours and no lock.
+- While he's keeping the poem in a file, every command that changes a row or a lock tries to save
+  it, and tells you if that fails. That you're never shown a change *before* that try is only tested.
+- A changed poem counts as saved only once it has been written without a failure.
+- He changes files in just two ways: by making one whose name is free, or by replacing one that
+  still holds what he expects.
+- When he fits his column to the rows that he has read from a file, he changes no word of yours and
+  no lock.
 
-These proofs go one command at a time. They don't say that a step is ever accepted, that nothing
-touches the poem or its steps between commands, or that the program never crashes. They take the
-splitting of a line at its spaces, which lines are answers, and the wording of a numbered row or a
-note, as given.
+**What those proofs leave out.** These are only tested:
+- That Charon ever accepts a line, that nothing touches the poem or its steps between commands, and
+  that the program doesn't crash.
+- How a line is split into words, which lines are answers, and how a row or a note is worded.
+- That he goes on saving to the file that you named, expects the right contents there, and reads and
+  writes its rows correctly.
+- That he's right to count the poem as saved just after `/save`, or after opening it unchanged.
 
 **Checked on every change and every opening,** and it's proved that no poem gets past either check:
-- Every line of Charon's follows from the words before it, both down his column and across. It's
-  proved that the check passes a line only if a chain of the grammar's moves leads through all of
-  its words, with none of the moves that are kept for the poet, and with the right "a" or "an"
-  before each word. That proof stops at the moves themselves, at which words take "an", and at where
-  your own words leave the sentence.
-- His printed words, read afresh, are the words and punctuation that were fitted. If one is in the
-  built-in lexicon, it was fitted in a sense that it has there.
+- Every line of Charon's fits his grammar, both down his column and across, with the right "a" or
+  "an". It's proved that a line passes only if the grammar allows each of its words in turn, without
+  the liberties that it allows you. The grammar itself isn't proved, nor which words take "an", nor
+  how he reads your words. So a line can pass and still be bad English.
+- The words that are printed for him are the ones that were checked, and he uses a built-in word
+  only in a built-in sense.
 
-On opening, it's also checked that he has left every locked line alone.
+On opening, it's also checked that he has left every locked line alone. If a line that he chose ever
+failed one of these checks, the program would stop there, without printing the poem.
 
-If his search ever proposed a line that failed one, the program would stop there, without printing
-the poem.
-
-**Only tested:**
-- That the grammar's moves are good English, how it follows your own words, numbers and "'s", and
-  the rules about openings and your comma.
+**Also only tested:**
+- That the grammar is good English, how it follows your own words, numbers and "'s", and the rules
+  about openings and your comma. REVIEWS.md lists the faults that have been found in it.
 - That your next line reads on from Charon's, including after his "a" or "an", or else that he
   rewrites his line or tells you.
 - That Charon finds a line, echoes your images but no numeral or superlative, and closes the poem,
