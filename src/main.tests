@@ -547,6 +547,23 @@ test "the poet's 's can mean \"is\" or \"has\"" with scenarios {
   })
 }
 
+test "a line that ends in a noun and \"that\" needs a verb" with scenarios {
+  with_tool(() => {
+    for verse in ["I love the moon that", "this is the door that"] {
+      printed = transcript([verse])
+      expect printed.contains("(Pluto needs a verb;")
+      expect section(printed, "CHARON")[0] is not "gentle" | "empty"
+    }
+
+    for next in ["turns for me", "you gave me"] {
+      printed = transcript(["I love the moon that", next])
+      expect printed.count("(Pluto could end;") == 1 and not printed.contains("lost Pluto's")
+    }
+
+    expect is_followed("I love that") and is_followed("I love that moon")
+  })
+}
+
 // The tests below keep the poem in a file.
 const heading = "# Poem for Two Moons"
 
