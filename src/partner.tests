@@ -1,3 +1,4 @@
+import ./layout
 import ./lexicon
 import ./samples { parsed }
 
@@ -64,4 +65,32 @@ test "Charon still answers a line that has taken all his words of one kind" {
   plurals = lexicon.entries.filter(entry => entry.is_charons and entry.sense == :noun(:plural))
   pluto = plurals.map(entry => "the {entry.spelling}").join(", ")
   expect not first_offers(pluto, 1).is_empty()
+}
+
+// Lines that end in a noun, in each place where one can stand.
+const lines_to_a_noun: List<Text> = [
+  "I love the moon",
+  "this is the door",
+  "I count the stars",
+  "the ice",
+  "I give the moon",
+  "I wait in the dark",
+  "when I hold the light",
+  "I wait every night",
+  "I want something",
+]
+
+test "after a noun, the status and the offers are the same for \"that\" as for \"which\"" {
+  (begun, mark) = (each(lines_to_a_noun), each("", " —"))
+  [that, which] = ["that", "which"].map(word => "{begun} {word}{mark}") else panic("two lines")
+  status = [that, which].map(left => layout.status(Threads {}.after_pluto(parsed(left))))
+  expect status[0] == status[1] and status[0].starts_with("Pluto needs a verb")
+  expect first_offers(that, 1).map(offer => offer.line)
+    == first_offers(which, 1).map(offer => offer.line)
+}
+
+// Each of these has its subject and all that its verb takes, so "that" would be left with no part.
+test "after a noun and \"that\", Charon doesn't begin a clause that's whole without it" {
+  best = first_offers("{each(lines_to_a_noun)} that", each(1..4))[0].line.text()
+  expect not ["I know your", "we began as", "you taught me"].any(whole => best.starts_with(whole))
 }

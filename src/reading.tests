@@ -141,3 +141,27 @@ test "'s is a verb only where \"is\" could be, and only for the poet" {
   expect opening.follow(tokens(text)).lost_at == "a"
   expect not fits(opening, "the moon's a stone")
 }
+
+test "after a noun and \"that\", the poet's next line may go on in any sense of the word" {
+  (begun, rest) = each(
+    ("I love the moon that", "turns for me"),
+    ("I love the moon that", "you gave me"),
+    ("I love the moon that", "night forgot"),
+    ("I loved the moon that", "night"),
+    ("I loved the moon that", "cold morning"),
+    ("I give the moon that", "and I wait"),
+    ("I give the moon that,", "and I wait"),
+    ("I hold the moon, that", "is all I know"),
+    ("I want something that", "burns"),
+  )
+  var before = after(begun).next_row()
+  if each(false, true) { before = before.follow([]).reading.next_row() }  // A row may be silent.
+  passage = before.follow(tokens(rest))
+  expect passage.lost_at is none and passage.reading.can_end()
+}
+
+test "\"that\" can end a sentence if the word before it isn't read as a noun" {
+  expect is_followed(
+    each("I love that", "the moon faces that", "I sing of that", "I keep all that")
+  )
+}
