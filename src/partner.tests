@@ -82,11 +82,14 @@ const lines_to_a_noun: List<Text> = [
 
 test "after a noun, the status and the offers are the same for \"that\" as for \"which\"" {
   (begun, mark) = (each(lines_to_a_noun), each("", " —"))
-  [that, which] = ["that", "which"].map(word => "{begun} {word}{mark}") else panic("two lines")
-  status = [that, which].map(left => layout.status(Threads {}.after_pluto(parsed(left))))
-  expect status[0] == status[1] and status[0].starts_with("Pluto needs a verb")
-  expect first_offers(that, 1).map(offer => offer.line)
-    == first_offers(which, 1).map(offer => offer.line)
+  answers = ["that", "which"].map(word => {
+    before = Threads {}.after_pluto(parsed("{begun} {word}{mark}"))
+    var rng = random.new(1)
+    found = offers(before, [parsed(begun)], [], edit rng)
+    (layout.status(before), found.map(offer => offer.line.text()))
+  })
+
+  expect answers[0] == answers[1] and answers[0].0.starts_with("Pluto needs a verb")
 }
 
 // Each of these has its subject and all that its verb takes, so "that" would be left with no part.

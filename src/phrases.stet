@@ -45,7 +45,8 @@ fn parse_piece(text: Str) -> Piece {
 }
 
 // A small word keeps only its senses as one, so that "like" can't slip through as a verb.
-// Likewise, "that" always refers to the thing just before it.
+// Likewise, "that" always refers to the thing just before it, and "we began as one moon" has no
+// room for an object, so it can't follow "the door that".
 fn parse_fixed(text: Str) -> Line {
   var fixed = Line.parse(text, Lexicon.new())
   if edit fixed.tokens[0] is :word(word) {
@@ -53,6 +54,7 @@ fn parse_fixed(text: Str) -> Line {
     groups = small_words.filter(group => group.1.words().has(word.spelling))
     if not groups.is_empty() { word.senses = groups.map(group => group.0) }
     if word.senses.has(:relative) { word.senses = [:relative] }
+    if word.spelling == "began" { word.senses = [:verb(:past, :intransitive)] }
   }
 
   fixed

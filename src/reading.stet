@@ -6,7 +6,14 @@ import ./words { Token, Word }
 
 // `parses` is never empty. The easiest comes first, and each has its strain compared with that one.
 // `is_mid_line` is set after a word of Charon's, until his punctuation or the next row.
-pub data Reading { parses: List<Move>, article: Article? = none, is_mid_line: Bool = false }
+// If the poet's last word is taken in just its plainest sense, `in_any_sense` has every parse that
+// their next word may go on from. Neither the status nor Charon's words go by those.
+pub data Reading {
+  parses: List<Move>,
+  article: Article? = none,
+  is_mid_line: Bool = false,
+  in_any_sense: List<Move> = [],
+}
 
 pub type Article = a | an
 
@@ -58,20 +65,61 @@ pub fn Reading.fit(self, tokens: [Token]) -> Passage? {
 
 // Reads the poet's words, which are never refused.
 pub fn Reading.follow(take self, tokens: [Token]) -> Passage {
-  var passage = Passage { reading: self }
-  for token in tokens {
-    if token is :pause { passage.reading.close_opening() }
-    var moves = passage.reading.moves(token, is_strict: false)
-    if moves.is_empty() {
-      moves = resume_at(token)
-      passage.strain += lost_strain
-      if passage.lost_at is none and token is :word(word) { passage.lost_at = word.spelling }
+  var passage = Passage { reading: self }, plainest: Passage? = none
+  if not passage.reading.in_any_sense.is_empty() {
+    plainest = copy passage
+    passage.reading.parses = replace(edit passage.reading.in_any_sense, [])
+  }
+
+  for at, token in tokens {
+    if token is :word(word) {
+      plainest = passage.reading.in_plainest_sense(word, tokens[..at].last())
+    } else if edit plainest is some(other) {
+      other.follow(token)
     }
 
-    passage.advance(token, moves)
+    passage.follow(token)
+  }
+
+  if plainest is some(other) {
+    passage.reading = Reading { ..other.reading, in_any_sense: passage.reading.parses }
   }
 
   passage.drop_far_fetched()
+  passage
+}
+
+fn Passage.follow(edit self, token: Token) {
+  if token is :pause { @reading.close_opening() }
+  var moves = @reading.moves(token, is_strict: false)
+  if moves.is_empty() {
+    moves = resume_at(token)
+    @strain += lost_strain
+    if @lost_at is none and token is :word(word) { @lost_at = word.spelling }
+  }
+
+  @advance(token, moves)
+}
+
+// Reads a word as it's taken at the end of a line, if that's in fewer senses than elsewhere. There
+// "that" is "which" after a noun, though "the moon that" could go on to "night".
+fn Reading.in_plainest_sense(self, word: Word, previous: Token?) -> Passage? {
+  if word.spelling != "that" { return none }
+  plainest = @after(Word { ..word, senses: [:relative] })
+  is_after_noun = previous is some(:word(noun)) and is_like_noun(noun)
+  if is_after_noun or plainest.strain == @after(word).strain { plainest } else { none }
+}
+
+// The grammar has "every night" for a time and "something" for a pronoun, but a reader doesn't.
+fn is_like_noun(word: Word) -> Bool {
+  word.senses.has(:time_noun)
+    or (word.senses.has(:pronoun(:third, :either))
+      and ["thing", "one", "body"].any(end => word.spelling.ends_with(end)))
+}
+
+fn Reading.after(self, word: Word) -> Passage {
+  var passage = Passage { reading: self }
+  passage.follow(:word(word))
   passage
 }
 
@@ -86,7 +134,11 @@ pub fn Reading.next_row(self) -> Reading {
 
   var ended = copy self
   if @is_mid_line { ended.settle_opening() }
-  Reading { ..self, parses: ended.moves(:pause, is_strict: false), is_mid_line: false }
+  Reading {
+    parses: ended.moves(:pause, is_strict: false),
+    article: @article,
+    in_any_sense: Reading { parses: copy @in_any_sense }.moves(:pause, is_strict: false),
+  }
 }
 
 pub fn Reading.likeliest(self) -> read Parse { @parses[0].parse }
