@@ -1169,3 +1169,23 @@ test "in any sitting, /undo gives back what /show printed before the step" (move
     expect replies_to(2, ["/show"], "a.poem")[0] == replies[2 * sitting.size]
   })
 }
+
+test "in a line that's written for Charon, a noun can describe the next" with scenarios {
+  lock = each("", " [locked]")
+  with_tool(() => {
+    for right in ["behind the kitchen door", "in the winter sun", "in a stone house"] {
+      expect_kept("I keep a heart | {right}{lock}")
+    }
+
+    write_poem(["I keep a heart | behind the the door"])
+    expect with_file(1).contains("dropped \"behind the the door\"")
+  })
+}
+
+// Expects a file of this one row to open with Charon's line as it is.
+fn expect_kept(row: Str) {
+  write_poem([row])
+  before = read_file_bytes("a.poem")
+  right = (row.cut('|').1 else panic("the row has a bar")).trim_suffix("[locked]").trim()
+  expect section(with_file(1), "CHARON")[0] == right and read_file_bytes("a.poem") == before
+}
