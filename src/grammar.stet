@@ -176,6 +176,7 @@ fn meet(need: Need, sense: Sense) -> List<Effect> {
     (:report, :reporting) => opens([:thing(:subject)])
     (:report, _) => strained(begin_thing(:subject, sense), marked)
     (:question, _) => begin_question(sense)
+    (:time, :describing_noun) => opens([need], marked)
     (:time, :time_noun) => ends(:predicate)
     else => []
   }
@@ -237,7 +238,7 @@ fn continue_thing(role: Role, quantity: Quantity, sense: Sense) -> List<Effect> 
     }
     :adjective => [Effect { needs: [:noun(role, quantity)], last: :adjective, strain: plain }]
     :degree => opens([:noun(role, quantity), :quality], rare)
-    :verb(:ing, :intransitive) | :verb(:participle, :transitive) =>
+    :describing_noun | :verb(:ing, :intransitive) | :verb(:participle, :transitive) =>
       opens([:noun(role, quantity)], marked)
     // the reach
     :verb(:base, _) => strained(end_thing(role, :third, :noun(:third)), license)

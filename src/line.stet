@@ -2,7 +2,7 @@
 import unicode
 import ./lexicon { Lexicon }
 import ./spelling { takes_an }
-import ./words { Token, Word }
+import ./words { Sense, Token, Word }
 
 // `words` is what's printed, with its capitals and punctuation. `tokens` is what the grammar reads.
 pub data Line { words: List<Text>, tokens: List<Token> }
@@ -36,8 +36,27 @@ pub fn Line.reads_as_printed(self) -> Bool {
 fn can_read_as(printed: Token, token: Token) -> Bool {
   (:word(seen), :word(meant)) = (printed, token) else return printed == token
   seen.spelling == meant.spelling
-    and (meant.senses.all(sense => seen.senses.has(sense))
-      or not lexicon.is_built_in(seen.spelling))
+    and (meant.senses.all(sense => can_mean(seen, sense)) or not lexicon.is_built_in(seen.spelling))
+}
+
+fn can_mean(word: Word, sense: Sense) -> Bool {
+  if sense is :describing_noun { can_describe(word) } else { word.senses.has(sense) }
+}
+
+fn can_describe(word: Word) -> Bool { word.senses.any(sense => sense is :noun(:singular | :mass)) }
+
+// Lets each noun describe one that comes straight after it. The poet can always do that, by
+// license, and Charon never does, so this is for a line that the poet wrote for him.
+pub fn Line.with_describing_nouns(take self) -> Line {
+  for at in 1..@tokens.size {
+    is_noun =
+      @tokens[at] is :word(next) and next.senses.any(sense => sense is :noun(_) | :possessive)
+    if is_noun and edit @tokens[at - 1] is :word(word) and can_describe(word) {
+      word.senses.push(:describing_noun)
+    }
+  }
+
+  self
 }
 
 // Drops what the poet has taught about built-in words, since Charon can't use those senses.

@@ -59,6 +59,6 @@ fn readings(row: Row, recalled: Line?, known: Lexicon) -> List<Line> {
 
   // His lexicon may have been edited since, and no longer give a word the sense that he recalls.
   if recalled is some(right) and right.reads_as_printed() { found.push(right) }
-  found.push_unique(Line.parse(text, known).with_built_in_senses())
+  found.push_unique(Line.parse(text, known).with_built_in_senses().with_describing_nouns())
   found
 }

@@ -66,9 +66,10 @@ pub type Sense =
   | relative      // "that" in "the ice that burns"
   | reporting     // "that" in "I know that you turn"
   | what
-  | question      // why
-  | existential   // "there" in "there is ice"
-  | interjection  // oh
+  | question         // why
+  | existential      // "there" in "there is ice"
+  | interjection     // oh
+  | describing_noun  // "kitchen" in "the kitchen door", in a line that the poet wrote for Charon
 
 // `spelling` is in lower case.
 pub data Word { spelling: Text, senses: List<Sense> }
