@@ -564,6 +564,22 @@ test "a line that ends in a noun and \"that\" needs a verb" with scenarios {
   })
 }
 
+// Types one line, and returns the finished poem's across reading as one line.
+fn across_from(verse: Str, seed: Int) -> Text {
+  section(run_command("--seed {seed}", input: verse).stdout, "ACROSS").join(" ")
+}
+
+test "a subject and its verb agree after \"there is\", in a question and after \"or\""
+    with scenarios {
+  with_tool(() => {
+    expect not across_from("there is no", 4).contains("no burning echoes")
+    expect not across_from("there are no", 2).contains("no gathering patience")
+    expect not across_from("why does the", 1).contains("bones ripen")
+    expect not across_from("the moon or the sun", 4).contains("shine with me")
+    expect is_followed("the moon or the sun shines") and is_followed("the moon or the stars shine")
+  })
+}
+
 // The tests below keep the poem in a file.
 const heading = "# Poem for Two Moons"
 
