@@ -77,3 +77,104 @@ test "a numeral agrees with the noun that Charon gives it" (drawn: u16) {
     expect is_whole(before.fit(parsed(right).tokens)?.reading) == (is_plural == (count != 1))
   }
 }
+
+// Whether Charon may add these lines, one to a row, to Pluto's words across the page.
+fn can_follow(left: Str, rights: [Text]) -> Bool {
+  var across = Threads {}.after_pluto(parsed(left)).across
+  for right in rights {
+    across = (across.fit(parsed(right).tokens) else return false).reading.next_row()
+  }
+
+  true
+}
+
+// Each way to put a verb before its subject, for a singular and for a plural.
+const inversions: List<(Text, Text)> = [
+  ("there is", "there are"),
+  ("there was", "there were"),
+  ("there's", "there aren't"),
+  ("here is", "here are"),
+  ("here's still", "here are only"),
+  ("there has never been", "there have never been"),
+  ("there seems to be", "there seem to be"),
+  ("I know there is", "I wait where there are"),
+  ("is there", "why are there"),
+  ("why does", "why do"),
+  ("how has", "why have"),
+  ("where is", "where are"),
+  ("was", "were"),
+  ("what does", "what do"),
+  ("what is", "what are"),
+  ("who is", "who are"),
+]
+
+test "a subject that Charon supplies agrees with the verb before it" {
+  (singular, plural) = each(inversions)
+
+  // Pluto may begin the subject, and Charon may take two rows over it.
+  (begun, before_noun) = each<(Str, List<Text>)>(
+    ("", ["the"]),
+    ("", ["your old"]),
+    ("", ["burning"]),
+    ("no", [""]),
+    ("the", ["burning"]),
+    ("the", ["so bare and old"]),
+    ("the moon's", [""]),
+    ("the", ["nameless and gentle", "deep"]),
+  )
+  for (verb, is_plural) in [(singular, false), (plural, true)] {
+    // In "what is burning glaciers", they're an object.
+    if before_noun == ["burning"] and begun == "" and verb is "what is" | "who is" { continue }
+    for (noun, is_plural_noun) in [("bread", false), ("glaciers", true)] {
+      rights = before_noun[..before_noun.size - 1] + ["{before_noun[before_noun.size - 1]} {noun}"]
+      expect can_follow("{verb} {begun}", rights) == (is_plural == is_plural_noun)
+    }
+  }
+}
+
+test "so does a pronoun, or a clause with \"what\"" {
+  subjects: List<Text> = ["I", "you", "nothing", "what I carry"]
+  (verb, agreeing) = each<(Str, List<Text>)>(
+    ("why am", ["I"]),
+    ("why do", ["I", "you"]),
+    ("why does", ["nothing", "what I carry"]),
+    ("there is", ["nothing", "what I carry"]),
+    ("why can", subjects),
+  )
+  expect subjects.filter(subject => can_follow(verb, [subject])) == agreeing
+}
+
+test "no other noun has to agree with that verb" {
+  left = each(
+    "there is no word for",
+    "there is ice and",
+    "there is in the",
+    "there will be no",
+    "why does the moon carry",
+    "what is holding the",
+    "who has the",
+    "the moon there is",
+  )
+  expect can_follow(left, ["bread"]) and can_follow(left, ["glaciers"])
+}
+
+test "Charon gives a noun to the poet's \"if there were a\", but not to \"there are a\"" {
+  expect can_follow("if there were a", ["glacier"]) and not can_follow("there are a", ["glacier"])
+  expect not can_follow("there were", ["a glacier"])
+}
+
+test "after \"or\", Charon's verb agrees with the nearer noun" {
+  (subject, takes) = each<(Str, List<Text>)>(
+    ("the moon or the sun", third_verbs),
+    ("the stars or the sun", third_verbs),
+    ("neither the stars nor ice", third_verbs),
+    ("the stars in the sky or the sun", third_verbs),
+    ("the moon or the stars", plural_verbs),
+    ("the moon or the sun and the sea", plural_verbs),
+    ("you or I", first_verbs),
+    ("the moons of ice or stone", plural_verbs),  // Here "or" is inside the one subject.
+  )
+  asides = each<List<Text>>([], ["beneath all this ash"], ["counting moons in my sleep"])
+  verbs = Set.of(first_verbs + third_verbs + plural_verbs).keys()
+  expect verbs.filter(verb => can_follow(subject, asides + [verb])).sorted() == takes.sorted()
+}

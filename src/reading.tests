@@ -165,3 +165,31 @@ test "\"that\" can end a sentence if the word before it isn't read as a noun" {
     each("I love that", "the moon faces that", "I sing of that", "I keep all that")
   )
 }
+
+// Returns the ways to break the sentence over two rows in which it's lost, or couldn't end.
+fn unfollowed_breaks(sentence: Str) -> List<Text> {
+  words = sentence.words().list()
+  halves = List.filled_by(words.size, cut => (words[..cut].join(" "), words[cut..].join(" ")))
+  halves.filter_map(((first, second)) => {
+    above = opening.follow(tokens(first))
+    below = above.reading.next_row().follow(tokens(second))
+    is_whole = above.lost_at is none and below.lost_at is none and below.reading.can_end()
+    if is_whole { none } else { some("{first} / {second}") }
+  })
+}
+
+test "the poet is followed wherever English lets a subject and its verb differ" {
+  sentence = each(
+    "the moon or the sun shines",
+    "the moon or the stars shine",
+    "neither the moon nor the sun shine",
+    "the moons of ice or stone shine",
+    "the stars of winter or moonlight falls",
+    "the stars in the sea or the sky sleep",
+    "there's two moons",
+    "there are a handful of stars",
+    "there are the moon and the sun",
+    "I wish there were no moon",
+  )
+  expect unfollowed_breaks(sentence) == []
+}
