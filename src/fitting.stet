@@ -2,6 +2,7 @@
 //
 // It's written from the grammar's own moves, and has to stay apart from `Reading.fit` and its
 // helpers, so that a slip in those can't change the rule too.
+import ./cues
 import ./grammar { Move, Parse, license }
 import ./line { Line }
 import ./reading { Article, Reading }
@@ -52,7 +53,8 @@ pub spec fn is_move(before: Parse, token: Token, after: Parse) -> Bool {
   opaque
   match token {
     :word(word) => any sense in word.senses {
-      if before.after_word(sense) returns moves { allows(moves, after) }
+      cues.is_agreed(before, sense)
+        and if before.after_word(sense) returns moves { allows(moves, after) }
     }
     :pause => before.can_pause() and if before.after_pause() returns moves { allows(moves, after) }
     :stop => after == grammar.start and (before.needs.is_empty() or before.needs == [:pause])

@@ -78,15 +78,17 @@ test "a numeral agrees with the noun that Charon gives it" (drawn: u16) {
   }
 }
 
-// Whether Charon may add these lines, one to a row, to Pluto's words across the page.
-fn can_follow(left: Str, rights: [Text]) -> Bool {
+// Adds these lines of Charon's, one to a row, to Pluto's words across the page.
+fn across_after(left: Str, rights: [Text]) -> Reading? {
   var across = Threads {}.after_pluto(parsed(left)).across
   for right in rights {
-    across = (across.fit(parsed(right).tokens) else return false).reading.next_row()
+    across = (try across.fit(parsed(right).tokens)).reading.next_row()
   }
 
-  true
+  across
 }
+
+fn can_follow(left: Str, rights: [Text]) -> Bool { across_after(left, rights) is not none }
 
 // Each way to put a verb before its subject, for a singular and for a plural.
 const inversions: List<(Text, Text)> = [
@@ -94,7 +96,7 @@ const inversions: List<(Text, Text)> = [
   ("there was", "there were"),
   ("there's", "there aren't"),
   ("here is", "here are"),
-  ("here's still", "here are only"),
+  ("here's always", "here are just"),
   ("there has never been", "there have never been"),
   ("there seems to be", "there seem to be"),
   ("I know there is", "I wait where there are"),
@@ -124,7 +126,8 @@ test "a subject that Charon supplies agrees with the verb before it" {
   )
   for (verb, is_plural) in [(singular, false), (plural, true)] {
     // In "what is burning glaciers", they're an object.
-    if before_noun == ["burning"] and begun == "" and verb is "what is" | "who is" { continue }
+    may_be_object = verb.words().first() is some("what" | "who") and begun == ""
+    if may_be_object and before_noun == ["burning"] { continue }
     for (noun, is_plural_noun) in [("bread", false), ("glaciers", true)] {
       rights = before_noun[..before_noun.size - 1] + ["{before_noun[before_noun.size - 1]} {noun}"]
       expect can_follow("{verb} {begun}", rights) == (is_plural == is_plural_noun)
@@ -167,7 +170,7 @@ test "after \"or\", Charon's verb agrees with the nearer noun" {
   (subject, takes) = each<(Str, List<Text>)>(
     ("the moon or the sun", third_verbs),
     ("the stars or the sun", third_verbs),
-    ("neither the stars nor ice", third_verbs),
+    ("no stars nor ice", third_verbs),
     ("the stars in the sky or the sun", third_verbs),
     ("the moon or the stars", plural_verbs),
     ("the moon or the sun and the sea", plural_verbs),
@@ -176,5 +179,6 @@ test "after \"or\", Charon's verb agrees with the nearer noun" {
   )
   asides = each<List<Text>>([], ["beneath all this ash"], ["counting moons in my sleep"])
   verbs = Set.of(first_verbs + third_verbs + plural_verbs).keys()
-  expect verbs.filter(verb => can_follow(subject, asides + [verb])).sorted() == takes.sorted()
+  found = verbs.filter(verb => is_whole(across_after(subject, asides + [verb])))
+  expect found.sorted() == takes.sorted()
 }

@@ -2,6 +2,7 @@
 //
 // A sentence in progress is a stack of what it still needs. A word either meets the need on top,
 // or adds something optional to the phrase that has just ended.
+import ./cues { Cue }
 import ./words { Form, Frame, Number, Person, Quantity, Sense, agrees, counts }
 
 // How hard a reader has to work to follow a move. Charon prefers the easier ones.
@@ -13,7 +14,12 @@ pub const license = 5  // Only the poet may make these moves.
 
 const max_needs = 4
 
-pub type Role = subject | joint_subject | inverted_subject | object
+pub type Role =
+  | subject
+  | joint_subject           // after "and"
+  | other_subject(Person?)  // after "or", with the person of any subject that the "or" is inside
+  | inverted_subject        // after its verb
+  | object
 
 pub type Need =
   | clause                // a main clause
@@ -38,7 +44,13 @@ pub type Last = stop | nothing | noun(Person) | pronoun(Person) | predicate | ad
 // One way to understand a sentence so far. The most urgent need is the last.
 // `verb` is the need that a second verb would meet, as "wait" does in "I turn and wait".
 // `is_opening` is set until the sentence's main clause begins, as it is after "when I turn".
-pub data Parse { needs: List<Need>, last: Last, verb: Need? = none, is_opening: Bool = false }
+pub data Parse {
+  needs: List<Need>,
+  last: Last,
+  verb: Need? = none,
+  is_opening: Bool = false,
+  cues: List<Cue> = [],
+}
 
 // In a reading, `age` counts the poet's words since the parse began its opening or its main clause.
 // It's none where a comma of the poet's can neither overrule the parse nor favor it.
@@ -57,8 +69,14 @@ pub type Lead = undecided | preposition | other
 
 pub const start = Parse { needs: [], last: :stop }
 
-// What a word does: the needs that it adds, and the phrase that it ends.
-data Effect { needs: List<Need>, last: Last, strain: Int, verb: Need? = none }
+// What a word does: the needs that it adds, the phrase that it ends, and any cue for the last need.
+data Effect {
+  needs: List<Need>,
+  last: Last,
+  strain: Int,
+  verb: Need? = none,
+  cue: cues.Kind? = none,
+}
 
 fn opens(take needs: List<Need>, strain: Int = plain) -> List<Effect> {
   [Effect { needs, last: :nothing, strain }]
@@ -71,6 +89,11 @@ fn strained(take effects: List<Effect>, strain: Int) -> List<Effect> {
   effects
 }
 
+fn cued(take effects: List<Effect>, cue: cues.Kind) -> List<Effect> {
+  for edit effect in effects { effect.cue = cue }
+  effects
+}
+
 fn followed_by(take effects: List<Effect>, need: Need) -> List<Effect> {
   for edit effect in effects { effect.needs.insert(0, need) }
   effects
@@ -80,7 +103,7 @@ pub fn Parse.is_finished(self) -> Bool { @needs.is_empty() }
 
 // Whether the two parses are the same, apart from `is_opening`.
 pub fn Parse.is_like(self, other: Parse) -> Bool {
-  @needs == other.needs and @last == other.last and @verb == other.verb
+  @needs == other.needs and @last == other.last and @verb == other.verb and @cues == other.cues
 }
 
 // Whether a comma would be natural here.
@@ -95,7 +118,7 @@ pub fn Parse.awaits_clause(self) -> Bool { @last != :nothing and @needs.last() i
 
 // Returns only the moves in which the word meets no need.
 pub fn Parse.after_addition(self, sense: Sense) -> List<Move> {
-  @additions(sense).filter_map(effect => @apply(effect, @needs))
+  @additions(sense.general()).filter_map(effect => @apply_word(sense, effect, @needs))
 }
 
 pub fn Parse.after_word(self, sense: Sense) -> List<Move> {
@@ -106,12 +129,25 @@ pub fn Parse.after_word(self, sense: Sense) -> List<Move> {
     rest = @needs[..@needs.size - 1]
 
     // In "you and I turn", the second subject changes the verb that's needed.
-    is_joining = sense is :pairing and need is :verb(_) and @last is :noun(_) | :pronoun(_)
-    effects = if is_joining { opens([:thing(:joint_subject)]) } else { meet(need, sense) }
-    moves.append(effects.filter_map(effect => @apply(effect, rest)))
+    effects = match (need, @last, sense) {
+      (:verb(_), :noun(_) | :pronoun(_), :pairing) => opens([:thing(:joint_subject)])
+      (:verb(person), :noun(last) | :pronoun(last), :choice) => after_or(person, last)
+      else => meet(need, sense.general())
+    }
+
+    moves.append(effects.filter_map(effect => @apply_word(sense, effect, rest)))
   }
 
   moves
+}
+
+// The verb agrees with the nearer noun, unless "or" is inside the subject, as it is in "the moons
+// of ice or stone". That's only a guess, so the poet's verb may go either way, or be plural.
+fn after_or(subject: Person, last: Person) -> List<Effect> {
+  nearer = opens([:thing(:other_subject(none))])
+  both = opens([:thing(:joint_subject)])
+  if subject == last { return nearer + cued(both, :loose_or) }
+  opens([:thing(:other_subject(subject))]) + cued(nearer + both, :loose_or)
 }
 
 // Reads "moon's" as the end of a subject, and then "is" or "has". Like a possessive, it needn't
@@ -145,6 +181,18 @@ pub fn Parse.after_pause(self) -> List<Move> {
   moves + series.filter_map(effect => @apply(effect, @needs))
 }
 
+fn Parse.apply_word(self, sense: Sense, effect: Effect, kept: [Need]) -> Move? {
+  var move = try @apply(effect, kept)
+  move.parse.cues = cues.carried(self, sense, move.parse)
+  if effect.cue is some(kind) { move.parse.add_cue(kind) }
+  if sense is :there_is { move.parse.add_cue(:there(:third)) }
+  move
+}
+
+pub fn Parse.add_cue(edit self, kind: cues.Kind) {
+  if @last is :nothing { @cues.push_unique(Cue { kind, at: @needs.size - 1 }) }
+}
+
 fn Parse.apply(self, effect: Effect, kept: [Need]) -> Move? {
   is_in_gap = kept.last() is some(:gap)
   verb = if is_in_gap { none } else { effect.verb else @verb }
@@ -155,6 +203,7 @@ fn Parse.apply(self, effect: Effect, kept: [Need]) -> Move? {
     Parse { needs: kept + effect.needs, last: effect.last, verb }
   }
 
+  parse.cues = @cues
   parse.is_opening = (@is_opening or @last is :stop) and parse.lacks_clause()
   if parse.needs.size <= max_needs { Move { parse, strain: effect.strain } } else { none }
 }
@@ -199,23 +248,27 @@ fn begin_clause(sense: Sense) -> List<Effect> {
     + others
 }
 
-// The verb comes before its subject, and their agreement isn't tracked, so it's left to the poet.
+// The verb comes before its subject. Only the poet asks questions.
 fn begin_question(sense: Sense) -> List<Effect> {
+  :verb(form, frame) = sense else return []
+  if form is :be | :ing | :participle { return [] }
   subject = Need.thing(:inverted_subject)
-  match sense {
-    :verb(:be | :ing | :participle, _) => []
-    :verb(_, :being) => opens([:complement, subject], license) + opens([subject], license)
-    :verb(_, :modal) => opens([:bare_verb, subject], license)
-    :verb(_, :perfect) => opens([:participle, subject], license)
-    else => []
+  effects = match frame {
+    :being => opens([:complement, subject]) + opens([subject])
+    :modal => opens([:bare_verb, subject])
+    :perfect => opens([:participle, subject])
+    else => List<Effect>()
   }
+
+  cued(strained(effects, license), :question(form))
 }
 
 fn begin_thing(role: Role, sense: Sense) -> List<Effect> {
   match (role, sense) {
     (_, :determiner(quantity)) => opens([:noun(role, quantity)])
     (_, :focus) => opens([:thing(role)])
-    (:object, :pronoun(_, :subject)) | (:subject | :joint_subject, :pronoun(_, :object)) => []
+    (:object, :pronoun(_, :subject)) => []
+    (:subject | :joint_subject | :other_subject(_), :pronoun(_, :object)) => []
     (_, :pronoun(person, _)) => end_thing(role, person, :pronoun(person))
     (_, :what) => {
       after = after_thing(role, :third)
@@ -224,7 +277,11 @@ fn begin_thing(role: Role, sense: Sense) -> List<Effect> {
     (:subject, :contraction(person, frame)) => main_verb(:verb(person), frame)
     // "From above", or "I gave up my name".
     (:object, :place_adverb) => ends(:predicate, license) + opens([:thing(:object)], license)
-    (:subject, :existential) => opens([:verb(:third)], rare) + opens([:verb(:plural)], rare)
+    (:subject, :existential) =>
+      cued(opens([:verb(:third)], rare) + opens([:verb(:plural)], rare), :there(:past))
+    (:inverted_subject, :existential) => ends(:nothing)
+    (:other_subject(some(person)), _) =>
+      followed_by(continue_thing(:object, :not_one, sense), :verb(person))
     else => continue_thing(role, :not_one, sense)
   }
 }
@@ -256,7 +313,7 @@ fn end_thing(role: Role, person: Person, last: Last) -> List<Effect> {
 
 fn after_thing(role: Role, person: Person) -> List<Need> {
   match role {
-    :subject => [:verb(person)]
+    :subject | :other_subject(_) => [:verb(person)]
     :joint_subject => [:verb(:plural)]
     :inverted_subject | :object => []
   }

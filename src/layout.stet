@@ -93,7 +93,7 @@ fn describe(need: Need) -> Str {
   match need {
     :clause | :report | :thing(:subject) => "a clause"
     :thing(:object) => "an object"
-    :thing(:joint_subject | :inverted_subject) => "a subject"
+    :thing(:joint_subject | :other_subject(_) | :inverted_subject) => "a subject"
     :noun(_, _) | :time => "a noun"
     :verb(_) | :bare_verb | :participle | :gerund | :question => "a verb"
     :complement | :quality => "a description"

@@ -1,8 +1,9 @@
 // Follows one reading of the poem, keeping every way in which its sentence can be understood.
+import ./cues
 import ./fitting { article_after, is_move, leads_to, suits }
 import ./grammar { Lead, Move, Parse, license }
 import ./spelling
-import ./words { Token, Word }
+import ./words { Sense, Token, Word }
 
 // `parses` is never empty. The easiest comes first, and each has its strain compared with that one.
 // `is_mid_line` is set after a word of Charon's, until his punctuation or the next row.
@@ -364,29 +365,78 @@ fn Reading.moves_from(self, parse: Parse, token: Token, is_strict: Bool) -> List
 
   match token {
     :word(word) if is_strict => @charons_moves(parse, word)
-    :word(word) => word.senses.flat_map(sense => {
-      if sense is :noun_and_verb { parse.after_noun_and_verb() } else { parse.after_word(sense) }
-    })
+    :word(word) => @poets_moves(parse, word)
     :pause => if is_strict and not parse.can_pause() { [] } else { parse.after_pause() }
     :stop if parse.is_finished() => [Move { parse: grammar.start, strain: 0 }]
     :stop => parse.after_pause().filter(move => move.parse == grammar.start)
   }
 }
 
-// Charon has fewer moves than the poet, so that no opening of his can pass for a whole sentence.
+fn Reading.poets_moves(self, parse: Parse, word: Word) -> List<Move> {
+  var moves = word.senses.flat_map(sense => {
+    if sense is :noun_and_verb { parse.after_noun_and_verb() } else { parse.after_word(sense) }
+  })
+
+  if word.senses.filter_map(sense => @inversion(sense)).first() is some(cue) {
+    for edit move in moves { move.parse.add_cue(cue) }
+  }
+
+  // The poet's "if there were a" is rightly singular.
+  if word.senses.has(:determiner(:one)) {
+    for edit move in moves {
+      move.parse.cues.retain(cue => cue.kind is not :question(:were) | :there(:were))
+    }
+  }
+
+  moves
+}
+
+// A reader expects a subject after "what is", "why do" or "there seem", however else the grammar
+// can read them. But "who has" may well go on to an object.
+fn Reading.inversion(self, sense: Sense) -> cues.Kind? {
+  :verb(form, frame) = sense else return none
+  is_auxiliary = frame is :being | :modal or (form is :base and frame is :perfect | :wanting)
+  if not is_auxiliary { return none }
+  for move in @parses {
+    match move.parse.needs.last() {
+      some(:question) if frame is not :wanting => return :question(form)
+      some(:verb(_)) if form is :base and move.parse.cues.any(cue => cue.kind is :there(_)) =>
+        return :there(form)
+      else => {}
+    }
+  }
+
+  none
+}
+
+// Charon has fewer moves than the poet, so that his words agree, and no opening of his can pass for
+// a whole sentence.
 fn Reading.charons_moves(self, parse: Parse, word: Word) -> List<Move> {
+  claim every move in result {
+    any sense in word.senses {
+      cues.is_agreed(parse, sense) and if parse.after_word(sense) returns moves { moves.has(move) }
+    }
+  }
+
+  senses = word.senses.filter(sense => cues.is_agreed(parse, sense))
+
   // After an opening, he may begin the main clause only with a new line or after a comma.
   if @is_mid_line and parse.awaits_clause() {
-    return word.senses.flat_map(sense => parse.after_addition(sense))
+    return senses.flat_map(sense => parse.after_addition(sense))
   }
 
   // Taking "since" as a preposition would give "a moon / since the bridge fell" a main verb.
   is_leaning = not @is_mid_line and word.senses.has(:subordinator)
   if is_leaning and parse.needs.last() is some(:verb(_)) { return [] }
 
+  // After "the moon or the sun", a command of his would be taken for their verb.
+  is_after_or = (parse.last is :stop or parse.needs.last() is some(:clause))
+    and @parses.any(move => move.parse.cues.any(cue => cue.kind is :loose_or))
+
   // His numbers only begin a phrase, or he could add "two moons" to "a thousand".
-  var moves = word.senses.flat_map(sense => {
-    if sense is :cardinal(_) { List<Move>() } else { parse.after_word(sense) }
+  var moves = senses.flat_map(sense => {
+    is_barred = sense is :cardinal(_) or (is_after_or and sense is :verb(:base | :be, _))
+    if is_barred { List<Move>() } else { parse.after_word(sense) }
   })
 
   // An image with no verb can stand alone, but it isn't the clause that an opening needs.

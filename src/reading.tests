@@ -182,7 +182,7 @@ test "the poet is followed wherever English lets a subject and its verb differ" 
   sentence = each(
     "the moon or the sun shines",
     "the moon or the stars shine",
-    "neither the moon nor the sun shine",
+    "no moon nor sun shine",
     "the moons of ice or stone shine",
     "the stars of winter or moonlight falls",
     "the stars in the sea or the sky sleep",

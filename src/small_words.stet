@@ -29,7 +29,8 @@ pub const small_words: List<(Sense, Text)> = [
   (:verb(:be, :being), "be"),
   (:verb(:am, :being), "am"),
   (:verb(:third, :being), "is isn't"),
-  (:verb(:are, :being), "are aren't were weren't"),
+  (:verb(:are, :being), "are aren't"),
+  (:verb(:were, :being), "were weren't"),
   (:verb(:was, :being), "was wasn't"),
   (:verb(:participle, :being), "been"),
   (:verb(:ing, :being), "being"),
@@ -46,7 +47,8 @@ pub const small_words: List<(Sense, Text)> = [
   (:verb(:participle, :transitive), "had done born"),
   (:verb(:ing, :transitive), "having doing"),
   (:contraction(:first, :being), "i'm"),
-  (:contraction(:third, :being), "it's he's she's that's there's here's"),
+  (:contraction(:third, :being), "it's he's she's that's"),
+  (:there_is, "there's here's"),
   (:contraction(:plural, :being), "you're we're they're"),
   (:contraction(:first, :perfect), "i've i'd"),
   (:contraction(:third, :perfect), "it's he's she's he'd she'd"),
@@ -72,7 +74,8 @@ pub const small_words: List<(Sense, Text)> = [
   (:preposition, "than about until since during despite except off down up amid underneath"),
   (:of, "of"),
   (:to, "to"),
-  (:pairing, "and or nor &"),
+  (:pairing, "and &"),
+  (:choice, "or nor"),
   (:conjunction, "and or nor & but yet so then"),
   (:subordinator, "when while where because if though although until till unless since as before"),
   (:subordinator, "after whenever wherever whether than"),

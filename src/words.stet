@@ -23,8 +23,9 @@ pub type Form =
   | ing         // falling
   | be
   | am
-  | are  // are, were
+  | are
   | was
+  | were
 
 // What has to follow a verb.
 pub type Frame =
@@ -52,6 +53,7 @@ pub type Sense =
   | degree  // "so" in "so cold"
   | verb(Form, Frame)
   | contraction(Person, Frame)  // I'm
+  | there_is                    // there's
   | adverb                      // "slowly", before or after its verb
   | early_adverb                // "never", before its verb
   | place_adverb                // "away", after its verb
@@ -61,6 +63,7 @@ pub type Sense =
   | of
   | to            // before a verb
   | pairing       // "and", between two things or two qualities
+  | choice        // "or", likewise
   | conjunction   // "and" or "but", between two clauses or two verbs
   | subordinator  // while
   | relative      // "that" in "the ice that burns"
@@ -79,14 +82,23 @@ pub type Token = word(Word) | pause | stop
 
 pub const name_sense = Sense.pronoun(:third, :either)
 
+// Returns the sense whose place this one takes in a sentence.
+pub fn Sense.general(self) -> Sense {
+  match self {
+    :choice => :pairing
+    :there_is => :contraction(:third, :being)
+    else => self
+  }
+}
+
 pub table agrees(person: Person, form: Form) -> Bool {
-  _                 | :past  => true
-  :first or :plural | :base  => true
-  :third            | :third => true
-  :first            | :am    => true
-  :plural           | :are   => true
-  :first or :third  | :was   => true
-  _                 | _      => false
+  _                 | :past         => true
+  :first or :plural | :base         => true
+  :third            | :third        => true
+  :first            | :am           => true
+  :plural           | :are or :were => true
+  :first or :third  | :was          => true
+  _                 | _             => false
 }
 
 pub table counts(quantity: Quantity, number: Number) -> Bool {

@@ -1,0 +1,61 @@
+// What a parse remembers of an earlier word, for as long as that bears on one of its needs.
+import ./grammar { Parse }
+import ./words { Form, Person, Sense, agrees }
+
+// `at` is the need's position in the parse. Whatever takes the need's place is cued in its turn.
+pub data Cue { kind: Kind, at: Int }
+
+// These limit only what Charon may say. English lets the poet write "there's two moons".
+pub type Kind =
+  | question(Form)  // The subject of this verb is still to come, as in "why does the".
+  | there(Form)     // So it is in "there is", where more verbs may come first.
+  | loose_or        // The verb that's needed may not agree with the noun after "or".
+
+// Returns the cues that are left once a word has taken a sentence from `before` to `after`.
+pub fn carried(before: Parse, sense: Sense, after: Parse) -> List<Cue> {
+  before.cues.filter_map(cue => cue.carried(before, sense, after))
+}
+
+fn Cue.carried(self, before: Parse, sense: Sense, after: Parse) -> Cue? {
+  // In "is there no moon", "there" stands in for the subject.
+  if @kind is :question(form) and sense is :existential and not after.is_finished() {
+    return Cue { kind: :there(form), at: after.needs.size - 1 }
+  }
+
+  need = try after.needs.get(@at)
+  is_verb_met = @at == before.needs.size - 1
+    and before.needs[@at] is :verb(_)
+    and sense is :verb(form, _)
+    and form is not :ing | :participle
+
+  lacks_subject =
+    need is :noun(_, _) or (sense is :focus | :adverb | :early_adverb and after.last is :nothing)
+
+  match (@kind, sense) {
+    (:there(_), :verb(form, _)) if is_verb_met => Cue { kind: :there(form), at: @at }
+    (:there(_), :verb(_, _) | :to) => self
+    (:question(_) | :there(_), _) => if lacks_subject { self } else { none }
+    (:loose_or, _) => if is_verb_met { none } else { self }
+  }
+}
+
+// Whether a word in this sense agrees with all that came before it.
+pub fn is_agreed(parse: Parse, sense: Sense) -> Bool {
+  parse.cues.all(
+    cue => cue.at != parse.needs.size - 1 or match cue.kind {
+      :question(form) | :there(form) =>
+        person_of(sense).map(person => agrees(person, form)) else true
+      :loose_or => sense is not :verb(:base | :third | :am | :are | :was | :were, _)
+    }
+  )
+}
+
+// Returns none unless the word can be the head of a subject.
+fn person_of(sense: Sense) -> Person? {
+  match sense {
+    :noun(number) => number.person()
+    :pronoun(person, _) => person
+    :what => :third
+    else => none
+  }
+}
