@@ -580,6 +580,15 @@ test "a subject and its verb agree after \"there is\", in a question and after \
   })
 }
 
+test "Charon gives \"a hundred\" a plural" with scenarios {
+  with_tool(() => {
+    expect not across_from("I keep a hundred", 1).contains("hundred borrowed bread")
+    expect not across_from("I keep a few", 1).contains("few borrowed bread")
+    expect not across_from("I count a thousand", 14).contains("thousand silence")
+    expect is_followed("a thousand stars fall") and is_followed("I keep a little bread")
+  })
+}
+
 // The tests below keep the poem in a file.
 const heading = "# Poem for Two Moons"
 
