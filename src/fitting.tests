@@ -182,3 +182,30 @@ test "after \"or\", Charon's verb agrees with the nearer noun" {
   found = verbs.filter(verb => is_whole(across_after(subject, asides + [verb])))
   expect found.sorted() == takes.sorted()
 }
+
+test "any noun that Charon gives to a word for a number above one is plural" {
+  number = each(
+    "a hundred",
+    "a thousand",
+    "a million",
+    "a billion",
+    "a dozen",
+    "a few",
+    "few",
+    "the few",
+    "two hundred",
+    "a hundred thousand",
+    "my thousand old",
+    "several",
+    "forty-two",
+  )
+  left = each("I keep {number}", "{number}", "why can {number}")
+  between = each<List<Text>>([], ["borrowed and empty"])
+  nouns: List<Text> = ["bread", "glacier", "glaciers", "hollow bread", "hollow glaciers"]
+  expect nouns.filter(noun => can_follow(left, between + [noun])) == ["glaciers", "hollow glaciers"]
+}
+
+test "the number has no say in any other noun" {
+  left = each("I keep a hundred words for", "I keep a few men's")
+  expect can_follow(left, ["bread"])
+}

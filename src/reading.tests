@@ -193,3 +193,7 @@ test "the poet is followed wherever English lets a subject and its verb differ" 
   )
   expect unfollowed_breaks(sentence) == []
 }
+
+test "the poet's \"a hundred\" may describe a singular" {
+  expect is_followed(each("I keep a hundred year silence", "a thousand year old moon shines"))
+}
