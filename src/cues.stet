@@ -10,6 +10,16 @@ pub type Kind =
   | question(Form)  // The subject of this verb is still to come, as in "why does the".
   | there(Form)     // So it is in "there is", where more verbs may come first.
   | loose_or        // The verb that's needed may not agree with the noun after "or".
+  | plural          // The noun follows "a hundred" or the like.
+
+// Returns the cue that a word in this sense leaves, wherever it stands.
+pub fn left_by(sense: Sense) -> Kind? {
+  match sense {
+    :there_is => :there(:third)
+    :multiple => :plural
+    else => none
+  }
+}
 
 // Returns the cues that are left once a word has taken a sentence from `before` to `after`.
 pub fn carried(before: Parse, sense: Sense, after: Parse) -> List<Cue> {
@@ -36,6 +46,8 @@ fn Cue.carried(self, before: Parse, sense: Sense, after: Parse) -> Cue? {
     (:there(_), :verb(_, _) | :to) => self
     (:question(_) | :there(_), _) => if lacks_subject { self } else { none }
     (:loose_or, _) => if is_verb_met { none } else { self }
+    (:plural, :noun(_) | :possessive) => none  // as in "a hundred year sleep"
+    (:plural, _) => if need is :noun(_, _) { self } else { none }
   }
 }
 
@@ -46,6 +58,7 @@ pub fn is_agreed(parse: Parse, sense: Sense) -> Bool {
       :question(form) | :there(form) =>
         person_of(sense).map(person => agrees(person, form)) else true
       :loose_or => sense is not :verb(:base | :third | :am | :are | :was | :were, _)
+      :plural => person_of(sense) is not some(:third)
     }
   )
 }

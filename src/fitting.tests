@@ -197,7 +197,7 @@ test "any noun that Charon gives to a word for a number above one is plural" {
     "a hundred thousand",
     "my thousand old",
     "several",
-    "forty-two",
+    "my forty-two",
   )
   left = each("I keep {number}", "{number}", "why can {number}")
   between = each<List<Text>>([], ["borrowed and empty"])

@@ -185,7 +185,7 @@ fn Parse.apply_word(self, sense: Sense, effect: Effect, kept: [Need]) -> Move? {
   var move = try @apply(effect, kept)
   move.parse.cues = cues.carried(self, sense, move.parse)
   if effect.cue is some(kind) { move.parse.add_cue(kind) }
-  if sense is :there_is { move.parse.add_cue(:there(:third)) }
+  if cues.left_by(sense) is some(kind) { move.parse.add_cue(kind) }
   move
 }
 

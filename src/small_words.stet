@@ -13,7 +13,7 @@ pub const small_words: List<(Sense, Text)> = [
   (:cardinal(:many), cardinals),
   (:cardinal(:one), "one"),
   (:determiner(:not_one), "all more most less enough such"),
-  (:possessive, "hundred thousand million billion dozen few"),  // "a thousand" takes a plural.
+  (:multiple, "hundred thousand million billion dozen few"),
   (:focus, "all both half only even just not almost such"),
   (:time_determiner, "every each all this that one last some"),
   (:pronoun(:first, :subject), "i"),

@@ -46,6 +46,7 @@ pub type Sense =
   | pronoun(Person, Case)  // Names are pronouns too, as far as the grammar goes.
   | determiner(Quantity)
   | cardinal(Quantity)  // "two" in "the two moons"
+  | multiple            // "hundred" in "a hundred moons"
   | possessive          // moon's
   | noun_and_verb       // "moon's" as "moon is" or "moon has"
   | focus               // "only" in "only the ice"
@@ -85,6 +86,7 @@ pub const name_sense = Sense.pronoun(:third, :either)
 // Returns the sense whose place this one takes in a sentence.
 pub fn Sense.general(self) -> Sense {
   match self {
+    :multiple => :possessive  // Both free the noun from an "a" before them.
     :choice => :pairing
     :there_is => :contraction(:third, :being)
     else => self
