@@ -589,6 +589,18 @@ test "Charon gives \"a hundred\" a plural" with scenarios {
   })
 }
 
+test "Charon doesn't put \"asleep\" before a noun" with scenarios {
+  (typed, bad) = each<(List<Str>, Str)>(
+    (["you are asleep", "I am"], "an asleep "),
+    (["I am afraid", "I have"], "an afraid "),
+    (["I am alive", "who are you?"], "the alive one"),
+    (["I am awake", "I am"], "an awake "),
+  )
+  with_tool(() => {
+    expect not transcript(typed).contains(bad) and is_followed("I lie awake")
+  })
+}
+
 // The tests below keep the poem in a file.
 const heading = "# Poem for Two Moons"
 
