@@ -209,3 +209,30 @@ test "the number has no say in any other noun" {
   left = each("I keep a hundred words for", "I keep a few men's")
   expect can_follow(left, ["bread"])
 }
+
+const never_before_nouns: List<Text> = ["asleep", "awake", "afraid", "alive", "alone", "gone"]
+
+test "Charon never has \"asleep\" or its like before a noun, whoever gives the rest" {
+  (left, rights) = each<(Str, List<Text>)>(
+    ("I wait", ["like the # room"]),
+    ("", ["I am the # one"]),
+    ("I wait", ["each # year"]),
+    ("I wait", ["among the so # rooms"]),
+    ("I wait", ["among the old and # rooms"]),
+    ("I carry the", ["#"]),
+    ("I carry the", ["# and old"]),
+    ("I carry", ["# rooms"]),
+    ("you are #", ["rooms"]),
+    ("you are # and old", ["rooms"]),
+  )
+  words = never_before_nouns + ["numb"]
+  expect words.filter(word => {
+    can_follow(left.replace("#", word), rights.map(right => right.replace("#", word)))
+  }) == ["numb"]
+}
+
+test "he may have those words anywhere else that an adjective can stand" {
+  right = each("I too am #", "I seem so #", "I am old and #", "I wait # as a moon", "#, I wait")
+  word = each(never_before_nouns)
+  expect is_whole(across_after("", [right.replace("#", word)]))
+}

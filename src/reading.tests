@@ -197,3 +197,7 @@ test "the poet is followed wherever English lets a subject and its verb differ" 
 test "the poet's \"a hundred\" may describe a singular" {
   expect is_followed(each("I keep a hundred year silence", "a thousand year old moon shines"))
 }
+
+test "the poet may still put \"asleep\" before a noun, and make other words of it" {
+  expect is_followed(each("the half asleep child sings", "I keep my aloneness", "I feel aliveness"))
+}
