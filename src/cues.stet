@@ -11,12 +11,14 @@ pub type Kind =
   | there(Form)     // So it is in "there is", where more verbs may come first.
   | loose_or        // The verb that's needed may not agree with the noun after "or".
   | plural          // The noun follows "a hundred" or the like.
+  | no_noun         // It follows "asleep" or the like, as in "the half asleep child".
 
-// Returns the cue that a word in this sense leaves, wherever it stands.
-pub fn left_by(sense: Sense) -> Kind? {
+// Returns the cue that a word in this sense leaves, whichever need it has met.
+pub fn left_by(sense: Sense, after: Parse) -> Kind? {
   match sense {
     :there_is => :there(:third)
     :multiple => :plural
+    :predicative if after.needs.last() is some(:noun(_, _) | :time) => :no_noun
     else => none
   }
 }
@@ -46,8 +48,8 @@ fn Cue.carried(self, before: Parse, sense: Sense, after: Parse) -> Cue? {
     (:there(_), :verb(_, _) | :to) => self
     (:question(_) | :there(_), _) => if lacks_subject { self } else { none }
     (:loose_or, _) => if is_verb_met { none } else { self }
-    (:plural, :noun(_) | :possessive) => none  // as in "a hundred year sleep"
-    (:plural, _) => if need is :noun(_, _) { self } else { none }
+    (:plural | :no_noun, :noun(_) | :possessive) => none  // as in "a hundred year sleep"
+    (:plural | :no_noun, _) => if need is :noun(_, _) | :time { self } else { none }
   }
 }
 
@@ -59,6 +61,7 @@ pub fn is_agreed(parse: Parse, sense: Sense) -> Bool {
         person_of(sense).map(person => agrees(person, form)) else true
       :loose_or => sense is not :verb(:base | :third | :am | :are | :was | :were, _)
       :plural => person_of(sense) is not some(:third)
+      :no_noun => sense is not :noun(_) | :time_noun | :possessive
     }
   )
 }

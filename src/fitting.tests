@@ -223,7 +223,7 @@ test "Charon never has \"asleep\" or its like before a noun, whoever gives the r
     ("I carry the", ["# and old"]),
     ("I carry", ["# rooms"]),
     ("you are #", ["rooms"]),
-    ("you are # and old", ["rooms"]),
+    ("I carry the # old", ["rooms"]),
   )
   words = never_before_nouns + ["numb"]
   expect words.filter(word => {

@@ -185,13 +185,15 @@ fn Parse.apply_word(self, sense: Sense, effect: Effect, kept: [Need]) -> Move? {
   var move = try @apply(effect, kept)
   move.parse.cues = cues.carried(self, sense, move.parse)
   if effect.cue is some(kind) { move.parse.add_cue(kind) }
-  if cues.left_by(sense) is some(kind) { move.parse.add_cue(kind) }
+  if cues.left_by(sense, move.parse) is some(kind) { move.parse.add_cue(kind) }
   move
 }
 
 pub fn Parse.add_cue(edit self, kind: cues.Kind) {
-  if @last is :nothing { @cues.push_unique(Cue { kind, at: @needs.size - 1 }) }
+  if @last is :nothing or kind is :no_noun { @cues.push_unique(Cue { kind, at: @needs.size - 1 }) }
 }
+
+pub fn Parse.has_cue(self, kind: cues.Kind) -> Bool { @cues.any(cue => cue.kind == kind) }
 
 fn Parse.apply(self, effect: Effect, kept: [Need]) -> Move? {
   is_in_gap = kept.last() is some(:gap)

@@ -65,6 +65,7 @@ fn forms(kind: Str, given: [Str]) -> List<(Text, Sense)> {
     "mass" => [(root, :noun(:mass))]
     "time" => [(root, :time_noun)]
     "adjective" => [(root, :adjective)]
+    "predicative" => [(root, :predicative)]
     else => {
       frame = Frame.from_name(kind) else panic("lexicon.txt has an unknown kind of word")
       [
@@ -165,5 +166,6 @@ fn is_third_person(sense: Sense) -> Bool {
 }
 
 fn Lexicon.is_adjective_with(self, word: Str, ending: Str) -> Bool {
-  spelling.stems(word, ending).any(stem => @listed_senses(stem).has(:adjective))
+  spelling.stems(word, ending)
+    .any(stem => @listed_senses(stem).any(sense => sense.general() is :adjective))
 }

@@ -2,7 +2,8 @@
 #
 # A line is "KINDS: WORDS". Charon answers an image with the starred words of its group, and uses
 # the others only after the poet has. Irregular forms are spelled out, as singular/plural or as
-# base/past/participle, with the -ing form last if that's irregular too.
+# base/past/participle, with the -ing form last if that's irregular too. An adjective that can't
+# stand before a noun is "predicative".
 
 [cold]
 count: *glacier *snowflake icicle blizzard crystal iceberg avalanche coat glove flake floe sled
@@ -120,7 +121,8 @@ count: foot/feet tooth/teeth knee leg chest spine wrist ear neck back wound puls
 count: vein cheek toe thumb fist skull belly hip brow eyelid heartbeat brain gaze glance
 count mass: *breath *bone skin hair touch
 mass: blood flesh hunger thirst sight sweat strength
-adjective: *tender *bruised *open naked thin soft hungry weak strong alive sick weary sore frail raw
+adjective: *tender *bruised *open naked thin soft hungry weak strong sick weary sore frail raw
+predicative: alive
 intransitive: *tremble *ache *breathe kneel/knelt/knelt smile bleed/bled/bled stand/stood/stood
 intransitive: sit/sat/sat look stare gaze blink nod blush shudder
 intransitive: cling/clung/clung
@@ -141,7 +143,8 @@ count: sweater doorway bedroom desk parent aunt uncle church
 count mass: home
 mass: *bread *sleep tea coffee milk wine sugar soup laundry wool silk breakfast dinner supper butter
 mass: rice cotton
-adjective: *empty *borrowed *familiar safe clean full tired asleep awake sleepless dirty cozy
+adjective: *empty *borrowed *familiar safe clean full tired sleepless dirty cozy
+predicative: asleep awake
 intransitive: *sleep/slept/slept *rest *knock live lie/lay/lain dwell/dwelt/dwelt
 intransitive transitive: *wake/woke/woken open close shut/shut/shut fold enter sweep/swept/swept
 intransitive transitive: cook bake knit sew/sewed/sewn pack weave/wove/woven awake/awoke/awoken
@@ -182,9 +185,10 @@ count: burden miracle mystery
 count mass: *sorrow *absence love hope fear loss death joy desire pain birth fate doubt
 mass: *grief *longing *mercy loneliness solitude tenderness peace faith shame anger wonder beauty
 mass: emptiness stillness grace comfort courage pride pity despair freedom luck magic
-adjective: *lonely *gentle *strange *stubborn sad happy afraid dear dead beautiful bitter cruel kind
+adjective: *lonely *gentle *strange *stubborn sad happy dear dead beautiful bitter cruel kind
 adjective: holy sorry brave proud angry glad shy lovely free beloved precious sacred jealous fierce
 adjective: violent indifferent lonesome unloved unknown foolish wise
+predicative: afraid
 intransitive: *grieve weep/wept/wept cry sigh die belong yearn care matter worry suffer
 intransitive transitive: *mourn *forgive/forgave/forgiven
 transitive: *miss *love *haunt trust fear hate abandon bless adore envy blame ignore deny deserve
@@ -213,10 +217,11 @@ count: scientist human creature owner commoner deal breed fling sling
 count mass: work matter habit speed
 mass: company harm heart nature power art money spit stink
 adjective: good better best bad worse worst big great large huge short tall low first last next
-adjective: ninth only own same other whole different real right wrong sure certain enough alone
+adjective: ninth only own same other whole different real right wrong sure certain enough
 adjective: simple perfect ordinary poor rich easy ready single sudden thick tight loose inner second
 adjective: third human common special important impossible possible useless careful fine mere lesser
 adjective: minor
+predicative: alone
 intransitive: go/went/gone come/came/come stay remain think/thought/thought hope wish wonder work
 intransitive: appear depend agree decide
 intransitive transitive: know/knew/known see/saw/seen hear/heard/heard learn try believe play help

@@ -79,7 +79,11 @@ fn recall(written: Str?, take claimed: Half?, edit unclaimed: List<Half>) -> Lin
   half = try (claimed else claim_first(edit unclaimed, half => half.line == line))
   var said = Line.parse(text, Lexicon.new())
   for (at, senses) in half.senses {
-    if edit said.tokens.get(at) is some(:word(word)) { word.senses = senses } else { return none }
+    some(:word(word)) = edit said.tokens.get(at) else return none
+
+    // Older memos have "awake" as an ordinary adjective.
+    is_outdated = senses == [:adjective] and word.senses.has(:predicative)
+    word.senses = if is_outdated { [:predicative] } else { senses }
   }
 
   said

@@ -69,3 +69,10 @@ test "a memo that makes no sense is passed over" {
   expect read([damaged.replace("#", hash("ice"))], [Row { left: "ice" }])
     == Memory { known: Lexicon.new(), pluto: [none], charon: [none] }
 }
+
+test "an older memo that has \"awake\" as an adjective still gives Charon's line one sense" {
+  saved = `{"row":[{"line":""},{"line":"#","senses":[[0,["adjective"]]]}]}`
+  right = read([saved.replace("#", hash("awake"))], [Row { left: "", right: "awake" }]).charon[0]
+    else panic("the line is recalled")
+  expect right.reads_as_printed() and right.tokens is [:word(word)] and word.senses.size == 1
+}

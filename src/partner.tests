@@ -100,17 +100,18 @@ test "after a noun and \"that\", Charon doesn't begin a clause that's whole with
 
 test "Charon echoes \"alive\" and its like, but in no offer before a noun" {
   word = each("asleep", "awake", "afraid", "alive")
-  pluto = [parsed("you are {word}"), parsed(each("I am", "I have", "I keep the", "I wait."))]
   var rng = random.new(1), has_echo = false
-  before = Threads {}.after_pluto(pluto[0]).after_pluto(pluto[1])
-  for offer in offers(before, pluto, [], edit rng) {
-    at = offer.line.tokens.find_where(token => token is :word(said) and said.spelling == word)
-      else continue
-    has_echo = true
-    if offer.line.tokens.get(at + 1) is some(:word(next)) {
-      expect not next.senses.any(sense => sense is :noun(_))
+  for next_row in ["I am", "I have", "I keep the", "I wait."] {
+    pluto = [parsed("you are {word}"), parsed(next_row)]
+    before = Threads {}.after_pluto(pluto[0]).after_pluto(pluto[1])
+    for said in offers(before, pluto, [], edit rng).map(offer => offer.line.tokens) {
+      at = said.find_where(token => token is :word(used) and used.spelling == word) else continue
+      has_echo = true
+      if said.get(at + 1) is some(:word(next)) {
+        expect not next.senses.any(sense => sense is :noun(_))
+      }
     }
   }
 
-  expect has_echo or pluto[1].text() == "I keep the"
+  expect has_echo
 }

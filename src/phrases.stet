@@ -12,7 +12,7 @@ table Blank | senses: List<Sense> {
   moons     | [:noun(:plural)]
   ice       | [:noun(:mass)]
   light     | [:noun(:singular), :noun(:mass)]
-  cold      | [:adjective]
+  cold      | [:adjective, :predicative]
   drift     | [:verb(:base, :intransitive)]
   drifts    | [:verb(:third, :intransitive)]
   drifted   | [:verb(:past, :intransitive)]

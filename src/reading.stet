@@ -102,13 +102,26 @@ fn Passage.follow(edit self, token: Token) {
   @advance(token, moves)
 }
 
-// Reads a word as it's taken at the end of a line, if that's in fewer senses than elsewhere. There
-// "that" is "which" after a noun, though "the moon that" could go on to "night".
+// Reads a word as it's taken at the end of a line, if that's in fewer ways than elsewhere.
 fn Reading.in_plainest_sense(self, word: Word, previous: Token?) -> Passage? {
-  if word.spelling != "that" { return none }
-  plainest = @after(Word { ..word, senses: [:relative] })
-  is_after_noun = previous is some(:word(noun)) and is_like_noun(noun)
-  if is_after_noun or plainest.strain == @after(word).strain { plainest } else { none }
+  // After a noun, "that" is "which", though "the moon that" could go on to "night".
+  if word.spelling == "that" {
+    plainest = @after(Word { ..word, senses: [:relative] })
+    is_after_noun = previous is some(:word(noun)) and is_like_noun(noun)
+    if is_after_noun or plainest.strain == @after(word).strain { return plainest }
+  }
+
+  // "I sing alone" doesn't wait for a noun.
+  if word.senses.has(:predicative) {
+    moves = @after(word).reading.parses.filter(move => not move.parse.has_cue(:no_noun))
+    if moves.any(move => move.strain < license) {
+      var plainest = Passage { reading: self }
+      plainest.advance(:word(word), moves)
+      return plainest
+    }
+  }
+
+  none
 }
 
 // The grammar has "every night" for a time and "something" for a pronoun, but a reader doesn't.
@@ -431,13 +444,15 @@ fn Reading.charons_moves(self, parse: Parse, word: Word) -> List<Move> {
 
   // After "the moon or the sun", a command of his would be taken for their verb.
   is_after_or = (parse.last is :stop or parse.needs.last() is some(:clause))
-    and @parses.any(move => move.parse.cues.any(cue => cue.kind is :loose_or))
+    and @parses.any(move => move.parse.has_cue(:loose_or))
 
   // His numbers only begin a phrase, or he could add "two moons" to "a thousand".
   var moves = senses.flat_map(sense => {
     is_barred = sense is :cardinal(_) or (is_after_or and sense is :verb(:base | :be, _))
     if is_barred { List<Move>() } else { parse.after_word(sense) }
   })
+
+  if word.senses.has(:predicative) { moves.retain(move => not move.parse.has_cue(:no_noun)) }
 
   // An image with no verb can stand alone, but it isn't the clause that an opening needs.
   if parse.is_opening {

@@ -200,4 +200,6 @@ test "the poet's \"a hundred\" may describe a singular" {
 
 test "the poet may still put \"asleep\" before a noun, and make other words of it" {
   expect is_followed(each("the half asleep child sings", "I keep my aloneness", "I feel aliveness"))
+  expect unfollowed_breaks("if the half asleep sun shines, I hold the wide awake stars") == []
+  expect is_followed(each("I sing alone", "I wake afraid"))
 }

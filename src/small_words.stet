@@ -57,7 +57,8 @@ pub const small_words: List<(Sense, Text)> = [
   (:contraction(:third, :modal), "it'll he'll she'll he'd she'd"),
   (:contraction(:plural, :modal), "you'll we'll they'll you'd we'd they'd"),
   (:noun(:singular), "one"),
-  (:adjective, "gone only last far"),
+  (:predicative, "gone"),
+  (:adjective, "only last far"),
   (:degree, "so too very more most less least as almost quite half"),
   (:degree, "truly wholly"),
   (:adverb, "truly wholly"),

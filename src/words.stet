@@ -51,7 +51,8 @@ pub type Sense =
   | noun_and_verb       // "moon's" as "moon is" or "moon has"
   | focus               // "only" in "only the ice"
   | adjective
-  | degree  // "so" in "so cold"
+  | predicative  // an adjective that doesn't go before a noun, such as "asleep"
+  | degree       // "so" in "so cold"
   | verb(Form, Frame)
   | contraction(Person, Frame)  // I'm
   | there_is                    // there's
@@ -87,6 +88,7 @@ pub const name_sense = Sense.pronoun(:third, :either)
 pub fn Sense.general(self) -> Sense {
   match self {
     :multiple => :possessive  // Both free the noun from an "a" before them.
+    :predicative => :adjective
     :choice => :pairing
     :there_is => :contraction(:third, :being)
     else => self
