@@ -601,6 +601,19 @@ test "Charon doesn't put \"asleep\" before a noun" with scenarios {
   })
 }
 
+test "an apostrophe after a plural makes a possessive" with scenarios {
+  with_tool(() => {
+    for verse in ["I keep the stars'", "I keep the stars’"] {
+      expect transcript([verse]).contains("(Pluto needs a noun;")
+      expect not across_from(verse, 1).contains("{verse} in a language")
+    }
+
+    for verse in ["I count the moons' shadows", "the stars' light falls", "you said 'the stars'"] {
+      expect is_followed(verse)
+    }
+  })
+}
+
 // The tests below keep the poem in a file.
 const heading = "# Poem for Two Moons"
 
