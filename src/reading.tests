@@ -203,3 +203,55 @@ test "the poet may still put \"asleep\" before a noun, and make other words of i
   expect unfollowed_breaks("if the half asleep sun shines, I hold the wide awake stars") == []
   expect is_followed(each("I sing alone", "I wake afraid"))
 }
+
+test "any plural in -s with an apostrophe is read as its singular is with \"'s\"" {
+  mark = each("'", "’")
+  plurals = lexicon.entries
+    .filter(entry => entry.sense == :noun(:plural) and entry.spelling.ends_with("s"))
+    .map(entry => entry.spelling)
+
+  wanted = after("I carry the moon's").likeliest()
+  expect plurals.filter(plural => {
+    begun = after("I carry the {plural}{mark}")
+    not begun.parses.all(move => move.parse == wanted)
+      or not fits(begun, "old glaciers")
+      or not is_followed("the {plural}{mark} light falls")
+  }) == []
+}
+
+test "an apostrophe that closes a quotation makes no possessive, and any other does" {
+  (verse, is_waiting) = each(
+    ("you said 'the stars'", false),
+    ("you said ‘the stars’", false),
+    ("you said \"'the stars'\"", false),
+    ("you said 'I don't count the stars'", false),
+    ("you said 'the stars' and I wait", false),
+    ("you said 'the moons' shadows'", false),
+    ("you said ‘the stars’ light falls’", false),
+    ("you said \"I keep the stars'", true),
+    ("you said 'wait', and I keep the stars'", true),
+    ("you said 'wait,' and I keep the stars'", true),
+    ("you said 'the stars' and I keep the moons'", true),
+    ("I keep the moons' shadows and the stars'", true),
+  )
+  expect opening.follow(tokens(verse)).lost_at is none
+  expect after(verse).can_end() != is_waiting
+  expect (after(verse).likeliest().needs.last() is some(:noun(_, _))) == is_waiting
+}
+
+test "the apostrophe of \"'tis\" opens no quotation" {
+  verse = "{each("'tis", "’tis", "'til", "'neath")} the stars'"
+  expect after(verse).likeliest().needs.last() is some(:noun(_, _))
+}
+
+test "the poet is still followed if no noun comes after such an apostrophe" {
+  sentence = each(
+    "the light is the stars' and I wait",
+    "the light is the stars' alone, and I wait",
+    "the light is the stars' own and I wait",
+    "I keep the stars' and the moons' light",
+    "the moon always leaves'",  // This closes a quotation from a row above.
+    "I keep the glass' and wait",
+  )
+  expect unfollowed_breaks(sentence) == []
+}

@@ -49,3 +49,15 @@ test "the described noun still has to agree, and to be in the same line" {
   )
   expect not is_kept(rows)
 }
+
+test "a plural possessive is one in either column of a file, even if it was saved as a plural" {
+  expect is_kept(["I wait | under the stars' light"]) and is_kept(["I keep the stars' | old rooms"])
+  expect not is_kept(["I keep the stars' | in a language of rooms"])
+
+  var known = lexicon.Lexicon.new(), draft = Poem.new(), rng = random.new(1)
+  known.teach("tholins", [:noun(:plural)])
+  draft.write(0, Line.parse("I keep the tholins'", known), [line.silence])
+  saved = manuscript.render(draft, memo.write(draft, known))
+  expect saved.contains(`[[3,[{"noun":"plural"}]]]`)
+  expect not reopen(saved, edit rng).draft.threads_after(1).pluto.can_end()
+}
