@@ -52,7 +52,7 @@ pub spec fn leads_to(starts: [Move], tokens: [Token], end: Parse) -> Bool {
 pub spec fn is_move(before: Parse, token: Token, after: Parse) -> Bool {
   opaque
   match token {
-    :word(word) => any sense in word.senses {
+    :word(word) => any sense in word.senses_as_written() {
       cues.is_agreed(before, sense)
         and if before.after_word(sense) returns moves { allows(moves, after) }
     }

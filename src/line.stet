@@ -13,11 +13,8 @@ pub fn Line.parse(text: Str, known: Lexicon) -> Line {
   claim result.words == unicode.words(text)
 
   var parsed = copy silence
-  for typed in unicode.words(text) {
-    parsed.words.push(typed)
-    parsed.tokens.append(tokens_in(typed, known))
-  }
-
+  for typed in unicode.words(text) { parsed.words.push(typed) }
+  parsed.tokens = tokens_in(parsed.text(), known)
   parsed
 }
 
@@ -36,6 +33,7 @@ pub fn Line.reads_as_printed(self) -> Bool {
 fn can_read_as(printed: Token, token: Token) -> Bool {
   (:word(seen), :word(meant)) = (printed, token) else return printed == token
   seen.spelling == meant.spelling
+    and seen.has_apostrophe == meant.has_apostrophe
     and (meant.senses.all(sense => can_mean(seen, sense)) or not lexicon.is_built_in(seen.spelling))
 }
 
@@ -112,12 +110,12 @@ pub fn Line.then(take self, next: Line) -> Line {
 }
 
 // What's typed between two spaces may hold several tokens, as `ice—and` does.
-fn tokens_in(typed: Str, known: Lexicon) -> List<Token> {
-  chars = unicode.nfc(unicode.lower(typed)).replace("’", "'").replace("...", "…").char_list()
-  var tokens = List<Token>(), letters = ""
+fn tokens_in(text: Str, known: Lexicon) -> List<Token> {
+  chars = unicode.nfc(unicode.lower(text)).replace("...", "…").char_list()
+  var tokens = List<Token>(), letters = "", is_quoting = false
   for at, char in chars {
     if is_in_word(chars, at) {
-      letters.push_char(char)
+      letters.push_char(if char == '’' { '\'' } else { char })
       if not is_in_word(chars, at + 1) {
         tokens.push(:word(Word { spelling: letters, senses: known.senses(letters) }))
         letters.clear()
@@ -126,10 +124,64 @@ fn tokens_in(typed: Str, known: Lexicon) -> List<Token> {
       tokens.push(:stop)
     } else if char is ',' | ':' | '-' | '–' | '—' | '…' | '(' | ')' {
       tokens.push(:pause)
+    } else if opens_quote(chars, at) {
+      is_quoting = true
+    } else if is_apostrophe(chars, at) {
+      if is_quoting and not is_inside_quote(chars, at) {
+        is_quoting = false
+      } else if chars.get(at - 1) == 's' and edit tokens.last() is some(:word(word)) {
+        word.has_apostrophe = true
+      }
     }
   }
 
   tokens
+}
+
+// Whether this is an apostrophe that's not part of a word, as the one in "don't" is.
+fn is_apostrophe(chars: [Char], at: Int) -> Bool {
+  chars[at] is '\'' | '’' and not is_in_word(chars, at)
+}
+
+// The apostrophe before one of these stands for missing letters.
+const elisions = "tis twas twere twill til em neath tween twixt gainst bout"
+
+fn opens_quote(chars: [Char], at: Int) -> Bool {
+  if chars[at] == '‘' { return true }
+  if chars[at] != '\'' or is_in_word(chars, at - 1) or chars.get(at + 1) is none | some(' ') {
+    return false
+  }
+
+  is_leading = chars.get(at - 1) is none | some(' ') or is_in_word(chars, at + 1)
+  is_leading and not elisions.words().has(word_at(chars, at + 1))
+}
+
+// Whether a quotation goes on past this apostrophe, as it does in 'the stars' light falls'.
+fn is_inside_quote(chars: [Char], at: Int) -> Bool {
+  if chars[at - 1] != 's' or chars.get(at + 1) != ' ' { return false }
+
+  // What the poet has taught is left out of it, so that a line always divides in the same way.
+  senses = Lexicon.new().senses(word_at(chars, at + 2))
+  if not senses.is_empty() and not senses.any(sense => sense is :noun(_) | :adjective) {
+    return false
+  }
+
+  for next in at + 1..chars.size {
+    if opens_quote(chars, next) { return false }
+    if is_apostrophe(chars, next) { return true }
+  }
+
+  false
+}
+
+fn word_at(chars: [Char], start: Int) -> Text {
+  var letters = ""
+  for at in start..chars.size {
+    if not is_in_word(chars, at) { break }
+    letters.push_char(chars[at])
+  }
+
+  letters
 }
 
 fn is_in_word(chars: [Char], at: Int) -> Bool {
@@ -138,12 +190,13 @@ fn is_in_word(chars: [Char], at: Int) -> Bool {
   before = chars.get(at - 1) else return false
   after = chars.get(at + 1) else return false
   match char {
-    '\'' | '-' => is_word_char(before) and is_word_char(after)
+    '\'' | '’' | '-' => is_word_char(before) and is_word_char(after)
     ',' | '.' => before.is_digit() and after.is_digit()
     else => false
   }
 }
 
 fn is_word_char(char: Char) -> Bool {
+  if char == ' ' { return false }
   char == '&' or not (unicode.is_punctuation_or_symbol(char) or unicode.is_default_ignorable(char))
 }

@@ -7,8 +7,8 @@ import ./words { Sense, Token, Word }
 
 // `parses` is never empty. The easiest comes first, and each has its strain compared with that one.
 // `is_mid_line` is set after a word of Charon's, until his punctuation or the next row.
-// If the poet's last word is taken in just its plainest sense, `in_any_sense` has every parse that
-// their next word may go on from. Neither the status nor Charon's words go by those.
+// If a word of the poet's is taken in just its plainest sense, `in_any_sense` has every parse that
+// their next line may go on from. Neither the status nor Charon's words go by those.
 pub data Reading {
   parses: List<Move>,
   article: Article? = none,
@@ -23,6 +23,7 @@ pub data Passage { reading: Reading, strain: Int = 0, lost_at: Text? = none }
 
 pub const opening = Reading { parses: [Move { parse: grammar.start, strain: 0 }] }
 
+const last_resort = license + 1
 const lost_strain = 2 * license
 
 // Where a sentence is picked up after the grammar has lost it.
@@ -84,6 +85,8 @@ pub fn Reading.follow(take self, tokens: [Token]) -> Passage {
 
   if plainest is some(other) {
     passage.reading = Reading { ..other.reading, in_any_sense: passage.reading.parses }
+  } else if tokens.any(token => token is :word(word) and word.is_plural_possessive()) {
+    passage.reading.in_any_sense = passage.reading.parses  // Its noun may never come.
   }
 
   passage.drop_far_fetched()
@@ -386,9 +389,15 @@ fn Reading.moves_from(self, parse: Parse, token: Token, is_strict: Bool) -> List
 }
 
 fn Reading.poets_moves(self, parse: Parse, word: Word) -> List<Move> {
-  var moves = word.senses.flat_map(sense => {
+  var moves = word.senses_as_written().flat_map(sense => {
     if sense is :noun_and_verb { parse.after_noun_and_verb() } else { parse.after_word(sense) }
   })
+
+  // As a last resort the apostrophe is passed over, as in "the light is the stars', and I wait".
+  if word.is_plural_possessive() {
+    moves += @poets_moves(parse, Word { spelling: word.spelling, senses: copy word.senses })
+      .map(move => Move { ..move, strain: move.strain + last_resort })
+  }
 
   if word.senses.filter_map(sense => @inversion(sense)).first() is some(cue) {
     for edit move in moves { move.parse.add_cue(cue) }
@@ -426,12 +435,12 @@ fn Reading.inversion(self, sense: Sense) -> cues.Kind? {
 // a whole sentence.
 fn Reading.charons_moves(self, parse: Parse, word: Word) -> List<Move> {
   claim every move in result {
-    any sense in word.senses {
+    any sense in word.senses_as_written() {
       cues.is_agreed(parse, sense) and if parse.after_word(sense) returns moves { moves.has(move) }
     }
   }
 
-  senses = word.senses.filter(sense => cues.is_agreed(parse, sense))
+  senses = word.senses_as_written().filter(sense => cues.is_agreed(parse, sense))
 
   // After an opening, he may begin the main clause only with a new line or after a comma.
   if @is_mid_line and parse.awaits_clause() {

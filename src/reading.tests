@@ -223,6 +223,7 @@ test "an apostrophe that closes a quotation makes no possessive, and any other d
   (verse, is_waiting) = each(
     ("you said 'the stars'", false),
     ("you said ‘the stars’", false),
+    ("you said '...the stars'", false),
     ("you said \"'the stars'\"", false),
     ("you said 'I don't count the stars'", false),
     ("you said 'the stars' and I wait", false),
@@ -250,8 +251,8 @@ test "the poet is still followed if no noun comes after such an apostrophe" {
     "the light is the stars' alone, and I wait",
     "the light is the stars' own and I wait",
     "I keep the stars' and the moons' light",
-    "the moon always leaves'",  // This closes a quotation from a row above.
     "I keep the glass' and wait",
   )
   expect unfollowed_breaks(sentence) == []
+  expect is_followed("the moon always leaves'")  // This closes a quotation from a row above.
 }

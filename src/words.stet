@@ -76,8 +76,15 @@ pub type Sense =
   | interjection     // oh
   | describing_noun  // "kitchen" in "the kitchen door", in a line that the poet wrote for Charon
 
-// `spelling` is in lower case.
-pub data Word { spelling: Text, senses: List<Sense> }
+// `spelling` is in lower case. It leaves out the apostrophe of "stars'", so `senses` are those of
+// "stars".
+pub data Word { spelling: Text, senses: List<Sense>, has_apostrophe: Bool = false }
+
+pub fn Word.is_plural_possessive(self) -> Bool { @has_apostrophe and @senses.has(:noun(:plural)) }
+
+pub fn Word.senses_as_written(self) -> List<Sense> {
+  if @is_plural_possessive() { [:possessive] } else { @senses }
+}
 
 // A pause is a comma, a colon or a dash. A stop ends a sentence.
 pub type Token = word(Word) | pause | stop
