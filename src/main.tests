@@ -614,6 +614,28 @@ test "an apostrophe after a plural makes a possessive" with scenarios {
   })
 }
 
+test "a whole sentence could end, though its last word could also go on" with scenarios {
+  with_tool(() => {
+    whole = [
+      "I grow old",
+      "I feel sad",
+      "the sky turns red",
+      "I carry the dead",
+      "the dead sing",
+      "I know where you are",
+      "I have never been",
+      "I go where no bridge has ever been",
+    ]
+    expect whole.filter(verse => not is_followed(verse)) == []
+
+    printed = transcript(["I grow old", "roses"])
+    expect printed.count("(Pluto could end;") == 2 and not printed.contains("lost Pluto's")
+    expect transcript(["I keep old"]).contains("(Pluto needs a noun;")
+    expect transcript(["I am"]).contains("(Pluto needs a description;")
+    expect_kept("I carry the dead | over black water")
+  })
+}
+
 // The tests below keep the poem in a file.
 const heading = "# Poem for Two Moons"
 
