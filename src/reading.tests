@@ -256,3 +256,69 @@ test "the poet is still followed if no noun comes after such an apostrophe" {
   expect unfollowed_breaks(sentence) == []
   expect is_followed("the moon always leaves'")  // This closes a quotation from a row above.
 }
+
+test "any adjective can finish \"grow\" and its like, and the next row may still give it a noun" {
+  begun =
+    each("I grow", "she felt", "we are turning", "it has become", "I want to get", "I grow so")
+  adjectives = lexicon.entries.filter(entry => entry.sense.general() is :adjective)
+  expect adjectives.filter(entry => not is_followed("{begun} {entry.spelling}")) == []
+  expect unfollowed_breaks("{begun} old roses") == []
+  expect not after("{each("I keep", "I carry", "I grow the")} old").can_end()
+}
+
+test "\"the dead\" can stand wherever a plural can, and \"dead\" can still describe a noun" {
+  sentence = each("I carry #", "# sing", "I wait among #", "there are #", "# that sing are cold")
+  for thing in ["the dead", "my dead", "the quiet dead", "the dead moons"] {
+    expect is_followed(sentence.replace("#", thing))
+  }
+
+  expect unfollowed_breaks("I carry the dead leaves") == []
+  expect not fits(after("the dead"), "is numb") and fits(after("the dead"), "are numb")
+  expect not after(each("I carry dead", "I carry a dead")).can_end()
+}
+
+test "a form of \"be\" can finish a clause that begins with \"where\"" {
+  begun = each("I know", "I go", "I say", "I love the room", "I shiver, and I wait")
+  clause = each(
+    "I am",
+    "you are",
+    "the moon that follows me is",
+    "it was",
+    "the stars and the sea were",
+    "you aren't",
+    "you will be",
+    "I want to be",
+    "I've been",
+    "the moon's been",
+  )
+  expect is_followed("{begun} where {clause}") and is_followed("where {clause}, I wait")
+  expect unfollowed_breaks("{begun} where {clause} cold") == []
+  expect not after("{begun} because {clause}").can_end()
+}
+
+test "\"been\" can finish a clause after \"ever\" or \"never\"" {
+  sentence =
+    each("I have never been", "I never have been", "nothing has ever been", "have you ever been")
+  expect unfollowed_breaks(sentence) == [] and unfollowed_breaks("{sentence} cold") == []
+}
+
+test "no other \"be\" can end a sentence" {
+  expect not after(
+    each(
+      "I am",
+      "I have been",
+      "I have always been",
+      "I never am",
+      "I will never be",
+      "I never sleep, and I have been",
+      "where you sleep, I am",
+      "where you sleep I am",
+      "I wait where you hold the moon that is",
+      "I wait where the moon that is",
+      "I wait where there is",
+      "there has never been",
+      "I know where you're",
+      "I know where the moon's",
+    )
+  ).can_end()
+}
