@@ -132,6 +132,9 @@ pub fn Parse.after_word(self, sense: Sense) -> List<Move> {
     effects = match (need, @last, sense) {
       (:verb(_), :noun(_) | :pronoun(_), :pairing) => opens([:thing(:joint_subject)])
       (:verb(person), :noun(last) | :pronoun(last), :choice) => after_or(person, last)
+      (:report, _, :locative) => meet(need, :reporting)
+      (_, _, :verb(form, :being)) if cues.can_end_with(self, form) =>
+        with_bare_be(meet(need, sense))
       else => meet(need, sense.general())
     }
 
@@ -139,6 +142,11 @@ pub fn Parse.after_word(self, sense: Sense) -> List<Move> {
   }
 
   moves
+}
+
+fn with_bare_be(effects: [Effect]) -> List<Effect> {
+  described = effects.filter(effect => effect.needs == [:complement])
+  effects + described.map(effect => Effect { ..effect, needs: [], last: :predicate })
 }
 
 // The verb agrees with the nearer noun, unless "or" is inside the subject, as it is in "the moons
@@ -157,7 +165,9 @@ pub fn Parse.after_noun_and_verb(self) -> List<Move> {
   for subject in @after_word(:noun(:singular)) + @after_word(:noun(:mass)) {
     if subject.parse.needs.last() is not some(:verb(_)) { continue }
     for frame in [Frame.being, :perfect] {
+      // Unlike "is", it can't finish "where the moon's".
       moves += subject.parse.after_word(:verb(:third, frame))
+        .filter(verb => verb.parse.last is :nothing or subject.parse.needs.has(:gap))
         .map(verb => Move { ..verb, strain: subject.strain + verb.strain, is_contracted: true })
     }
   }
@@ -296,6 +306,7 @@ fn continue_thing(role: Role, quantity: Quantity, sense: Sense) -> List<Effect> 
       strained(ended, if counts(quantity, number) { plain } else { license }) + compound
     }
     :adjective => [Effect { needs: [:noun(role, quantity)], last: :adjective, strain: plain }]
+    :collective if quantity is :whatever => end_thing(role, :plural, :noun(:plural))
     :degree => opens([:noun(role, quantity), :quality], rare)
     :describing_noun | :verb(:ing, :intransitive) | :verb(:participle, :transitive) =>
       opens([:noun(role, quantity)], marked)
@@ -331,6 +342,7 @@ fn after_verb(frame: Frame) -> List<Effect> {
     :transitive => opens([:thing(:object)])
     :giving => opens([:thing(:object), :thing(:object)], marked)
     :linking => opens([:quality], marked)
+    :becoming => opens([:quality])
     :saying => opens([:report])
     :wanting => opens([:infinitive])
     :continuing => opens([:gerund], marked)

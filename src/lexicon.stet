@@ -66,6 +66,7 @@ fn forms(kind: Str, given: [Str]) -> List<(Text, Sense)> {
     "time" => [(root, :time_noun)]
     "adjective" => [(root, :adjective)]
     "predicative" => [(root, :predicative)]
+    "collective" => [(root, :collective)]
     else => {
       frame = Frame.from_name(kind) else panic("lexicon.txt has an unknown kind of word")
       [

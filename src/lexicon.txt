@@ -3,7 +3,7 @@
 # A line is "KINDS: WORDS". Charon answers an image with the starred words of its group, and uses
 # the others only after the poet has. Irregular forms are spelled out, as singular/plural or as
 # base/past/participle, with the -ing form last if that's irregular too. An adjective that can't
-# stand before a noun is "predicative".
+# stand before a noun is "predicative", and one that can be a plural after "the" is "collective".
 
 [cold]
 count: *glacier *snowflake icicle blizzard crystal iceberg avalanche coat glove flake floe sled
@@ -222,6 +222,7 @@ adjective: simple perfect ordinary poor rich easy ready single sudden thick tigh
 adjective: third human common special important impossible possible useless careful fine mere lesser
 adjective: minor
 predicative: alone
+collective: dead
 intransitive: go/went/gone come/came/come stay remain think/thought/thought hope wish wonder work
 intransitive: appear depend agree decide
 intransitive transitive: know/knew/known see/saw/seen hear/heard/heard learn try believe play help
@@ -234,8 +235,8 @@ transitive: lay/laid/laid buy/bought/bought sell/sold/sold pay/paid/paid own owe
 transitive: lend/lent/lent lead/led/led steal/stole/stolen tear/tore/torn promise trace mark ferry
 transitive: mistake/mistook/mistaken allow accept create contain include expect consider recognize
 transitive: replace remove reveal protect claim place remind
-linking: seem become/became/become grow/grew/grown feel/felt/felt stay remain turn look sound
-linking: go/went/gone get/got/gotten
+linking: seem stay remain look sound go/went/gone
+becoming: become/became/become grow/grew/grown feel/felt/felt turn get/got/gotten
 giving: give/gave/given tell/told/told call name bring/brought/brought send/sent/sent owe offer
 giving: show/showed/shown teach/taught/taught lend/lent/lent make/made/made
 saying: know/knew/known say/said/said think/thought/thought believe hope wish swear/swore/sworn

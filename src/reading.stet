@@ -85,12 +85,20 @@ pub fn Reading.follow(take self, tokens: [Token]) -> Passage {
 
   if plainest is some(other) {
     passage.reading = Reading { ..other.reading, in_any_sense: passage.reading.parses }
-  } else if tokens.any(token => token is :word(word) and word.is_plural_possessive()) {
-    passage.reading.in_any_sense = passage.reading.parses  // Its noun may never come.
+  } else if tokens.any(token => token is :word(word) and can_mislead(word)) {
+    passage.reading.in_any_sense = passage.reading.parses.map(move => {
+      Move { ..move, strain: move.strain + if move.strain < license { 0 } else { last_resort } }
+    })
   }
 
   passage.drop_far_fetched()
   passage
+}
+
+// Whether the word's plainest reading may hide the one that the next line needs, as it does in "the
+// dead face masks / fell" and "the light is the stars' / and I wait".
+fn can_mislead(word: Word) -> Bool {
+  word.is_plural_possessive() or word.senses.any(sense => sense is :collective | :choice)
 }
 
 fn Passage.follow(edit self, token: Token) {
@@ -273,7 +281,7 @@ fn lead_after(before: Move, token: Token, after: Parse, is_strict: Bool) -> Lead
     return if is_command or before.parse.last is :stop { :undecided } else { before.lead }
   }
 
-  if word.senses.has(:subordinator) and after.needs.last() is some(:thing(:subject)) {
+  if word.can_be(:subordinator) and after.needs.last() is some(:thing(:subject)) {
     :other
   } else if was_opening and before.lead is not :undecided {
     before.lead
@@ -448,7 +456,7 @@ fn Reading.charons_moves(self, parse: Parse, word: Word) -> List<Move> {
   }
 
   // Taking "since" as a preposition would give "a moon / since the bridge fell" a main verb.
-  is_leaning = not @is_mid_line and word.senses.has(:subordinator)
+  is_leaning = not @is_mid_line and word.can_be(:subordinator)
   if is_leaning and parse.needs.last() is some(:verb(_)) { return [] }
 
   // After "the moon or the sun", a command of his would be taken for their verb.

@@ -182,6 +182,7 @@ test "the poet is followed wherever English lets a subject and its verb differ" 
   sentence = each(
     "the moon or the sun shines",
     "the moon or the stars shine",
+    "the moon or the sun flares fell",
     "no moon nor sun shine",
     "the moons of ice or stone shine",
     "the stars of winter or moonlight falls",
@@ -262,7 +263,7 @@ test "any adjective can finish \"grow\" and its like, and the next row may still
     each("I grow", "she felt", "we are turning", "it has become", "I want to get", "I grow so")
   adjectives = lexicon.entries.filter(entry => entry.sense.general() is :adjective)
   expect adjectives.filter(entry => not is_followed("{begun} {entry.spelling}")) == []
-  expect unfollowed_breaks("{begun} old roses") == []
+  expect unfollowed_breaks("{begun.trim_suffix(" so")} old roses") == []
   expect not after("{each("I keep", "I carry", "I grow the")} old").can_end()
 }
 
@@ -272,7 +273,7 @@ test "\"the dead\" can stand wherever a plural can, and \"dead\" can still descr
     expect is_followed(sentence.replace("#", thing))
   }
 
-  expect unfollowed_breaks("I carry the dead leaves") == []
+  expect unfollowed_breaks(each("I carry the dead leaves", "the dead face masks fell")) == []
   expect not fits(after("the dead"), "is numb") and fits(after("the dead"), "are numb")
   expect not after(each("I carry dead", "I carry a dead")).can_end()
 }

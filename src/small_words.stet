@@ -62,8 +62,9 @@ pub const small_words: List<(Sense, Text)> = [
   (:degree, "so too very more most less least as almost quite half"),
   (:degree, "truly wholly"),
   (:adverb, "truly wholly"),
-  (:early_adverb, "not never always still almost only also just even ever often sometimes once"),
+  (:early_adverb, "not always still almost only also just even often sometimes once"),
   (:early_adverb, "too maybe perhaps already then seldom yet both"),
+  (:ever, "ever never"),
   (:adverb, "again now forever tonight today tomorrow yesterday soon once twice always still"),
   (:place_adverb, "here there away home back down up out in on off over around apart together"),
   (:place_adverb, "alone near close closer far farther further behind below above inside outside"),
@@ -78,10 +79,11 @@ pub const small_words: List<(Sense, Text)> = [
   (:pairing, "and &"),
   (:choice, "or nor"),
   (:conjunction, "and or nor & but yet so then"),
-  (:subordinator, "when while where because if though although until till unless since as before"),
-  (:subordinator, "after whenever wherever whether than"),
+  (:subordinator, "when while because if though although until till unless since as before"),
+  (:subordinator, "after whenever whether than"),
+  (:locative, "where wherever"),
   (:relative, "that which who whom"),
-  (:reporting, "that how why where"),
+  (:reporting, "that how why"),
   (:what, "what whatever all"),
   (:question, "why how where when what who"),
   (:existential, "there here"),

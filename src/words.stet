@@ -32,7 +32,8 @@ pub type Frame =
   | intransitive  // I fall
   | transitive    // I keep the ice
   | giving        // I give you the ice
-  | linking       // I grow cold
+  | linking       // I seem cold
+  | becoming      // I grow cold, where "cold" could as well go on to "roses"
   | saying        // I know you turn
   | wanting       // I want to turn
   | continuing    // I keep turning
@@ -52,12 +53,14 @@ pub type Sense =
   | focus               // "only" in "only the ice"
   | adjective
   | predicative  // an adjective that doesn't go before a noun, such as "asleep"
+  | collective   // "dead" in "the dead sing"
   | degree       // "so" in "so cold"
   | verb(Form, Frame)
   | contraction(Person, Frame)  // I'm
   | there_is                    // there's
   | adverb                      // "slowly", before or after its verb
-  | early_adverb                // "never", before its verb
+  | early_adverb                // "always", before its verb
+  | ever                        // "ever" or "never", likewise
   | place_adverb                // "away", after its verb
   | time_determiner             // "every" in "every night I turn"
   | time_noun                   // "night" there
@@ -68,6 +71,7 @@ pub type Sense =
   | choice        // "or", likewise
   | conjunction   // "and" or "but", between two clauses or two verbs
   | subordinator  // while
+  | locative      // "where", likewise
   | relative      // "that" in "the ice that burns"
   | reporting     // "that" in "I know that you turn"
   | what
@@ -79,6 +83,10 @@ pub type Sense =
 // `spelling` is in lower case. It leaves out the apostrophe of "stars'", so `senses` are those of
 // "stars".
 pub data Word { spelling: Text, senses: List<Sense>, has_apostrophe: Bool = false }
+
+pub fn Word.can_be(self, general: Sense) -> Bool {
+  @senses.any(sense => sense.general() == general)
+}
 
 pub fn Word.is_plural_possessive(self) -> Bool { @has_apostrophe and @senses.has(:noun(:plural)) }
 
@@ -96,7 +104,9 @@ pub fn Sense.general(self) -> Sense {
   match self {
     :multiple => :possessive  // Both free the noun from an "a" before them.
     :predicative => :adjective
+    :ever => :early_adverb
     :choice => :pairing
+    :locative => :subordinator
     :there_is => :contraction(:third, :being)
     else => self
   }
