@@ -388,7 +388,8 @@ fn Reading.moves_from(self, parse: Parse, token: Token, is_strict: Bool) -> List
   }
 
   match token {
-    :word(word) if is_strict => @charons_moves(parse, word)
+    :word(word) if is_strict =>
+      word.senses_as_written().flat_map(sense => @charons_moves(parse, word, sense))
     :word(word) => @poets_moves(parse, word)
     :pause => if is_strict and not parse.can_pause() { [] } else { parse.after_pause() }
     :stop if parse.is_finished() => [Move { parse: grammar.start, strain: 0 }]
@@ -441,35 +442,30 @@ fn Reading.inversion(self, sense: Sense) -> cues.Kind? {
 
 // Charon has fewer moves than the poet, so that his words agree, and no opening of his can pass for
 // a whole sentence.
-fn Reading.charons_moves(self, parse: Parse, word: Word) -> List<Move> {
+fn Reading.charons_moves(self, parse: Parse, word: Word, sense: Sense) -> List<Move> {
   claim every move in result {
-    any sense in word.senses_as_written() {
-      cues.is_agreed(parse, sense) and if parse.after_word(sense) returns moves { moves.has(move) }
-    }
+    cues.is_agreed(parse, sense) and if parse.after_word(sense) returns moves { moves.has(move) }
   }
 
-  senses = word.senses_as_written().filter(sense => cues.is_agreed(parse, sense))
+  if not cues.is_agreed(parse, sense) { return [] }
 
   // After an opening, he may begin the main clause only with a new line or after a comma.
-  if @is_mid_line and parse.awaits_clause() {
-    return senses.flat_map(sense => parse.after_addition(sense))
-  }
+  if @is_mid_line and parse.awaits_clause() { return parse.after_addition(sense) }
 
   // Taking "since" as a preposition would give "a moon / since the bridge fell" a main verb.
   is_leaning = not @is_mid_line and word.can_be(:subordinator)
   if is_leaning and parse.needs.last() is some(:verb(_)) { return [] }
 
-  // After "the moon or the sun", a command of his would be taken for their verb.
-  is_after_or = (parse.last is :stop or parse.needs.last() is some(:clause))
-    and @parses.any(move => move.parse.has_cue(:loose_or))
-
   // His numbers only begin a phrase, or he could add "two moons" to "a thousand".
-  var moves = senses.flat_map(sense => {
-    is_barred = sense is :cardinal(_) or (is_after_or and sense is :verb(:base | :be, _))
-    if is_barred { List<Move>() } else { parse.after_word(sense) }
-  })
+  if sense is :cardinal(_) { return [] }
 
-  if word.senses.has(:predicative) { moves.retain(move => not move.parse.has_cue(:no_noun)) }
+  // After "the moon or the sun", a command of his would be taken for their verb.
+  is_command =
+    sense is :verb(:base | :be, _) and (parse.last is :stop or parse.needs.last() is some(:clause))
+  if is_command and @parses.any(move => move.parse.has_cue(:loose_or)) { return [] }
+
+  var moves = parse.after_word(sense)
+  if sense is :predicative { moves.retain(move => not move.parse.has_cue(:no_noun)) }
 
   // An image with no verb can stand alone, but it isn't the clause that an opening needs.
   if parse.is_opening {
