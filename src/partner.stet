@@ -4,6 +4,7 @@
 import random { Rng }
 import ./grammar { Parse }
 import ./images
+import ./lexicon
 import ./line { Line }
 import ./phrases { Palette, Phrase }
 import ./reading { Reading }
@@ -49,7 +50,7 @@ pub fn offers(before: Threads, pluto: [Line], nearby: [Line], edit rng: Rng) -> 
 
   var found = List<Offer>()
   for draft in take drafts {
-    cost = draft.roughness(habits) + draft.loose_ends(before)
+    cost = draft.roughness(habits) + draft.loose_ends(before) + draft.vagueness(before.across)
     found.push(Offer {
       line: if is_new_sentence { draft.phrase.line.capitalized() } else { draft.phrase.line },
       threads: Threads { pluto: before.pluto, charon: draft.charon, across: draft.across },
@@ -94,6 +95,14 @@ fn strain_cost(strain: Int) -> Int { strain + 4 * max(strain - 2, 0) }
 // Whether the line has a word that can only be a verb. That misses some, but it's only for taste.
 fn has_verb(right: Line) -> Bool {
   right.tokens.any(token => token is :word(word) and word.senses.all(sense => sense is :verb(_, _)))
+}
+
+// Alone after "the door that", his "still" could be taken for an adjective.
+fn Draft.vagueness(self, before: Reading) -> Int {
+  [word] = @phrase.line.words else return 0
+  shared = before.likeliest()
+  if shared.last is not :nothing or shared.needs.last() is not some(:verb(_)) { return 0 }
+  if lexicon.entries_for(word).any(entry => entry.sense is :adjective) { 10 } else { 0 }
 }
 
 // How much trouble the line leaves for the next row.
