@@ -71,6 +71,7 @@ fn for_next_word(parse: Parse) -> List<Kind> {
 
 // Whether a word in this sense agrees with all that came before it.
 pub fn is_agreed(parse: Parse, sense: Sense) -> Bool {
+  if parse.cues.is_empty() { return true }
   person = person_of(sense)
   for_next_word(parse).all(kind => match kind {
     :locative | :ever => true

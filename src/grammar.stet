@@ -138,7 +138,9 @@ pub fn Parse.after_word(self, sense: Sense) -> List<Move> {
       else => meet(need, sense.general())
     }
 
-    moves.append(effects.filter_map(effect => @apply_word(sense, effect, rest)))
+    for effect in effects {
+      if @apply_word(sense, effect, rest) is some(move) { moves.push(move) }
+    }
   }
 
   moves
@@ -193,7 +195,7 @@ pub fn Parse.after_pause(self) -> List<Move> {
 
 fn Parse.apply_word(self, sense: Sense, effect: Effect, kept: [Need]) -> Move? {
   var move = try @apply(effect, kept)
-  move.parse.cues = cues.carried(self, sense, move.parse)
+  if not @cues.is_empty() { move.parse.cues = cues.carried(self, sense, move.parse) }
   if effect.cue is some(kind) { move.parse.add_cue(kind) }
   if cues.left_by(sense, move.parse) is some(kind) { move.parse.add_cue(kind) }
   move

@@ -90,8 +90,10 @@ pub fn Word.can_be(self, general: Sense) -> Bool {
 
 pub fn Word.is_plural_possessive(self) -> Bool { @has_apostrophe and @senses.has(:noun(:plural)) }
 
-pub fn Word.senses_as_written(self) -> List<Sense> {
-  if @is_plural_possessive() { [:possessive] } else { @senses }
+const possessive_senses: List<Sense> = [:possessive]
+
+pub fn Word.senses_as_written(self) -> [Sense] {
+  if @is_plural_possessive() { possessive_senses[..] } else { @senses[..] }
 }
 
 // A pause is a comma, a colon or a dash. A stop ends a sentence.
