@@ -22,6 +22,7 @@ None.
 13. An `/undo` that's carried out gives back exactly the words and the status that I had before that
     step. Charon never writes a fresh line in place of an old one.
 14. `/undo` never makes him forget a word.
+15. Every correct sentence of mine that he has followed, he still follows.
 
 ## Other rules
 - A revision that would leave a locked line ungrammatical is refused, and the message names the row
@@ -70,6 +71,23 @@ None.
 - The poet's number in words may follow "the", "these", "those" or a possessive, with or without
   adjectives between. Charon's own numbers only begin a phrase. None up to "ninety-nine" gets a
   question.
+- A subject that Charon supplies agrees with a verb before it, after "there" or "here" or in a
+  question. The poet's needn't. If the poet's words leave no noun that could, as in "there are a",
+  he gives none, but "if there were a" gets its singular. "What is" and "who is" count as questions.
+- After "or" or "nor", Charon's verb agrees with the nearer noun, and he gives no command while that
+  verb is still to come. A bare noun after a subject's phrase in another number stays in the phrase,
+  so it's "the moons of ice or stone shine". The poet's verb may also be plural.
+- A noun that Charon gives to "hundred", "thousand", "million", "billion", "dozen" or "few" is
+  plural.
+- Charon never puts "asleep", "awake", "afraid", "alive", "alone" or "gone" before a noun or "one",
+  or gives a noun to the poet's. A line that ends in one doesn't need a noun if it reads without.
+- An adjective can finish "grow", "feel", "turn", "become" or "get", and may still be given a noun.
+- "Dead" can be a plural noun after "the", "no", a possessive or the like. Charon doesn't echo it
+  so.
+- A form of "be" can finish a clause that begins with "where" or "wherever", and "been" one that has
+  "ever" or "never". A contraction can't, nor can "there is".
+- An apostrophe inside a quotation is a possessive if a noun or an adjective follows it and a later
+  one closes the quotation. The one in "'tis", "'til" or the like opens none.
 - The poet's "'s" can also mean "is" or "has" after a name, or a word such as "nothing".
 - Charon never echoes a numeral, such as "248", or a superlative in "-est". Any word with that
   ending that he has to ask about counts as one, apart from a list of others such as "tempest".

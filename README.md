@@ -86,6 +86,10 @@ written, guesses at unknown words, and tells you of lost sentences and broken jo
 line in his column if they all fit. Otherwise he rewrites unlocked ones as needed, and quotes each
 line that he drops. What he changed is saved, and if he changed nothing, the file isn't written.
 
+Within a line that you write for him, a noun may describe the next, as in "behind the kitchen door".
+But his grammar is small, so **he may drop other good English of yours**. Locking the line prevents
+that. If he can't make it fit, he then refuses the file and leaves it as it is.
+
 He refuses a file that he can't read, whose first line is wrong, that isn't UTF-8, that has control
 characters, or that has a locked line which he can't make fit. He says why, leaves the file alone
 and exits with 1.
@@ -120,11 +124,22 @@ and then your subject and its verb, are a sentence, as in "In the morning I wake
 this too goes by where words stand, so "in the song I sing," is a sentence as well. Write "in the
 song that I sing," if you mean an opening.
 
+## A line that ends in "that"
+If your line ends in a noun and "that", as "I love the moon that" does, the status and Charon's
+answer take it as they take "which". So they do after a word such as "something". The limit is that
+this holds even if you meant "that night", or "I give the moon that" as a whole sentence. Your next
+line may still go on in any sense of the word.
+
 ## Possessives and contractions
 Your "'s" after a noun can mean "is" or "has", as in "the moon's a stone" or "the moon's gone". The
 limit is that wherever a possessive reads through to a noun, it stays a possessive. That's right for
 "the moon's face" and "the moon's light", but "the moon's cold" and "the moon's gone dark" then need
 a verb too, so spell those out. Charon writes no such contractions himself.
+
+An apostrophe after a plural's final "s", straight or curly, makes a possessive, as in "the stars'
+light". It doesn't if it closes a quotation, as in "you said 'the stars'". The limit is that the
+quotation has to open in the same line. If it opened in a row above, or you mean "the light is the
+stars'", you're told that a noun is needed, though you can carry on without one.
 
 ## What's proved, checked and tested
 **Proved,** of each command:
@@ -165,17 +180,20 @@ a verb too, so spell those out. Charon writes no such contractions himself.
 **Checked on every change and every opening,** and it's proved that no poem gets past either check:
 - Every line of Charon's fits his grammar, both down his column and across, with the right "a" or
   "an". It's proved that a line passes only if the grammar allows each of its words in turn, without
-  the liberties that it allows you. The grammar itself isn't proved, nor which words take "an", nor
-  how he reads your words. So a line can pass and still be bad English.
+  the liberties that it allows you. The grammar itself isn't proved, nor its rules of agreement, nor
+  which words take "an", nor how he reads your words. So a line can pass and still be bad English.
 - The words that are printed for him are the ones that were checked, and he uses a built-in word
-  only in a built-in sense.
+  only in a built-in sense, which for a noun includes describing another.
 
 On opening, it's also checked that he has left every locked line alone. If a line that he chose ever
 failed one of these checks, the program would stop there, without printing the poem.
 
 **Also only tested:**
-- That the grammar is good English, how it follows your own words, numbers and "'s", and the rules
-  about openings and your comma. REVIEWS.md lists the faults that have been found in it.
+- That the grammar is good English, how it follows your own words, numbers, apostrophes and "that",
+  and the rules about openings and your comma. REVIEWS.md lists the faults that have been found in
+  it, of which some have since been mended.
+- That his subjects and verbs agree, that he gives "a hundred" a plural, and that he puts no word
+  such as "asleep" before a noun.
 - That your next line reads on from Charon's, including after his "a" or "an", or else that he
   rewrites his line or tells you.
 - That Charon finds a line, echoes your images but no numeral or superlative, and closes the poem,
@@ -198,8 +216,8 @@ The grammar is a small one and knows nothing of meaning, so a line can fit and s
 That's what `/again` is for.
 
 ## Finding your way around src/
-- `grammar`, `reading` and `threads` follow the three unfinished sentences. `fitting` says what it
-  means to fit them, for the proofs alone.
+- `grammar`, `cues`, `reading` and `threads` follow the three unfinished sentences. `fitting` says
+  what it means to fit them, for the proofs alone.
 - `images`, `phrases` and `partner` propose lines for a row, and `duet` chooses among them.
 - `poem` holds the rules, and accepts or refuses each change. `history` keeps the steps for `/undo`.
 - `manuscript` and `memo` are the file's form, and `poem_file` reads and writes it. `reopening` takes

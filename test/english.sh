@@ -38,7 +38,8 @@ for line in 'there are no' 'why do the' 'I count a thousand' 'I keep a hundred' 
   never "^$line \| $adjectives$singular\b" "$line"
 done
 
-never "$verb (with me|like|in your shadow|my only|what remains|the [a-z]+ $verb)" 'the moon or the sun'
+predicate="$verb (with me|like|in your shadow|my only|what remains|the [a-z]+ $verb)"
+never "$predicate" 'the moon or the sun'
 
 before_noun="\| [^|]*\b(asleep|awake|afraid|alive) ($singular|$plural)\b"
 never "$before_noun" 'you are asleep' 'I am'
