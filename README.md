@@ -190,8 +190,7 @@ failed one of these checks, the program would stop there, without printing the p
 
 **Also only tested:**
 - That the grammar is good English, how it follows your own words, numbers, apostrophes and "that",
-  and the rules about openings and your comma. REVIEWS.md lists the faults that have been found in
-  it, of which some have since been mended.
+  and the rules about openings and your comma.
 - That his subjects and verbs agree, that he gives "a hundred" a plural, and that he puts no word
   such as "asleep" before a noun.
 - That your next line reads on from Charon's, including after his "a" or "an", or else that he
