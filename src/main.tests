@@ -6,8 +6,8 @@ import server/scenarios {
 fn with_tool(scene: fn()) { scenarios.run(main, autostart: false, scene) }
 
 // Types these lines, and returns what's printed.
-fn transcript(typed: [Str]) -> Text {
-  ran = run_command("--seed 1", input: typed.join("\n"))
+fn transcript(typed: [Str], seed: Int = 1) -> Text {
+  ran = run_command("--seed {seed}", input: typed.join("\n"))
   expect ran.exit_code == 0 and ran.stderr == ""
   ran.stdout
 }
@@ -134,6 +134,13 @@ test "mistaken commands change nothing, and nothing is read after /done" with sc
     }
 
     expect section(printed, "ACROSS") == section(transcript(["I wait"]), "ACROSS")
+  })
+}
+
+test "/show needs a row, and /word needs just one word" with scenarios {
+  with_tool(() => {
+    expect transcript(["/show", "/word ice,snow", "/word —"], each(1..=100)).lines()[2..]
+      == ["There are no rows yet.", "Give one word.", "Give one word.", "No poem this time."]
   })
 }
 
@@ -636,6 +643,24 @@ test "a whole sentence could end, though its last word could also go on" with sc
   })
 }
 
+test "the status names a missing infinitive, subject or preposition" with scenarios {
+  (verse, need) = each(
+    ("I refuse", "\"to\" and a verb"),
+    ("you and", "a subject"),
+    ("I hold the stone you sleep", "a preposition"),
+  )
+  with_tool(() => {
+    expect transcript([verse], each(1..=100)).contains("(Pluto needs {need};")
+  })
+}
+
+test "after a semicolon, Charon's line has no capital and no full stop" with scenarios {
+  with_tool(() => {
+    right = section(transcript(["I wait;"], each(1..=100)), "CHARON")[0]
+    expect not right.ends_with(".") and (right[0] is 'a'..='z' or right.starts_with("I "))
+  })
+}
+
 // The tests below keep the poem in a file.
 const heading = "# Poem for Two Moons"
 
@@ -799,6 +824,45 @@ test "what Charon changes on opening is saved" with scenarios {
     again = with_file(3)
     expect last_shown(again) == last_shown(printed) and not again.contains("rewrote")
     expect read_file("a.poem") == before
+  })
+}
+
+// Returns the lines of a.poem between its heading and the blank line before the memos.
+fn saved_rows() -> List<Text> {
+  saved = read_file("a.poem") else panic("the poem has a file")
+  saved.cut_text("\n\n").0.lines()[1..].map(text => "{text}")
+}
+
+test "Charon drops a silence to make a locked line fit, and says so" with scenarios {
+  with_tool(() => {
+    write_poem(["I wait |", "I keep a heart | of ice [locked]"])
+    printed = with_file(each(1..=100))
+    expect printed.contains("(Charon rewrote row 1 to fit, and dropped his silence)")
+
+    right = rows_in(printed)[0].right
+    expect right != "" and saved_rows() == ["I wait | {right}", "I keep a heart | of ice [locked]"]
+  })
+}
+
+test "a row with no bar is saved with a silence if any answer would cost a line" with scenarios {
+  with_tool(() => {
+    write_poem(["I shiver | and I know", "I wait", "I know | why I wait"])
+    expect with_file(each(1..=100)).contains("(Charon found nothing to fit both readings in row 2)")
+    expect saved_rows() == ["I shiver | and I know", "I wait |", "I know | why I wait"]
+  })
+}
+
+test "blank lines and the poet's own notes last only until the next save" with scenarios {
+  seed = each(1..=100)
+  with_tool(() => {
+    write_poem(["I wait | in the dark", "", "#charon: mend row 2", "I sing | beside you"])
+    before = read_file("a.poem")
+    _ = with_file(seed)
+    expect read_file("a.poem") == before
+
+    _ = with_file(seed, ["/lock 1"])
+    expect saved_rows() == ["I wait | in the dark [locked]", "I sing | beside you"]
+    expect read_file("a.poem")?.contains("mend row 2") == false
   })
 }
 
