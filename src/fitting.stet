@@ -5,7 +5,7 @@
 import ./cues
 import ./grammar { Move, Parse, license }
 import ./line { Line }
-import ./reading { Article, Reading }
+import ./reading { Article, Reading, Way }
 import ./spelling { takes_an }
 import ./threads { Threads }
 import ./words { Token }
@@ -34,14 +34,14 @@ spec fn row_fits(above: Threads, left: Line, right: Line, below: Threads) -> Boo
 // "a" or "an" suits the word after it.
 pub spec fn fits(before: Reading, tokens: [Token], after: Reading) -> Bool {
   if tokens.size == 0 { return after == before }
-  after.parses.size > 0
-    and (every move in after.parses { leads_to(before.parses, tokens, move.parse) })
+  after.ways.size > 0
+    and (every way in after.ways { leads_to(before.ways, tokens, way.parse) })
     and (every at, token in tokens { suits(article_after(before, tokens[..at]), token) })
     and after.article == article_after(before, tokens)
 }
 
 // Whether these tokens can take a sentence from one of the `starts` to `end`, one move at a time.
-pub spec fn leads_to(starts: [Move], tokens: [Token], end: Parse) -> Bool {
+pub spec fn leads_to(starts: [Way], tokens: [Token], end: Parse) -> Bool {
   token = tokens.last() else return any start in starts { start.parse == end }
   any before: Parse {
     leads_to(starts, tokens[..tokens.size - 1], before) and is_move(before, token, end)

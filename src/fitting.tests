@@ -40,7 +40,7 @@ const endings: List<Text> = [
 ]
 
 fn is_whole(after: Reading?) -> Bool {
-  after is some(reading) and reading.parses.any(move => move.parse.is_finished())
+  after is some(reading) and reading.ways.any(way => way.parse.is_finished())
 }
 
 test "across the page, Charon can finish Pluto's sentence only in English" {

@@ -52,20 +52,8 @@ pub data Parse {
   cues: List<Cue> = [],
 }
 
-// In a reading, `age` counts the poet's words since the parse began its opening or its main clause.
-// It's none where a comma of the poet's can neither overrule the parse nor favor it.
-// `is_contracted` is set while the parse takes an "'s" for a verb that may yet prove a possessive.
-pub data Move {
-  parse: Parse,
-  strain: Int,
-  age: u32? = none,
-  lead: Lead = :undecided,
-  is_contracted: Bool = false,
-}
-
-// How the sentence's opening began: as in "in the dark", or as in "when I turn" or "holding you".
-// It's undecided wherever `age` is none.
-pub type Lead = undecided | preposition | other
+// `is_contracted` is set if the move takes an "'s" for "is" or "has".
+pub data Move { parse: Parse, strain: Int, is_contracted: Bool = false }
 
 pub const start = Parse { needs: [], last: :stop }
 
@@ -191,6 +179,11 @@ pub fn Parse.after_pause(self) -> List<Move> {
   if @last is :noun(_) { series += opens([:thing(:object)], rare) }
   if @is_finished() and @verb is some(verb) { series += opens([verb], rare) }
   moves + series.filter_map(effect => @apply(effect, @needs))
+}
+
+pub fn Parse.after_stop(self) -> List<Move> {
+  if @is_finished() { return [Move { parse: start, strain: plain }] }
+  @after_pause().filter(move => move.parse == start)
 }
 
 fn Parse.apply_word(self, sense: Sense, effect: Effect, kept: [Need]) -> Move? {

@@ -33,7 +33,7 @@ pub fn offers(before: Threads, pluto: [Line], nearby: [Line], edit rng: Rng) -> 
   )
   begun.sort_by(draft => draft.roughness(habits))
 
-  is_hanging = before.pluto.parses.any(move => move.strain == 0 and not move.parse.is_finished())
+  is_hanging = before.pluto.ways.any(way => way.strain == 0 and not way.parse.is_finished())
   patterns = if is_hanging { phrases.endings + phrases.handovers } else { phrases.endings }
   endings = patterns.filter_map(
     pattern => some((try palette.fill(pattern, edit rng), rng.between(0, max_whim)))
@@ -107,13 +107,12 @@ fn Draft.vagueness(self, before: Reading) -> Int {
 
 // How much trouble the line leaves for the next row.
 fn Draft.loose_ends(self, before: Threads) -> Int {
-  handover =
-    @across.parses.map(move => 4 * move.strain + mismatch(move.parse, before.pluto.likeliest()))
-  own = @charon.parses.map(move => 4 * move.strain + burden(move.parse, before.charon.likeliest()))
+  handover = @across.ways.map(way => 4 * way.strain + mismatch(way.parse, before.pluto.likeliest()))
+  own = @charon.ways.map(way => 4 * way.strain + burden(way.parse, before.charon.likeliest()))
   least(handover) + least(own)
 }
 
-fn least(costs: [Int]) -> Int { costs.min() else panic("a reading always has a parse") }
+fn least(costs: [Int]) -> Int { costs.min() else panic("a reading always has a way") }
 
 // The poet's next line will follow Pluto's sentence, so the shared one should be left the same way.
 fn mismatch(shared: Parse, pluto: Parse) -> Int {

@@ -34,7 +34,7 @@ test "every offer prints the words that were fitted" {
 
 test "the best offer leaves the shared sentence needing what Pluto's needs" {
   best = first_offers(each(first_lines), each(1..4))[0].threads
-  expect best.across.parses.any(move => move.parse.needs == best.pluto.likeliest().needs)
+  expect best.across.ways.any(way => way.parse.needs == best.pluto.likeliest().needs)
 }
 
 test "the best offer echoes the poet's image" {

@@ -1,39 +1,53 @@
 // Follows one reading of the poem, keeping every way in which its sentence can be understood.
 import ./cues
 import ./fitting { article_after, is_move, leads_to, suits }
-import ./grammar { Lead, Move, Parse, license }
+import ./grammar { Move, Parse, license }
 import ./spelling
 import ./words { Sense, Token, Word }
 
-// `parses` is never empty. The easiest comes first, and each has its strain compared with that one.
+// `ways` is never empty. The easiest comes first, and each has its strain compared with that one.
 // `is_mid_line` is set after a word of Charon's, until his punctuation or the next row.
-// If a word of the poet's is taken in just its plainest sense, `in_any_sense` has every parse that
+// If a word of the poet's is taken in just its plainest sense, `in_any_sense` has every way that
 // their next line may go on from. Neither the status nor Charon's words go by those.
 pub data Reading {
-  parses: List<Move>,
+  ways: List<Way>,
   article: Article? = none,
   is_mid_line: Bool = false,
-  in_any_sense: List<Move> = [],
+  in_any_sense: List<Way> = [],
 }
 
+// One way to understand the words so far.
+// `onset` is none where a comma of the poet's can neither overrule the way nor favor it.
+// `is_contracted` is set while it takes an "'s" for a verb that may yet prove a possessive.
+pub data Way { parse: Parse, strain: Int, onset: Onset? = none, is_contracted: Bool = false }
+
+// How a way's opening or main clause began. `age` counts the poet's words since then.
+pub data Onset { age: u32, lead: Lead = :undecided }
+
+// How the sentence's opening began: as in "in the dark", or as in "when I turn" or "holding you".
+pub type Lead = undecided | preposition | other
+
 pub type Article = a | an
+
+// Whose token is being read. The end of a row counts as the poet's, since it may come anywhere.
+type Voice = poet | charon
 
 // Where some words lead, and how much strain they add.
 pub data Passage { reading: Reading, strain: Int = 0, lost_at: Text? = none }
 
-pub const opening = Reading { parses: [Move { parse: grammar.start, strain: 0 }] }
+pub const opening = Reading { ways: [Way { parse: grammar.start, strain: 0 }] }
 
 const last_resort = license + 1
 const lost_strain = 2 * license
 
 // Where a sentence is picked up after the grammar has lost it.
 const footholds = Reading {
-  parses: [
-    Move { parse: grammar.start, strain: 0 },
-    Move { parse: Parse { needs: [], last: :noun(:third) }, strain: 0 },
-    Move { parse: Parse { needs: [:verb(:third)], last: :nothing }, strain: 1 },
-    Move { parse: Parse { needs: [:verb(:plural)], last: :nothing }, strain: 1 },
-    Move { parse: Parse { needs: [:participle], last: :nothing }, strain: 2 },
+  ways: [
+    Way { parse: grammar.start, strain: 0 },
+    Way { parse: Parse { needs: [], last: :noun(:third) }, strain: 0 },
+    Way { parse: Parse { needs: [:verb(:third)], last: :nothing }, strain: 1 },
+    Way { parse: Parse { needs: [:verb(:plural)], last: :nothing }, strain: 1 },
+    Way { parse: Parse { needs: [:participle], last: :nothing }, strain: 2 },
   ],
 }
 
@@ -43,8 +57,8 @@ pub fn Reading.fit(self, tokens: [Token]) -> Passage? {
 
   var passage = Passage { reading: self }
   for at, token in tokens {
-    invariant every move in passage.reading.parses { leads_to(@parses, tokens[..at], move.parse) }
-    invariant if at == 0 { passage.reading == self } else { passage.reading.parses.size > 0 }
+    invariant every way in passage.reading.ways { leads_to(@ways, tokens[..at], way.parse) }
+    invariant if at == 0 { passage.reading == self } else { passage.reading.ways.size > 0 }
     invariant passage.reading.article == article_after(self, tokens[..at])
 
     // Each "a" or "an" so far has suited its word.
@@ -53,9 +67,9 @@ pub fn Reading.fit(self, tokens: [Token]) -> Passage? {
     if token is :word(word) and not passage.reading.suits_article(word.spelling) { return none }
     is_at_break = not passage.reading.is_mid_line or token is not :word(_)
     if is_at_break { passage.reading.settle_opening() }
-    moves = passage.reading.moves(token, is_strict: true)
-    if moves.is_empty() { return none }
-    passage.advance(token, moves)
+    ways = passage.reading.ways_after(token, :charon)
+    if ways.is_empty() { return none }
+    passage.advance(token, ways)
     passage.reading.is_mid_line = token is :word(_)
 
     // This follows every token, so that a line reads the same whole as it does in pieces.
@@ -70,7 +84,7 @@ pub fn Reading.follow(take self, tokens: [Token]) -> Passage {
   var passage = Passage { reading: self }, plainest: Passage? = none
   if not passage.reading.in_any_sense.is_empty() {
     plainest = copy passage
-    passage.reading.parses = replace(edit passage.reading.in_any_sense, [])
+    passage.reading.ways = replace(edit passage.reading.in_any_sense, [])
   }
 
   for at, token in tokens {
@@ -84,10 +98,10 @@ pub fn Reading.follow(take self, tokens: [Token]) -> Passage {
   }
 
   if plainest is some(other) {
-    passage.reading = Reading { ..other.reading, in_any_sense: passage.reading.parses }
+    passage.reading = Reading { ..other.reading, in_any_sense: passage.reading.ways }
   } else if tokens.any(token => token is :word(word) and can_mislead(word)) {
-    passage.reading.in_any_sense = passage.reading.parses.map(move => {
-      Move { ..move, strain: move.strain + if move.strain < license { 0 } else { last_resort } }
+    passage.reading.in_any_sense = passage.reading.ways.map(way => {
+      Way { ..way, strain: way.strain + if way.strain < license { 0 } else { last_resort } }
     })
   }
 
@@ -103,14 +117,14 @@ fn can_mislead(word: Word) -> Bool {
 
 fn Passage.follow(edit self, token: Token) {
   if token is :pause { @reading.close_opening() }
-  var moves = @reading.moves(token, is_strict: false)
-  if moves.is_empty() {
-    moves = resume_at(token)
+  var ways = @reading.ways_after(token, :poet)
+  if ways.is_empty() {
+    ways = resume_at(token)
     @strain += lost_strain
     if @lost_at is none and token is :word(word) { @lost_at = word.spelling }
   }
 
-  @advance(token, moves)
+  @advance(token, ways)
 }
 
 // Reads a word as it's taken at the end of a line, if that's in fewer ways than elsewhere.
@@ -124,10 +138,10 @@ fn Reading.in_plainest_sense(self, word: Word, previous: Token?) -> Passage? {
 
   // "I sing alone" doesn't wait for a noun.
   if word.senses.has(:predicative) {
-    moves = @after(word).reading.parses.filter(move => not move.parse.has_cue(:no_noun))
-    if moves.any(move => move.strain < license) {
+    ways = @after(word).reading.ways.filter(way => not way.parse.has_cue(:no_noun))
+    if ways.any(way => way.strain < license) {
       var plainest = Passage { reading: self }
-      plainest.advance(:word(word), moves)
+      plainest.advance(:word(word), ways)
       return plainest
     }
   }
@@ -151,8 +165,8 @@ fn Reading.after(self, word: Word) -> Passage {
 // The end of a row may be read as a comma, or as nothing.
 pub fn Reading.next_row(self) -> Reading {
   // The sentence carries on, and so does its "a" or "an".
-  claim every move in result.parses {
-    any before in @parses { fitting.is_row_break(before.parse, move.parse) }
+  claim every way in result.ways {
+    any before in @ways { fitting.is_row_break(before.parse, way.parse) }
   }
 
   claim result.article == @article
@@ -160,38 +174,38 @@ pub fn Reading.next_row(self) -> Reading {
   var ended = copy self
   if @is_mid_line { ended.settle_opening() }
   Reading {
-    parses: ended.moves(:pause, is_strict: false),
+    ways: ended.ways_after(:pause, :poet),
     article: @article,
-    in_any_sense: Reading { parses: copy @in_any_sense }.moves(:pause, is_strict: false),
+    in_any_sense: Reading { ways: copy @in_any_sense }.ways_after(:pause, :poet),
   }
 }
 
-pub fn Reading.likeliest(self) -> read Parse { @parses[0].parse }
+pub fn Reading.likeliest(self) -> read Parse { @ways[0].parse }
 pub fn Reading.can_end(self) -> Bool { @likeliest().is_finished() }
 
 // Whether the main clause most likely began in this many of the poet's latest words.
 pub fn Reading.began_clause_within(self, word_count: Size) -> Bool {
-  not @likeliest().lacks_clause() and @parses[0].age is some(age) and age <= word_count
+  not @likeliest().lacks_clause() and @ways[0].onset is some(onset) and onset.age <= word_count
 }
 
 // Decides whether the sentence is still in its opening, so that later words can't make a subject of
 // "all night". This happens at both ends of a line of Charon's, and at his punctuation.
 fn Reading.settle_opening(edit self) {
-  claim every move in @parses {
-    any was in old @parses { was.parse == move.parse }
+  claim every way in @ways {
+    any was in old @ways { was.parse == way.parse }
   }
 
   // After "while I count your", his noun is what's counted, though it could as easily be a subject.
-  lacks_noun = @parses.any(move => {
-    move.strain == 0 and move.parse.is_opening and move.parse.needs is [_, :noun(_, _)]
+  lacks_noun = @ways.any(way => {
+    way.strain == 0 and way.parse.is_opening and way.parse.needs is [_, :noun(_, _)]
   })
 
   if @likeliest().is_opening or lacks_noun {
-    @parses.retain(move => move.parse.is_opening)
+    @ways.retain(way => way.parse.is_opening)
   } else {
     // The poet's "falling snow" stays a subject. Left as a tie, an aside would overturn it.
-    for edit move in @parses {
-      if move.parse.is_opening { move.strain = max(move.strain, 1) }
+    for edit way in @ways {
+      if way.parse.is_opening { way.strain = max(way.strain, 1) }
     }
   }
 }
@@ -200,36 +214,34 @@ fn Reading.settle_opening(edit self) {
 // "when I close my eyes," the eyes aren't a subject. One that began earlier stays.
 fn Reading.close_opening(edit self) {
   // A far-fetched opening is better than a loose end, but not than a finished sentence.
-  whole = @parses.filter(move => {
-    move.parse.awaits_clause()
-      and (move.strain < license or not @can_end())
-      and not @parses.any(other => outranks(other, move))
+  whole = @ways.filter(way => {
+    way.parse.awaits_clause()
+      and (way.strain < license or not @can_end())
+      and not @ways.any(other => outranks(other, way))
   })
 
-  if whole.filter(move => move.age is not none).max_by(move => move.age else 0) is some(oldest) {
-    least = @parses.first_where(move => begins_within(move, oldest))?.strain else oldest.strain
-    @parses.retain(move => not begins_within(move, oldest) or can_stay_opening(move.parse))
-    if edit @parses.first_where(move => move == oldest) is some(kept) { kept.strain = least }
+  if whole.filter(way => way.onset is not none).max_by(way => way.onset?.age else 0)
+      is some(oldest) {
+    least = @ways.first_where(way => begins_within(way, oldest))?.strain else oldest.strain
+    @ways.retain(way => not begins_within(way, oldest) or can_stay_opening(way.parse))
+    if edit @ways.first_where(way => way == oldest) is some(kept) { kept.strain = least }
   }
 
-  for edit move in @parses {
-    if move.parse.awaits_clause() {
-      move.age = 0
-      move.lead = :undecided
-    }
+  for edit way in @ways {
+    if way.parse.awaits_clause() { way.onset = Onset { age: 0 } }
   }
 }
 
 // "In the morning I wake," is a sentence, and not a way to say "in the morning that I wake,".
-fn outranks(sentence: Move, whole: Move) -> Bool {
-  sentence.lead is :preposition
+fn outranks(sentence: Way, whole: Way) -> Bool {
+  sentence.onset?.lead is some(:preposition)
     and sentence.parse.is_finished()
     and sentence.strain < min(whole.strain, license)
     and begins_within(sentence, whole)
 }
 
-fn begins_within(move: Move, other: Move) -> Bool {
-  (move.age, other.age) is (some(age), some(other_age)) and age <= other_age
+fn begins_within(way: Way, other: Way) -> Bool {
+  (way.onset, other.onset) is (some(own), some(others)) and own.age <= others.age
 }
 
 // The comma may also part two adjectives, as in "under the cold, white moon".
@@ -237,54 +249,65 @@ fn can_stay_opening(parse: Parse) -> Bool {
   parse.awaits_clause() or (parse.lacks_clause() and parse.last is :adjective)
 }
 
-fn Reading.age_after(self, before: Move, token: Token, after: Parse, is_strict: Bool) -> u32? {
-  // A list that goes on after a break is only a guess.
-  if token is not :word(_) {
-    return if after == before.parse { before.age } else { none }
-  }
-
+// Returns the onset that a way has once this token has taken it to `after`.
+fn Reading.onset_after(self, before: Way, token: Token, after: Parse, voice: Voice) -> Onset? {
+  :word(word) = token else return onset_after_break(before, after)
   is_new = before.parse.last is :stop
     or before.parse.lacks_clause() != after.lacks_clause()
-    or (after.needs is [:thing(:subject)]
-      and token is :word(word)
-      and word.senses.has(:conjunction))
+    or (after.needs is [:thing(:subject)] and word.senses.has(:conjunction))
 
-  if is_strict {
-    // An opening that Charon takes up is counted afresh from there, and his main clause stands.
-    if after.lacks_clause() and (is_new or @likeliest().lacks_clause()) { return 0 }
-
-    // Forgetting an age that can't matter lets the search merge more of its paths.
-    is_contested = @parses.any(other => other.parse.lacks_clause() and begins_within(before, other))
-    return if is_contested and not is_new { before.age } else { none }
+  age = try match voice {
+    :poet => age_after_poet(before, after, is_new)
+    :charon => @age_after_charon(before, after, is_new)
   }
 
+  // A phrase may begin afresh once Charon's words have made an opening whole.
+  if voice is :charon and after.awaits_clause() { return Onset { age } }
+  Onset { age, lead: lead_after(before, word, after) }
+}
+
+fn onset_after_break(before: Way, after: Parse) -> Onset? {
+  // A list that goes on after a break is only a guess.
+  if after != before.parse { return none }
+
+  // A phrase may begin afresh in a new row.
+  onset = try before.onset
+  if after.awaits_clause() and onset.lead is :other { Onset { age: onset.age } } else { onset }
+}
+
+// `is_new` is set if the word begins an opening or a main clause.
+fn age_after_poet(before: Way, after: Parse, is_new: Bool) -> u32? {
   if is_new { return 1 }
 
   // Once "in the dark" is closed, "I sing" isn't a way to say "that I sing".
-  if before.age == 0 and before.parse.awaits_clause() and after.needs.has(:gap) { return none }
-  before.age.map(age => age + 1)
+  age = try before.onset?.age
+  if age == 0 and before.parse.awaits_clause() and after.needs.has(:gap) { return none }
+  age + 1
 }
 
-fn lead_after(before: Move, token: Token, after: Parse, is_strict: Bool) -> Lead {
-  // A phrase may begin afresh in a new row, or once Charon's words have made an opening whole.
-  :word(word) = token else {
-    return if after.awaits_clause() and before.lead is :other { :undecided } else { before.lead }
-  }
+fn Reading.age_after_charon(self, before: Way, after: Parse, is_new: Bool) -> u32? {
+  // An opening that Charon takes up is counted afresh from there, and his main clause stands.
+  if after.lacks_clause() and (is_new or @likeliest().lacks_clause()) { return 0 }
 
-  if is_strict and after.awaits_clause() { return :undecided }
+  // Forgetting an age that can't matter lets the search merge more of its paths.
+  is_contested = @ways.any(other => other.parse.lacks_clause() and begins_within(before, other))
+  if is_contested and not is_new { before.onset?.age } else { none }
+}
 
+fn lead_after(before: Way, word: Word, after: Parse) -> Lead {
+  lead = before.onset?.lead else :undecided
   was_opening = before.parse.lacks_clause()
   if not after.lacks_clause() {
     // The main clause keeps its lead if it has a subject, so "in the morning light" isn't a
     // command.
     is_command = was_opening and after.verb is some(:bare_verb)
-    return if is_command or before.parse.last is :stop { :undecided } else { before.lead }
+    return if is_command or before.parse.last is :stop { :undecided } else { lead }
   }
 
   if word.can_be(:subordinator) and after.needs.last() is some(:thing(:subject)) {
     :other
-  } else if was_opening and before.lead is not :undecided {
-    before.lead
+  } else if was_opening and lead is not :undecided {
+    lead
   } else if word.senses.any(sense => sense is :preposition | :of)
       and after.needs is [_, :thing(:object)] {
     :preposition
@@ -300,48 +323,41 @@ pub fn Reading.suits_article(self, word: Str) -> Bool {
   spelling.takes_an(word) == (article is :an)
 }
 
-// Returns each parse that the token can lead to, with its least strain, easiest first.
-fn Reading.moves(self, token: Token, is_strict: Bool) -> List<Move> {
-  claim if is_strict {
-    every move in result {
-      any before in @parses { is_move(before.parse, token, move.parse) }
+// Returns each way that the token can lead to, with its least strain, easiest first.
+fn Reading.ways_after(self, token: Token, voice: Voice) -> List<Way> {
+  claim if voice is :charon {
+    every way in result {
+      any before in @ways { is_move(before.parse, token, way.parse) }
     }
   }
 
   claim if token is :pause {
-    every move in result {
-      any before in @parses { fitting.is_row_break(before.parse, move.parse) }
+    every way in result {
+      any before in @ways { fitting.is_row_break(before.parse, way.parse) }
     }
   }
 
-  var found = List<Move>()
-  for before in @parses {
-    if before.is_contracted and @possessive_at(token) is :reads_through { continue }
-    for move in take @moves_from(before.parse, token, is_strict) {
-      if is_strict and move.strain >= license { continue }
-      age = @age_after(before, token, move.parse, is_strict)
-      is_contracted =
-        move.is_contracted or (before.is_contracted and @possessive_at(token) is :waiting)
-      lead: Lead = if age is none {
-        :undecided
-      } else {
-        lead_after(before, token, move.parse, is_strict)
-      }
+  var found = List<Way>()
+  for before in @ways {
+    possessive: Possessive = if before.is_contracted { @possessive_at(token) } else { :ruled_out }
+    if possessive is :reads_through { continue }
+    moves = match voice {
+      :poet => @poets_moves(before.parse, token)
+      :charon => @charons_moves(before.parse, token)
+    }
 
-      next = Move {
+    for move in take moves {
+      if voice is :charon and move.strain >= license { continue }
+      onset = @onset_after(before, token, move.parse, voice)
+      next = Way {
         parse: move.parse,
         strain: before.strain + move.strain,
-        age,
-        lead,
-        is_contracted,
+        onset,
+        is_contracted: move.is_contracted or possessive is :waiting,
       }
 
       if edit found.first_where(other => other.parse.is_like(next.parse)) is some(same) {
-        if next.strain == same.strain and begins_within(same, next) {
-          same.age = age
-          same.lead = lead
-        }
-
+        if next.strain == same.strain and begins_within(same, next) { same.onset = onset }
         if next.strain < same.strain { same = next }
       } else {
         found.push(next)
@@ -352,59 +368,52 @@ fn Reading.moves(self, token: Token, is_strict: Bool) -> List<Move> {
   // If Charon's words read as easily as an opening as they do otherwise, they're an opening. An
   // "'s" is more likely a possessive than an "is" with nothing after it.
   found.sort_by(
-    move => (
-      move.strain,
-      move.is_contracted and move.parse.last is :nothing,
-      move.parse.needs.size,
-      is_strict and not move.parse.is_opening,
+    way => (
+      way.strain,
+      way.is_contracted and way.parse.last is :nothing,
+      way.parse.needs.size,
+      voice is :charon and not way.parse.is_opening,
     )
   )
 
   found
 }
 
-// How an "'s" fares as a possessive, while other parses take it for "is" or "has".
+// How an "'s" fares as a possessive, while other ways take it for "is" or "has".
 type Possessive = waiting | reads_through | ruled_out
 
 fn Reading.possessive_at(self, token: Token) -> Possessive {
   is_noun = token is :word(word) and word.senses.any(sense => sense is :noun(_))
   var possessive = Possessive.ruled_out
-  for move in @parses {
-    if move.is_contracted { continue }
-    if is_noun and move.parse.needs.last() is some(:noun(_, _)) { return :reads_through }
-    if move.parse.needs.any(need => need is :noun(_, _)) { possessive = :waiting }
+  for way in @ways {
+    if way.is_contracted { continue }
+    if is_noun and way.parse.needs.last() is some(:noun(_, _)) { return :reads_through }
+    if way.parse.needs.any(need => need is :noun(_, _)) { possessive = :waiting }
   }
 
   possessive
 }
 
-fn Reading.moves_from(self, parse: Parse, token: Token, is_strict: Bool) -> List<Move> {
-  claim if is_strict {
-    every move in result { move.strain >= license or is_move(parse, token, move.parse) }
-  }
-
+fn Reading.poets_moves(self, parse: Parse, token: Token) -> List<Move> {
   claim if token is :pause {
     every move in result { fitting.is_row_break(parse, move.parse) }
   }
 
   match token {
-    :word(word) if is_strict =>
-      word.senses_as_written().flat_map(sense => @charons_moves(parse, word, sense))
-    :word(word) => @poets_moves(parse, word)
-    :pause => if is_strict and not parse.can_pause() { [] } else { parse.after_pause() }
-    :stop if parse.is_finished() => [Move { parse: grammar.start, strain: 0 }]
-    :stop => parse.after_pause().filter(move => move.parse == grammar.start)
+    :word(word) => @poets_word_moves(parse, word)
+    :pause => parse.after_pause()
+    :stop => parse.after_stop()
   }
 }
 
-fn Reading.poets_moves(self, parse: Parse, word: Word) -> List<Move> {
+fn Reading.poets_word_moves(self, parse: Parse, word: Word) -> List<Move> {
   var moves = word.senses_as_written().flat_map(sense => {
     if sense is :noun_and_verb { parse.after_noun_and_verb() } else { parse.after_word(sense) }
   })
 
   // As a last resort the apostrophe is passed over, as in "the light is the stars', and I wait".
   if word.is_plural_possessive() {
-    moves += @poets_moves(parse, Word { spelling: word.spelling, senses: copy word.senses })
+    moves += @poets_word_moves(parse, Word { spelling: word.spelling, senses: copy word.senses })
       .map(move => Move { ..move, strain: move.strain + last_resort })
   }
 
@@ -428,10 +437,10 @@ fn Reading.inversion(self, sense: Sense) -> cues.Kind? {
   :verb(form, frame) = sense else return none
   is_auxiliary = frame is :being | :modal or (form is :base and frame is :perfect | :wanting)
   if not is_auxiliary { return none }
-  for move in @parses {
-    match move.parse.needs.last() {
+  for way in @ways {
+    match way.parse.needs.last() {
       some(:question) if frame is not :wanting => return :question(form)
-      some(:verb(_)) if form is :base and move.parse.cues.any(cue => cue.kind is :there(_)) =>
+      some(:verb(_)) if form is :base and way.parse.cues.any(cue => cue.kind is :there(_)) =>
         return :there(form)
       else => {}
     }
@@ -442,7 +451,21 @@ fn Reading.inversion(self, sense: Sense) -> cues.Kind? {
 
 // Charon has fewer moves than the poet, so that his words agree, and no opening of his can pass for
 // a whole sentence.
-fn Reading.charons_moves(self, parse: Parse, word: Word, sense: Sense) -> List<Move> {
+fn Reading.charons_moves(self, parse: Parse, token: Token) -> List<Move> {
+  claim every move in result { move.strain >= license or is_move(parse, token, move.parse) }
+  claim if token is :pause {
+    every move in result { fitting.is_row_break(parse, move.parse) }
+  }
+
+  match token {
+    :word(word) =>
+      word.senses_as_written().flat_map(sense => @charons_word_moves(parse, word, sense))
+    :pause => if parse.can_pause() { parse.after_pause() } else { [] }
+    :stop => parse.after_stop()
+  }
+}
+
+fn Reading.charons_word_moves(self, parse: Parse, word: Word, sense: Sense) -> List<Move> {
   claim every move in result {
     cues.is_agreed(parse, sense) and if parse.after_word(sense) returns moves { moves.has(move) }
   }
@@ -462,7 +485,7 @@ fn Reading.charons_moves(self, parse: Parse, word: Word, sense: Sense) -> List<M
   // After "the moon or the sun", a command of his would be taken for their verb.
   is_command =
     sense is :verb(:base | :be, _) and (parse.last is :stop or parse.needs.last() is some(:clause))
-  if is_command and @parses.any(move => move.parse.has_cue(:loose_or)) { return [] }
+  if is_command and @ways.any(way => way.parse.has_cue(:loose_or)) { return [] }
 
   var moves = parse.after_word(sense)
   if sense is :predicative { moves.retain(move => not move.parse.has_cue(:no_noun)) }
@@ -475,22 +498,22 @@ fn Reading.charons_moves(self, parse: Parse, word: Word, sense: Sense) -> List<M
   moves
 }
 
-fn resume_at(token: Token) -> List<Move> {
-  moves = footholds.moves(token, is_strict: false)
-  if moves.is_empty() { opening.parses } else { moves }
+fn resume_at(token: Token) -> List<Way> {
+  ways = footholds.ways_after(token, :poet)
+  if ways.is_empty() { opening.ways } else { ways }
 }
 
-fn Passage.advance(edit self, token: Token, take moves: List<Move>) {
-  claim @reading.parses.size == (old moves).size
-  claim every at, move in @reading.parses { move.parse == (old moves)[at].parse }
-  claim @reading.parses[0].strain == 0
+fn Passage.advance(edit self, token: Token, take ways: List<Way>) {
+  claim @reading.ways.size == (old ways).size
+  claim every at, way in @reading.ways { way.parse == (old ways)[at].parse }
+  claim @reading.ways[0].strain == 0
 
-  least = moves[0].strain
-  for edit move in moves { move.strain -= least }
+  least = ways[0].strain
+  for edit way in ways { way.strain -= least }
   @strain += least
   article = if token is :word(word) { Article.from_name(word.spelling) } else { none }
-  @reading = Reading { parses: moves, article }
+  @reading = Reading { ways: ways, article }
 }
 
-// A reader has given up on these parses, so Charon can't build on them.
-fn Passage.drop_far_fetched(edit self) { @reading.parses.retain(move => move.strain < license) }
+// A reader has given up on these ways, so Charon can't build on them.
+fn Passage.drop_far_fetched(edit self) { @reading.ways.retain(way => way.strain < license) }

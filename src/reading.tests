@@ -46,7 +46,7 @@ test "a line outside the grammar is picked up where it was lost" {
 }
 
 test "any words at all can be followed" (any_tokens: List<Token>) {
-  expect opening.follow(any_tokens).reading.parses[0].strain == 0
+  expect opening.follow(any_tokens).reading.ways[0].strain == 0
 }
 
 test "the numeral 1 doesn't take a plural" {
@@ -131,7 +131,7 @@ test "a possessive that reads through to a noun stays one, whoever gives the nou
   rest = tokens(each("face", "light", "cold", "pale light", "rising tide", "shadow's cold light"))
   charons = begun.fit(rest) else panic("the noun fits")
   for ended in [begun.follow(rest), begun.next_row().follow(rest), charons] {
-    expect ended.reading.parses.all(move => move.parse.verb != :verb(:third))
+    expect ended.reading.ways.all(way => way.parse.verb != :verb(:third))
     expect ended.reading.follow(tokens("is ice")).reading.can_end()
   }
 }
@@ -214,7 +214,7 @@ test "any plural in -s with an apostrophe is read as its singular is with \"'s\"
   wanted = after("I carry the moon's").likeliest()
   expect plurals.filter(plural => {
     begun = after("I carry the {plural}{mark}")
-    not begun.parses.all(move => move.parse == wanted)
+    not begun.ways.all(way => way.parse == wanted)
       or not fits(begun, "old glaciers")
       or not is_followed("the {plural}{mark} light falls")
   }) == []

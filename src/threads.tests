@@ -209,7 +209,7 @@ table Ambiguous | text: Str {
 // nothing else.
 fn is_closed(thread: Reading) -> Bool {
   thread.likeliest().needs == [:clause]
-    and thread.parses.all(move => move.parse.needs.first() is some(:clause))
+    and thread.ways.all(way => way.parse.needs.first() is some(:clause))
 }
 
 test "the poet's comma closes any whole opening, wherever the rows break it" {
@@ -236,7 +236,7 @@ test "Charon can't give a verb to the last words of an opening that the poet clo
   for verb in ["shines", "are ice", "is ice"] {
     if closed.across.next_row().fit(parsed(verb).tokens) is some(fitted) {
       // An earlier sentence may go on "all [that] night shines [on]".
-      expect fitted.reading.parses.all(move => move.parse.needs.has(:gap))
+      expect fitted.reading.ways.all(way => way.parse.needs.has(:gap))
     }
   }
 }
