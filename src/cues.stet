@@ -1,6 +1,10 @@
 // What a parse remembers of an earlier word, for as long as that bears on one of its needs.
-import ./grammar { Parse }
-import ./words { Form, Person, Sense, agrees }
+//
+// Every cue is set and dropped here: by `update` after any word, and then by `update_for_poet` if
+// the word is the poet's. Punctuation leaves the cues alone, unless it ends the sentence.
+import ./grammar { Move, Parse }
+import ./reading { Reading }
+import ./words { Form, Person, Sense, Word, agrees }
 
 // `at` is the need's position in the parse. Whatever takes the need's place is cued in its turn.
 pub data Cue { kind: Kind, at: Int }
@@ -15,23 +19,54 @@ pub type Kind =
   | plural          // The noun follows "a hundred" or the like.
   | no_noun         // It follows "asleep" or the like, as in "the half asleep child".
 
-// Returns the cue that a word in this sense leaves, whichever need it has met.
-pub fn left_by(sense: Sense, after: Parse) -> Kind? {
+// "There" sets its cue before any verb has come. A past agrees with every subject, so it rules out
+// nothing until `Cue.carried` puts the verb's own form in its place.
+const there_before_its_verb = Kind.there(:past)
+
+// Brings the cues up to date, once a word has taken a sentence from `before` to `after`.
+pub fn update(before: Parse, sense: Sense, edit after: Parse) {
+  if not before.cues.is_empty() {
+    after.cues = before.cues.filter_map(cue => cue.carried(before, sense, after))
+  }
+
+  if left_by(before, sense, after) is some(kind) { add(edit after, kind) }
+}
+
+// Returns the cue that a word in this sense sets.
+fn left_by(before: Parse, sense: Sense, after: Parse) -> Kind? {
   match sense {
     :locative => :locative
     :ever => :ever
+    :verb(form, _) if after.needs.last() is some(:thing(:inverted_subject)) => :question(form)
+    :existential if after.needs.last() is some(:verb(_)) => there_before_its_verb
     :there_is => :there(:third)
+    :choice if is_loose_or(before, after) => :loose_or
     :multiple => :plural
     :predicative if after.needs.last() is some(:noun(_, _) | :time) => :no_noun
     else => none
   }
 }
 
-// Returns the cues that are left once a word has taken a sentence from `before` to `after`.
-pub fn carried(before: Parse, sense: Sense, after: Parse) -> List<Cue> {
-  before.cues.filter_map(cue => cue.carried(before, sense, after))
+// Whether an "or" in a subject is read in a way that's only open to the poet: as "and", or as
+// passing over a subject in another number, as in "the moons of ice or stone shines".
+fn is_loose_or(before: Parse, after: Parse) -> Bool {
+  match (before.needs.last(), before.last, after.needs.last()) {
+    (_, _, some(:thing(:joint_subject))) => true
+    (some(:verb(subject)), :noun(last) | :pronoun(last), some(:thing(:other_subject(none)))) =>
+      subject != last
+    else => false
+  }
 }
 
+// A cue goes on the most urgent need. If the word has ended a phrase, that need isn't the word's
+// own, except that an adjective leaves its noun still to come.
+fn add(edit parse: Parse, kind: Kind) {
+  if parse.last is :nothing or kind is :no_noun {
+    parse.cues.push_unique(Cue { kind, at: parse.needs.size - 1 })
+  }
+}
+
+// Returns what's left of a cue after one more word, or none if that word drops it.
 fn Cue.carried(self, before: Parse, sense: Sense, after: Parse) -> Cue? {
   // In "is there no moon", "there" stands in for the subject.
   if @kind is :question(form) and sense is :existential and not after.is_finished() {
@@ -56,6 +91,39 @@ fn Cue.carried(self, before: Parse, sense: Sense, after: Parse) -> Cue? {
     (:plural | :no_noun, :noun(_) | :possessive) => none  // as in "a hundred year sleep"
     (:plural | :no_noun, _) => if need is :noun(_, _) | :time { self } else { none }
   }
+}
+
+// Adjusts the cues in the moves that a word of the poet's makes. These go by all of the word's
+// senses and all of the reading's ways, which no one move of the grammar can see.
+pub fn update_for_poet(before: Reading, word: Word, edit moves: List<Move>) {
+  if word.senses.filter_map(sense => inversion(before, sense)).first() is some(kind) {
+    for edit move in moves { add(edit move.parse, kind) }
+  }
+
+  // The poet's "if there were a" is rightly singular.
+  if word.senses.has(:determiner(:one)) {
+    for edit move in moves {
+      move.parse.cues.retain(cue => cue.kind is not :question(:were) | :there(:were))
+    }
+  }
+}
+
+// A reader expects a subject after "what is", "why do" or "there seem", however else the grammar
+// can read them. But "who has" may well go on to an object.
+fn inversion(before: Reading, sense: Sense) -> Kind? {
+  :verb(form, frame) = sense else return none
+  is_auxiliary = frame is :being | :modal or (form is :base and frame is :perfect | :wanting)
+  if not is_auxiliary { return none }
+  for way in before.ways {
+    match way.parse.needs.last() {
+      some(:question) if frame is not :wanting => return :question(form)
+      some(:verb(_)) if form is :base and way.parse.cues.any(cue => cue.kind is :there(_)) =>
+        return :there(form)
+      else => {}
+    }
+  }
+
+  none
 }
 
 // Whether this form of "be" would need nothing after it. "Where there is" still lacks its subject.

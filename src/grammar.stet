@@ -57,14 +57,8 @@ pub data Move { parse: Parse, strain: Int, is_contracted: Bool = false }
 
 pub const start = Parse { needs: [], last: :stop }
 
-// What a word does: the needs that it adds, the phrase that it ends, and any cue for the last need.
-data Effect {
-  needs: List<Need>,
-  last: Last,
-  strain: Int,
-  verb: Need? = none,
-  cue: cues.Kind? = none,
-}
+// What a word does: the needs that it adds, and the phrase that it ends.
+data Effect { needs: List<Need>, last: Last, strain: Int, verb: Need? = none }
 
 fn opens(take needs: List<Need>, strain: Int = plain) -> List<Effect> {
   [Effect { needs, last: :nothing, strain }]
@@ -74,11 +68,6 @@ fn ends(last: Last, strain: Int = plain) -> List<Effect> { [Effect { needs: [], 
 
 fn strained(take effects: List<Effect>, strain: Int) -> List<Effect> {
   for edit effect in effects { effect.strain += strain }
-  effects
-}
-
-fn cued(take effects: List<Effect>, cue: cues.Kind) -> List<Effect> {
-  for edit effect in effects { effect.cue = cue }
   effects
 }
 
@@ -144,8 +133,8 @@ fn with_bare_be(effects: [Effect]) -> List<Effect> {
 fn after_or(subject: Person, last: Person) -> List<Effect> {
   nearer = opens([:thing(:other_subject(none))])
   both = opens([:thing(:joint_subject)])
-  if subject == last { return nearer + cued(both, :loose_or) }
-  opens([:thing(:other_subject(subject))]) + cued(nearer + both, :loose_or)
+  if subject == last { return nearer + both }
+  opens([:thing(:other_subject(subject))]) + nearer + both
 }
 
 // Reads "moon's" as the end of a subject, and then "is" or "has". Like a possessive, it needn't
@@ -188,14 +177,8 @@ pub fn Parse.after_stop(self) -> List<Move> {
 
 fn Parse.apply_word(self, sense: Sense, effect: Effect, kept: [Need]) -> Move? {
   var move = try @apply(effect, kept)
-  if not @cues.is_empty() { move.parse.cues = cues.carried(self, sense, move.parse) }
-  if effect.cue is some(kind) { move.parse.add_cue(kind) }
-  if cues.left_by(sense, move.parse) is some(kind) { move.parse.add_cue(kind) }
+  cues.update(self, sense, edit move.parse)
   move
-}
-
-pub fn Parse.add_cue(edit self, kind: cues.Kind) {
-  if @last is :nothing or kind is :no_noun { @cues.push_unique(Cue { kind, at: @needs.size - 1 }) }
 }
 
 pub fn Parse.has_cue(self, kind: cues.Kind) -> Bool { @cues.any(cue => cue.kind == kind) }
@@ -267,7 +250,7 @@ fn begin_question(sense: Sense) -> List<Effect> {
     else => List<Effect>()
   }
 
-  cued(strained(effects, license), :question(form))
+  strained(effects, license)
 }
 
 fn begin_thing(role: Role, sense: Sense) -> List<Effect> {
@@ -284,8 +267,7 @@ fn begin_thing(role: Role, sense: Sense) -> List<Effect> {
     (:subject, :contraction(person, frame)) => main_verb(:verb(person), frame)
     // "From above", or "I gave up my name".
     (:object, :place_adverb) => ends(:predicate, license) + opens([:thing(:object)], license)
-    (:subject, :existential) =>
-      cued(opens([:verb(:third)], rare) + opens([:verb(:plural)], rare), :there(:past))
+    (:subject, :existential) => opens([:verb(:third)], rare) + opens([:verb(:plural)], rare)
     (:inverted_subject, :existential) => ends(:nothing)
     (:other_subject(some(person)), _) =>
       followed_by(continue_thing(:object, :not_one, sense), :verb(person))

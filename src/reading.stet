@@ -417,36 +417,8 @@ fn Reading.poets_word_moves(self, parse: Parse, word: Word) -> List<Move> {
       .map(move => Move { ..move, strain: move.strain + last_resort })
   }
 
-  if word.senses.filter_map(sense => @inversion(sense)).first() is some(cue) {
-    for edit move in moves { move.parse.add_cue(cue) }
-  }
-
-  // The poet's "if there were a" is rightly singular.
-  if word.senses.has(:determiner(:one)) {
-    for edit move in moves {
-      move.parse.cues.retain(cue => cue.kind is not :question(:were) | :there(:were))
-    }
-  }
-
+  cues.update_for_poet(self, word, edit moves)
   moves
-}
-
-// A reader expects a subject after "what is", "why do" or "there seem", however else the grammar
-// can read them. But "who has" may well go on to an object.
-fn Reading.inversion(self, sense: Sense) -> cues.Kind? {
-  :verb(form, frame) = sense else return none
-  is_auxiliary = frame is :being | :modal or (form is :base and frame is :perfect | :wanting)
-  if not is_auxiliary { return none }
-  for way in @ways {
-    match way.parse.needs.last() {
-      some(:question) if frame is not :wanting => return :question(form)
-      some(:verb(_)) if form is :base and way.parse.cues.any(cue => cue.kind is :there(_)) =>
-        return :there(form)
-      else => {}
-    }
-  }
-
-  none
 }
 
 // Charon has fewer moves than the poet, so that his words agree, and no opening of his can pass for
