@@ -11,13 +11,13 @@ import ./words { Sense, Token, Word }
 
 // `ways` is never empty. The easiest comes first, and each has its strain compared with that one.
 // `is_mid_line` is set after a word of Charon's, until his punctuation or the next row.
-// If a word of the poet's is taken in just its plainest sense, `in_any_sense` has every way that
-// their next line may go on from. Neither the status nor Charon's words go by those.
+// If `reserve` has any ways, the poet's next line goes on from those instead. Neither the status
+// nor Charon's words go by them. reading/line_end.stet gives the two reasons for keeping one.
 pub data Reading {
   ways: List<Way>,
   article: Article? = none,
   is_mid_line: Bool = false,
-  in_any_sense: List<Way> = [],
+  reserve: List<Way> = [],
 }
 
 // One way to understand the words so far.
@@ -57,7 +57,7 @@ pub fn Reading.next_row(self) -> Reading {
   Reading {
     ways: ended.ways_after(:pause, :poet),
     article: @article,
-    in_any_sense: Reading { ways: copy @in_any_sense }.ways_after(:pause, :poet),
+    reserve: Reading { ways: copy @reserve }.ways_after(:pause, :poet),
   }
 }
 

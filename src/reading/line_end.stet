@@ -1,5 +1,32 @@
 // How a line of the poet's is taken once it has ended.
+//
+// The status and Charon's answer go by the plain way to read it, but the poet may have meant
+// another. So the reading keeps a reserve of ways for their next line, in two cases:
+// - The last word is taken in just its plainest sense, as "that" is in "I love the moon that". The
+//   reserve has it in every sense.
+// - Some word of the line can mislead. The reserve has the far-fetched ways, which are otherwise
+//   dropped, as well as the rest.
 part of reading
+
+// `plainest` is given if the line's last word is to be taken in just its plainest sense.
+fn Reading.end_line(edit self, tokens: [Token], take plainest: Passage?) {
+  if take plainest is some(narrowed) {
+    self = Reading { ..narrowed.reading, reserve: @ways }
+  } else if tokens.any(token => token is :word(word) and can_mislead(word)) {
+    @reserve = @ways.map(way => {
+      Way { ..way, strain: way.strain + if way.strain < license { 0 } else { last_resort } }
+    })
+  }
+}
+
+// Begins a line from the reserve, if there is one, and returns the passage as it was. A line with
+// no words is still taken in that way.
+fn Passage.take_up_reserve(edit self) -> Passage? {
+  if @reading.reserve.is_empty() { return none }
+  plainest = copy self
+  @reading.ways = replace(edit @reading.reserve, [])
+  plainest
+}
 
 // Reads a word as it's taken at the end of a line, if that's in fewer ways than elsewhere.
 fn Reading.in_plainest_sense(self, word: Word, previous: Token?) -> Passage? {

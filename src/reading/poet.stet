@@ -17,12 +17,10 @@ const footholds = Reading {
 
 // Reads the poet's words, which are never refused.
 pub fn Reading.follow(take self, tokens: [Token]) -> Passage {
-  var passage = Passage { reading: self }, plainest: Passage? = none
-  if not passage.reading.in_any_sense.is_empty() {
-    plainest = copy passage
-    passage.reading.ways = replace(edit passage.reading.in_any_sense, [])
-  }
+  var passage = Passage { reading: self }
 
+  // The same words, with the latest one in just its plainest sense, if that makes a difference.
+  var plainest = passage.take_up_reserve()
   for at, token in tokens {
     if token is :word(word) {
       plainest = passage.reading.in_plainest_sense(word, tokens[..at].last())
@@ -33,14 +31,7 @@ pub fn Reading.follow(take self, tokens: [Token]) -> Passage {
     passage.follow(token)
   }
 
-  if plainest is some(other) {
-    passage.reading = Reading { ..other.reading, in_any_sense: passage.reading.ways }
-  } else if tokens.any(token => token is :word(word) and can_mislead(word)) {
-    passage.reading.in_any_sense = passage.reading.ways.map(way => {
-      Way { ..way, strain: way.strain + if way.strain < license { 0 } else { last_resort } }
-    })
-  }
-
+  passage.reading.end_line(tokens, plainest)
   passage.drop_far_fetched()
   passage
 }
