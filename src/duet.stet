@@ -5,9 +5,10 @@
 import random { Rng }
 import ./grammar
 import ./line { Line, silence }
-import ./partner { Offer }
+import ./partner
 import ./poem { Poem }
 import ./reading
+import ./searching { nearby_rows }
 import ./threads { Threads }
 
 pub type Refusal =
@@ -22,7 +23,6 @@ const silence_cost = 3_000
 const broken_cost = 10_000  // A line of Pluto's follows his own column, but not the row above.
 
 const broken_friction = grammar.license - 1
-pub const nearby_rows = 6
 
 // Answers the poet's line in this row, which may be a new last row.
 pub fn write(edit draft: Poem, row: Size, left: Line, edit rng: Rng) {
@@ -115,7 +115,9 @@ fn Search.best_path(self, reach: Reach, edit rng: Rng) -> Path {
 
     // Silence always fits, so only a lock can leave no way on.
     if next.is_empty() { fail Refusal.strands(at) }
-    paths = cheapest(next)
+    next.sort_by(path => path.cost)
+    searching.keep_best(edit next, path => path.threads)
+    paths = next
   }
 
   paths[0]
@@ -136,14 +138,9 @@ fn Search.replace(self, path: Path, at: Size, edit rng: Rng) -> List<Path> {
   nearby = column.first_items(at + nearby_rows)[max(at - nearby_rows, 0)..]
     + path.changes.last_items(nearby_rows).map(change => change.1)
 
-  var found = partner.offers(before, @pluto[..at + 1], nearby, edit rng)
-  if column.get(at) is some(was) { found.retain(offer => offer.line.words != was.words) }
-  quiet = before.after_charon(silence) else panic("silence always fits")
-  found.push(Offer { line: silence, threads: quiet, cost: silence_cost })
-
-  // Of the offers that leave the readings in the same state, only the best matters.
-  var seen = Set<Threads>()
-  found.retain(offer => seen.add(offer.threads))
+  replaced = column[at..].first_items(1)  // A new row has no line yet.
+  var found = searching.new_lines(before, @pluto[..at + 1], nearby, replaced, edit rng)
+  found.push(searching.silence(before, silence_cost))
   spent = path.cost + if at == @row { 0 } else { replacement_cost }
   found.map(offer => Path {
     threads: offer.threads,
@@ -156,11 +153,4 @@ fn Search.replace(self, path: Path, at: Size, edit rng: Rng) -> List<Path> {
 pub fn handover_cost(so_far: Threads, pluto: [Line], at: Size) -> Int {
   friction = so_far.friction(pluto.get(at) else return 0)
   if friction >= broken_friction { broken_cost } else { 4 * friction }
-}
-
-fn cheapest(take paths: List<Path>) -> List<Path> {
-  paths.sort_by(path => path.cost)
-  var seen = Set<Threads>()
-  paths.retain(path => seen.add(path.threads))
-  paths
 }

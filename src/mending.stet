@@ -3,10 +3,10 @@
 // This goes down the rows, keeping the best way to reach each state of the readings. It tries new
 // lines only at a row that none of those ways can get past.
 import random { Rng }
-import ./duet { nearby_rows }
+import ./duet
 import ./line { Line, silence }
-import ./partner
 import ./poem { Poem }
+import ./searching { nearby_rows }
 import ./threads { Threads }
 
 // `readings` has each way to read Charon's line, the best first. It's empty if he has yet to
@@ -100,8 +100,7 @@ fn Search.step(self, paths: [Path], at: Size, is_reopened: Bool, edit rng: Rng) 
   }
 
   next.sort_by(path => (path.rewrites, path.silences, path.rereadings, path.cost))
-  var seen = Set<(Threads, Bool)>()
-  next.retain(path => seen.add((path.threads, path.is_as_given)))
+  searching.keep_best(edit next, path => (path.threads, path.is_as_given))
   next
 }
 
@@ -129,9 +128,8 @@ fn Search.replace(self, paths: [Path], at: Size, edit rng: Rng) -> List<Path> {
   // The column as it was given always goes on, so that if its lines all fit, they're all kept.
   for rank, path in paths {
     if rank >= width and not path.is_as_given { continue }
-    quiet =
-      path.threads.after_pluto(@pluto[at]).after_charon(silence) else panic("silence always fits")
-    found.push(Path { ..@extend(path, silence, quiet), silences: path.silences + 1 })
+    quiet = searching.silence(path.threads.after_pluto(@pluto[at]))
+    found.push(Path { ..@extend(path, quiet.line, quiet.threads), silences: path.silences + 1 })
   }
 
   if not @rows[at].readings.is_empty() {
@@ -149,13 +147,8 @@ fn Search.answer(self, path: Path, at: Size, edit rng: Rng) -> List<Path> {
   nearby = path.column.last_items(nearby_rows).map(right => right.value)
     + @rows[at..].first_items(nearby_rows).filter_map(row => row.readings.first())
 
-  var found =
-    partner.offers(path.threads.after_pluto(@pluto[at]), @pluto[..at + 1], nearby, edit rng)
-  found.retain(offer => @rows[at].readings.all(was => was.words != offer.line.words))
-
-  // Of the offers that leave the readings in the same state, only the best matters.
-  var seen = Set<Threads>()
-  found.retain(offer => seen.add(offer.threads))
+  before = path.threads.after_pluto(@pluto[at])
+  found = searching.new_lines(before, @pluto[..at + 1], nearby, @rows[at].readings, edit rng)
   found.map(offer => Path {
     ..@extend(path, offer.line, offer.threads, offer.cost),
     is_as_given: false,
