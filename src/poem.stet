@@ -32,11 +32,11 @@ pub fn Poem.new() -> Poem {
 }
 
 // Returns none unless there's a line of Charon's for every row, and they all fit.
-pub fn of(pluto: [Line], charon: [Line], locks: [Bool]) -> Poem? {
+pub fn of(take pluto: List<Line>, take charon: List<Line>, locks: [Bool]) -> Poem? {
   require locks.size == pluto.size
 
   claim if result is some(made) {
-    made.pluto == pluto and made.charon == charon and made.locks == locks
+    made.pluto == old pluto and made.charon == old charon and made.locks == locks
   }
 
   if charon.size != pluto.size or threads.after_rows(pluto, charon) is none { return none }
@@ -63,9 +63,7 @@ pub fn Poem.write(edit self, row: Size, left: Line, answers: [Line]) {
   pluto = with_line(@pluto, row, left)
   locks = if row == @locks.size { @locks + [false] } else { @locks }
   charon = List.filled_by(answers.size, at => if locks[at] { @charon[at] } else { answers[at] })
-  if threads.after_rows(pluto, charon) is none { fail Misfit {} }
-  if not charon.all(right => right.reads_as_printed()) { fail Misfit {} }
-  self = Poem { pluto, charon, locks }
+  self = of(pluto, charon, locks) else fail Misfit {}
 }
 
 // Returns the column with one line replaced, or added at its end.
