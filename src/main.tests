@@ -5,11 +5,18 @@ import server/scenarios {
 
 fn with_tool(scene: fn()) { scenarios.run(main, autostart: false, scene) }
 
-// Types these lines, and returns what's printed.
-fn transcript(typed: [Str], seed: Int = 1) -> Text {
-  ran = run_command("--seed {seed}", input: typed.join("\n"))
+// Runs a whole sitting in which these lines are typed, and returns what's printed.
+fn transcript(typed: [Str], seed: Int = 1, file: Str = "") -> Text {
+  ran = run_command("{file} --seed {seed}", input: typed.join("\n"))
   expect ran.exit_code == 0 and ran.stderr == ""
   ran.stdout
+}
+
+// Divides a transcript into the reply to each piece that's typed, and then the finished poem.
+fn replies_to(typed: [Str], seed: Int = 1, file: Str = "") -> List<Text> {
+  // A lone slash changes nothing, and its reply marks the place.
+  printed = transcript(["/"] + typed.flat_map(piece => [piece, "/"]) + [""], seed, file)
+  printed.split_text("That isn't a command. /help lists them.\n").map(text => "{text}")[1..]
 }
 
 // Returns the lines under a heading of the finished poem.
@@ -139,7 +146,7 @@ test "mistaken commands change nothing, and nothing is read after /done" with sc
 
 test "/show needs a row, and /word needs just one word" with scenarios {
   with_tool(() => {
-    expect transcript(["/show", "/word ice,snow", "/word —"], each(1..=100)).lines()[2..]
+    expect transcript(["/show", "/word ice,snow", "/word —"], seed: each(1..=100)).lines()[2..]
       == ["There are no rows yet.", "Give one word.", "Give one word.", "No poem this time."]
   })
 }
@@ -254,18 +261,18 @@ fn checked_sitting(steps: [Step]) -> Text {
   for at, step in steps {
     (row, text) = step.typed(steps[..at].count(earlier => earlier is :append(_)))
     places.push(row)
-    typed += ["/", text, "/", "/show"]  // The reply to "/" divides the output.
+    typed += [text, "/show"]
   }
 
-  printed = transcript(typed.map(text => text[..]))
-  replies = printed.split_text("That isn't a command. /help lists them.\n").list()
+  replies = replies_to(typed.map(text => text[..]))
   var was = List<Row>()
   for at, step in steps {
-    now = rows_in(replies[2 * at + 2]).values()
-    expect_step(step, places[at], replies[2 * at + 1], was, now)
+    now = rows_in(replies[2 * at + 1]).values()
+    expect_step(step, places[at], replies[2 * at], was, now)
     was = now
   }
 
+  printed = replies.join("")
   expect_finished(printed, was)
   printed
 }
@@ -507,7 +514,7 @@ test "Ctrl-C, /done and the end of the input finish any sitting alike" (typing: 
 test "the poet's comma closes their opening" with scenarios {
   (opening, seed) = (each("when I close my eyes,", "if you call my name,"), each(1, 4))
   with_tool(() => {
-    printed = run_command("--seed {seed}", input: "{opening}\nI see the sea").stdout
+    printed = transcript([opening, "I see the sea"], seed)
     statuses = printed.lines().filter(text => text.contains("(Pluto "))
     expect statuses[0].contains("Pluto needs a clause") and statuses[1].contains("Pluto could end")
     expect not printed.contains("lost Pluto's sentence")
@@ -571,27 +578,25 @@ test "a line that ends in a noun and \"that\" needs a verb" with scenarios {
   })
 }
 
-// Types one line, and returns the finished poem's across reading as one line.
-fn across_from(verse: Str, seed: Int) -> Text {
-  section(run_command("--seed {seed}", input: verse).stdout, "ACROSS").join(" ")
-}
+// Returns the finished poem's across reading as one line.
+fn across_in(printed: Str) -> Text { section(printed, "ACROSS").join(" ") }
 
 test "a subject and its verb agree after \"there is\", in a question and after \"or\""
     with scenarios {
   with_tool(() => {
-    expect not across_from("there is no", 4).contains("no burning echoes")
-    expect not across_from("there are no", 2).contains("no gathering patience")
-    expect not across_from("why does the", 1).contains("bones ripen")
-    expect not across_from("the moon or the sun", 4).contains("shine with me")
+    expect not across_in(transcript(["there is no"], seed: 4)).contains("no burning echoes")
+    expect not across_in(transcript(["there are no"], seed: 2)).contains("no gathering patience")
+    expect not across_in(transcript(["why does the"])).contains("bones ripen")
+    expect not across_in(transcript(["the moon or the sun"], seed: 4)).contains("shine with me")
     expect is_followed("the moon or the sun shines") and is_followed("the moon or the stars shine")
   })
 }
 
 test "Charon gives \"a hundred\" a plural" with scenarios {
   with_tool(() => {
-    expect not across_from("I keep a hundred", 1).contains("hundred borrowed bread")
-    expect not across_from("I keep a few", 1).contains("few borrowed bread")
-    expect not across_from("I count a thousand", 14).contains("thousand silence")
+    expect not across_in(transcript(["I keep a hundred"])).contains("hundred borrowed bread")
+    expect not across_in(transcript(["I keep a few"])).contains("few borrowed bread")
+    expect not across_in(transcript(["I count a thousand"], seed: 14)).contains("thousand silence")
     expect is_followed("a thousand stars fall") and is_followed("I keep a little bread")
   })
 }
@@ -612,7 +617,7 @@ test "an apostrophe after a plural makes a possessive" with scenarios {
   with_tool(() => {
     for verse in ["I keep the stars'", "I keep the stars’"] {
       expect transcript([verse]).contains("(Pluto needs a noun;")
-      expect not across_from(verse, 1).contains("{verse} in a language")
+      expect not across_in(transcript([verse])).contains("{verse} in a language")
     }
 
     for verse in ["I count the moons' shadows", "the stars' light falls", "you said 'the stars'"] {
@@ -650,13 +655,13 @@ test "the status names a missing infinitive, subject or preposition" with scenar
     ("I hold the stone you sleep", "a preposition"),
   )
   with_tool(() => {
-    expect transcript([verse], each(1..=100)).contains("(Pluto needs {need};")
+    expect transcript([verse], seed: each(1..=100)).contains("(Pluto needs {need};")
   })
 }
 
 test "after a semicolon, Charon's line has no capital and no full stop" with scenarios {
   with_tool(() => {
-    right = section(transcript(["I wait;"], each(1..=100)), "CHARON")[0]
+    right = section(transcript(["I wait;"], seed: each(1..=100)), "CHARON")[0]
     expect not right.ends_with(".") and (right[0] is 'a'..='z' or right.starts_with("I "))
   })
 }
@@ -665,13 +670,6 @@ test "after a semicolon, Charon's line has no capital and no full stop" with sce
 const heading = "# Poem for Two Moons"
 
 fn write_poem(rows: [Str]) { write_file("a.poem", "{heading}\n{rows.join("\n")}\n") }
-
-// Opens a.poem, types these lines, and returns what's printed.
-fn with_file(seed: Int, typed: [Str] = []) -> Text {
-  ran = run_command("a.poem --seed {seed}", input: typed.join("\n"))
-  expect ran.exit_code == 0 and ran.stderr == ""
-  ran.stdout
-}
 
 // Expects a.poem to be refused and left alone, and returns why.
 fn refusal() -> Text {
@@ -688,7 +686,7 @@ test "a file that was written by hand opens with just its words" with scenarios 
       "at the edge of the light|I am the bright one",
     ])
     before = read_file("a.poem")
-    printed = with_file(each(1, 2))
+    printed = transcript([], seed: each(1, 2), file: "a.poem")
     expect rows_in(printed).values() == [
       Row { left: "I keep a heart of ice", right: "beyond the last door", is_locked: true },
       Row { left: "at the edge of the light", right: "I am the bright one", is_locked: false },
@@ -705,8 +703,10 @@ test "a file that was written by hand opens with just its words" with scenarios 
 test "every command works on a file's rows, and the next line is the next row" with scenarios {
   with_tool(() => {
     write_poem(["I shiver | and I wait [locked]", "| in the dark", "I sing |"])
-    printed =
-      with_file(1, ["/unlock 1", "/again 1", "/revise 2 I listen", "/lock", "I stay", "/show"])
+    printed = transcript(
+      ["/unlock 1", "/again 1", "/revise 2 I listen", "/lock", "I stay", "/show"],
+      file: "a.poem",
+    )
     rows = rows_in(printed).values()
     expect rows.map(row => row.left) == ["I shiver", "I listen", "I sing", "I stay"]
     expect rows[0].right != "and I wait"
@@ -721,7 +721,7 @@ test "opening asks nothing, and tells of guesses, lost sentences and broken join
       "of ice | in the tenuous dark",
       "the the moon |",
     ])
-    printed = with_file(1)
+    printed = transcript([], file: "a.poem")
     expect not printed.contains("What is") and not printed.contains("rewrote")
     for note in [
       "(\"samovar\" was taken for a noun)",
@@ -764,13 +764,17 @@ fn last_shown(printed: Str) -> List<Text> {
 
 test "a poem comes back as it was left, and so do its words" with scenarios {
   with_tool(() => {
-    left = with_file(each(1, 2), ["I keep a heart", "/lock", "the samovar sings", "n", "/show"])
+    left = transcript(
+      ["I keep a heart", "/lock", "the samovar sings", "n", "/show"],
+      seed: each(1, 2),
+      file: "a.poem",
+    )
     before = read_file("a.poem")
-    opened = with_file(3)
+    opened = transcript([], seed: 3, file: "a.poem")
     expect last_shown(opened) == last_shown(left) and rows_in(opened).size == 2
     expect read_file("a.poem") == before
 
-    printed = with_file(4, ["/again 1", "I keep a samovar"])
+    printed = transcript(["/again 1", "I keep a samovar"], seed: 4, file: "a.poem")
     expect printed.contains("Row 1 is locked") and rows_in(printed)[2].left == "I keep a samovar"
     expect not printed.contains("What is") and not printed.contains("was taken for")
   })
@@ -779,17 +783,21 @@ test "a poem comes back as it was left, and so do its words" with scenarios {
 test "a word that was taught twice, and verse that looks like the file's form, come back"
     with scenarios {
   with_tool(() => {
-    left = with_file(each(1, 2), [
-      "I keep a samovar",
-      "n",
-      "/word samovar",
-      "v",
-      "we samovar",
-      "I wait | you go [locked]",
-      heading,
-      "/show",
-    ])
-    opened = with_file(3)
+    left = transcript(
+      [
+        "I keep a samovar",
+        "n",
+        "/word samovar",
+        "v",
+        "we samovar",
+        "I wait | you go [locked]",
+        heading,
+        "/show",
+      ],
+      seed: each(1, 2),
+      file: "a.poem",
+    )
+    opened = transcript([], seed: 3, file: "a.poem")
     expect last_shown(opened) == last_shown(left) and not opened.contains("rewrote")
     expect rows_in(opened).values().map(row => (row.left, row.is_locked)) == [
       ("I keep a samovar", false),
@@ -802,8 +810,8 @@ test "a word that was taught twice, and verse that looks like the file's form, c
 
 test "the closing row is printed, but never saved" with scenarios {
   with_tool(() => {
-    expect with_file(1, ["when I shiver"]).contains("Charon adds a last row")
-    expect rows_in(with_file(1)).size == 1
+    expect transcript(["when I shiver"], file: "a.poem").contains("Charon adds a last row")
+    expect rows_in(transcript([], file: "a.poem")).size == 1
   })
 }
 
@@ -814,14 +822,14 @@ test "what Charon changes on opening is saved" with scenarios {
       "I wait for you | the of am",
       "the snow falls",
     ])
-    printed = with_file(each(1, 2))
+    printed = transcript([], seed: each(1, 2), file: "a.poem")
     rows = rows_in(printed).values()
     expect rows[0] == Row { left: "I keep a heart", right: "beyond the last door", is_locked: true }
     expect rows[1].right is not "" | "the of am" and rows[2].right != ""
     expect printed.contains("(Charon rewrote row 2 to fit, and dropped \"the of am\")")
 
     before = read_file("a.poem")
-    again = with_file(3)
+    again = transcript([], seed: 3, file: "a.poem")
     expect last_shown(again) == last_shown(printed) and not again.contains("rewrote")
     expect read_file("a.poem") == before
   })
@@ -836,7 +844,7 @@ fn saved_rows() -> List<Text> {
 test "Charon drops a silence to make a locked line fit, and says so" with scenarios {
   with_tool(() => {
     write_poem(["I wait |", "I keep a heart | of ice [locked]"])
-    printed = with_file(each(1..=100))
+    printed = transcript([], seed: each(1..=100), file: "a.poem")
     expect printed.contains("(Charon rewrote row 1 to fit, and dropped his silence)")
 
     right = rows_in(printed)[0].right
@@ -847,7 +855,8 @@ test "Charon drops a silence to make a locked line fit, and says so" with scenar
 test "a row with no bar is saved with a silence if any answer would cost a line" with scenarios {
   with_tool(() => {
     write_poem(["I shiver | and I know", "I wait", "I know | why I wait"])
-    expect with_file(each(1..=100)).contains("(Charon found nothing to fit both readings in row 2)")
+    expect transcript([], seed: each(1..=100), file: "a.poem")
+      .contains("(Charon found nothing to fit both readings in row 2)")
     expect saved_rows() == ["I shiver | and I know", "I wait |", "I know | why I wait"]
   })
 }
@@ -857,10 +866,10 @@ test "blank lines and the poet's own notes last only until the next save" with s
   with_tool(() => {
     write_poem(["I wait | in the dark", "", "#charon: mend row 2", "I sing | beside you"])
     before = read_file("a.poem")
-    _ = with_file(seed)
+    _ = transcript([], seed, file: "a.poem")
     expect read_file("a.poem") == before
 
-    _ = with_file(seed, ["/lock 1"])
+    _ = transcript(["/lock 1"], seed, file: "a.poem")
     expect saved_rows() == ["I wait | in the dark [locked]", "I sing | beside you"]
     expect read_file("a.poem")?.contains("mend row 2") == false
   })
@@ -870,9 +879,9 @@ test "a guess on opening is saved, and Charon's column can have a word that was 
     with scenarios {
   with_tool(() => {
     write_poem(["I wait | beside the samovar"])
-    expect with_file(1, ["/word moon", "v"]).contains("was taken for")
+    expect transcript(["/word moon", "v"], file: "a.poem").contains("was taken for")
     write_file("a.poem", "{read_file("a.poem") else ""}I moon | under the moon [locked]")
-    printed = with_file(1)
+    printed = transcript([], file: "a.poem")
     expect not printed.contains("was taken for") and not printed.contains("lost Pluto's")
     expect rows_in(printed).values().map(row => row.right)
       == ["beside the samovar", "under the moon"]
@@ -881,13 +890,15 @@ test "a guess on opening is saved, and Charon's column can have a word that was 
 
 test "rows can be removed, moved and added in an editor" with scenarios {
   with_tool(() => {
-    was = rows_in(with_file(each(1, 2), ["I keep a heart", "of ice", "I wait for you"])).values()
+    was = rows_in(
+      transcript(["I keep a heart", "of ice", "I wait for you"], seed: each(1, 2), file: "a.poem")
+    ).values()
     lines = (read_file("a.poem") else "").lines().map(text => "{text}")
     (moved, memos) = ([lines[0], lines[3], lines[1]], lines[4..].join("\n"))
     rest = each("the snow falls\n{memos}", "{memos}\nthe snow falls")
     write_file("a.poem", "{moved.join("\n")}\n{rest}")
 
-    printed = with_file(3)
+    printed = transcript([], seed: 3, file: "a.poem")
     rows = rows_in(printed).values()
     expect rows.map(row => row.left) == ["I wait for you", "I keep a heart", "the snow falls"]
     for at, right in [was[2].right, was[0].right] {
@@ -899,14 +910,15 @@ test "rows can be removed, moved and added in an editor" with scenarios {
 
 test "nothing is written until something changes" with scenarios {
   with_tool(() => {
-    _ = with_file(1, ["/show", "/help", "/lock", "the samovar sings", "/cancel"])
+    _ = transcript(["/show", "/help", "/lock", "the samovar sings", "/cancel"], file: "a.poem")
     expect read_file("a.poem") is none
     write_file("a.poem", "")
-    expect with_file(1).ends_with("No poem this time.\n") and read_file("a.poem") == ""
+    expect transcript([], file: "a.poem").ends_with("No poem this time.\n")
+      and read_file("a.poem") == ""
 
     by_hand = "\u{feff}{heading}\r\nI wait|in the dark  [locked]\r\n"
     write_file("a.poem", by_hand)
-    _ = with_file(1, ["/lock", "/again", "/revise 1 I wait like an"])
+    _ = transcript(["/lock", "/again", "/revise 1 I wait like an"], file: "a.poem")
     expect read_file("a.poem") == by_hand
   })
 }
@@ -945,7 +957,7 @@ test "once the disk works again, the next change or the end of the sitting saves
     if each(false, true) { type_until(sitting, "/lock", "[locked]") }
     sitting.type_text("/done\n")
     expect sitting.wait_for_exit(5s) == 0 and sitting.stdout().count("not saved") == 1
-    expect rows_in(with_file(1)).values() == rows_in(sitting.stdout()).values()
+    expect rows_in(transcript([], file: "a.poem")).values() == rows_in(sitting.stdout()).values()
   })
 }
 
@@ -956,7 +968,8 @@ test "lines that came before Ctrl-C are saved" with scenarios {
     sitting.type_text("the snow falls\nthe samovar sings\n")
     sitting.signal(:int)
     expect sitting.wait_for_exit(5s) == 0
-    expect section(with_file(1), "PLUTO") == ["I wait", "the snow falls", "the samovar sings"]
+    expect section(transcript([], file: "a.poem"), "PLUTO")
+      == ["I wait", "the snow falls", "the samovar sings"]
   })
 }
 
@@ -969,7 +982,7 @@ test "/save keeps the poem in a new file, even through a kill" with scenarios {
     type_until(sitting, "the snow falls", "  2  ")
     sitting.signal(:kill)
     _ = sitting.wait_for_exit(5s)
-    rows = rows_in(with_file(1)).values()
+    rows = rows_in(transcript([], file: "a.poem")).values()
     expect rows.size == 2 and rows == rows_in(sitting.stdout()).values()
   })
 }
@@ -979,9 +992,12 @@ test "/save refuses a file that exists, and the poem stays where it was" with sc
   with_tool(() => {
     write_file("b.poem", contents)
     expect transcript(["I wait", "/save b.poem", "I sing"]).contains("not saved there")
-    printed = with_file(1, ["I wait", "/save b.poem", "/save a.poem", "/save no/c.poem", "I sing"])
+    printed = transcript(
+      ["I wait", "/save b.poem", "/save a.poem", "/save no/c.poem", "I sing"],
+      file: "a.poem",
+    )
     expect printed.count("not saved there") == 3 and read_file("b.poem") == contents
-    expect section(with_file(1), "PLUTO") == ["I wait", "I sing"]
+    expect section(transcript([], file: "a.poem"), "PLUTO") == ["I wait", "I sing"]
   })
 }
 
@@ -994,7 +1010,7 @@ test "/save rescues a poem whose file was edited during the sitting" with scenar
     type_until(sitting, "the snow falls", "not saved")
     sitting.type_text("/save c.poem\n/done\n")
     expect sitting.wait_for_exit(5s) == 0 and read_file("a.poem") == edited
-    expect section(run_command("c.poem").stdout, "PLUTO") == ["I wait", "the snow falls"]
+    expect section(transcript([], file: "c.poem"), "PLUTO") == ["I wait", "the snow falls"]
   })
 }
 
@@ -1012,7 +1028,7 @@ test "whatever fails, the file is whole and has every change that was shown as s
     ran = simulate(() => run_command("a.poem", input: "/lock 1\n/show\n/lock 2\n/show\n"))
     scenarios.power_loss()
 
-    rows = rows_in(with_file(1)).values()
+    rows = rows_in(transcript([], file: "a.poem")).values()
     expect rows.map(row => row.right) == ["and I wait", "in the dark", "beside you"]
     for at, shown in ["and I wait  [locked]", "in the dark  [locked]"] {
       if ran.exit_code == 0 or is_promised(ran.stdout, shown) { expect rows[at].is_locked }
@@ -1030,7 +1046,7 @@ test "/save makes the whole file or none of it" with scenarios {
     ran = simulate(() => run_command("a.poem", input: "/save b.poem\n"))
     scenarios.power_loss()
     if ran.stdout.contains("Saved.") or read_file("b.poem") is not none {
-      expect section(run_command("b.poem").stdout, "ACROSS") == ["I shiver and I wait"]
+      expect section(transcript([], file: "b.poem"), "ACROSS") == ["I shiver and I wait"]
     }
   })
 }
@@ -1046,7 +1062,7 @@ test "of two sittings with one file, one saves and the other is told that it can
       sittings.map(sitting => sitting.wait_for_exit(1m))
     })
 
-    rows = rows_in(with_file(1)).values()
+    rows = rows_in(transcript([], file: "a.poem")).values()
     expect rows[0].is_locked != rows[1].is_locked
     for at, row in rows {
       expect codes[at] == if row.is_locked { 0 } else { 1 }
@@ -1068,7 +1084,7 @@ test "a word is saved as soon as it's taught or guessed" with scenarios {
     type_until(sitting, typed, awaited)
     sitting.signal(:kill)
     _ = sitting.wait_for_exit(5s)
-    expect not with_file(1, ["I keep a samovar"]).contains("What is")
+    expect not transcript(["I keep a samovar"], file: "a.poem").contains("What is")
   })
 }
 
@@ -1083,9 +1099,9 @@ test "after any sitting, the file opens as it was left" (steps: Steps, typing: T
     }
 
     // Every row may have been taken back, so only the reply to the last /show counts.
-    left = replies_to(1, [typed.join("\n")[..], "/show"], "a.poem").last_items(2)[0]
+    left = replies_to([typed.join("\n")[..], "/show"], file: "a.poem").last_items(2)[0]
     before = read_file("a.poem")
-    opened = with_file(2)
+    opened = transcript([], seed: 2, file: "a.poem")
     expect last_shown(opened) == last_shown(left) and read_file("a.poem") == before
     expect not opened.contains("rewrote") and not opened.contains("was taken for")
   })
@@ -1094,18 +1110,11 @@ test "after any sitting, the file opens as it was left" (steps: Steps, typing: T
 // The tests below take steps back.
 const nothing_to_take_back = "There's nothing to take back.\n"
 
-// Types each piece in turn, and returns the reply to each and then the finished poem.
-fn replies_to(seed: Int, typed: [Str], file: Str = "") -> List<Text> {
-  ran = run_command("{file} --seed {seed}", input: "/\n{typed.join("\n/\n")}\n/\n")
-  expect ran.exit_code == 0 and ran.stderr == ""
-  ran.stdout.split_text("That isn't a command. /help lists them.\n").map(text => "{text}")[1..]
-}
-
 test "each /undo brings back the answer before" with scenarios {
   with_tool(() => {
     typed: List<Str> = ["I keep a heart\nthe snow falls", "/show", "/again", "/again"]
     [_, first, second, third, once, twice, last, _] =
-      replies_to(each(1..4), typed + ["/undo", "/undo", "/show"]) else panic("one reply each")
+      replies_to(typed + ["/undo", "/undo", "/show"], seed: each(1..4)) else panic("one reply each")
     expect rows_in(third)[1] != rows_in(second)[1] and rows_in(once)[1] == rows_in(second)[1]
     expect once.starts_with("Took back /again in row 2.\n")
     expect rows_in(twice)[1] == rows_in(first)[1] and last == first
@@ -1118,7 +1127,7 @@ test "/undo takes back a revision, with any other row that Charon rewrote for it
     for seed in 1..6 {
       typed: List<Str> = ["I keep a heart\nof ice\nI wait", "/show", "/revise 1 I keep a"]
       [_, before, revised, undone, after, _] =
-        replies_to(seed, typed + ["/undo", "/show"]) else panic("one reply each")
+        replies_to(typed + ["/undo", "/show"], seed) else panic("one reply each")
       expect after == before and rows_in(undone).keys() == rows_in(revised).keys()
       rewrites += revised.count("Charon rewrote row")
     }
@@ -1129,8 +1138,10 @@ test "/undo takes back a revision, with any other row that Charon rewrote for it
 
 test "the next line takes the place of a row that was taken back" with scenarios {
   with_tool(() => {
-    [_, _, sung, finished] = replies_to(each(1..4), ["I wait\nthe snow falls", "/undo", "I sing"])
-      else panic("one reply each")
+    [_, _, sung, finished] = replies_to(
+      ["I wait\nthe snow falls", "/undo", "I sing"],
+      seed: each(1..4),
+    ) else panic("one reply each")
     expect rows_in(sung)[1].left == "I sing" and section(finished, "PLUTO") == ["I wait", "I sing"]
     expect not finished.contains("the snow falls")
   })
@@ -1150,13 +1161,10 @@ test "/undo goes back as far as an empty poem, and takes nothing after it" with 
 test "Charon still knows the words of a row that was taken back" with scenarios {
   written = each("the samovar sings\nn\n/undo", "the samovar sings\n/undo")
   with_tool(() => {
-    [_, before, undone, after, next, _] = replies_to(each(1..4), [
-      "I wait",
-      "/show",
-      written,
-      "/show",
-      "I keep a samovar",
-    ]) else panic("one reply each")
+    [_, before, undone, after, next, _] = replies_to(
+      ["I wait", "/show", written, "/show", "I keep a samovar"],
+      seed: each(1..4),
+    ) else panic("one reply each")
     expect rows_in(undone)[1].left == "the samovar sings" and after == before
     expect rows_in(next)[1].left == "I keep a samovar" and not next.contains("What is")
   })
@@ -1166,7 +1174,7 @@ test "/undo passes over other commands, and doesn't take them back" with scenari
   with_tool(() => {
     typed: List<Str> = ["I keep a heart\n/lock", "/show", "the snow falls", "/again 1", "/help"]
     [_, before, _, refused, help, _, after, _] =
-      replies_to(each(1..4), typed + ["/undo", "/show"]) else panic("one reply each")
+      replies_to(typed + ["/undo", "/show"], seed: each(1..4)) else panic("one reply each")
     expect refused.starts_with("Row 1 is locked") and help.contains("  /undo ")
     expect after == before and after.contains("[locked]")
   })
@@ -1174,9 +1182,10 @@ test "/undo passes over other commands, and doesn't take them back" with scenari
 
 test "/undo is saved, and stops at the start of the sitting" with scenarios {
   with_tool(() => {
-    left = replies_to(each(1..4), ["I wait\nthe snow falls\n/undo", "/show"], "a.poem")[1]
+    left =
+      replies_to(["I wait\nthe snow falls\n/undo", "/show"], seed: each(1..4), file: "a.poem")[1]
     before = read_file("a.poem")
-    printed = with_file(4, ["/undo"])
+    printed = transcript(["/undo"], seed: 4, file: "a.poem")
     expect last_shown(printed) == last_shown(left) and rows_in(printed).size == 1
     expect printed.contains(nothing_to_take_back) and read_file("a.poem") == before
   })
@@ -1187,7 +1196,7 @@ test "/undo waits until a line that it would change or remove is unlocked" with 
   with_tool(() => {
     typed: List<Str> = ["I wait", "/show", "{step}\n/lock", "/show", "/undo", "/show"]
     [_, before, _, locked, refused, kept, _, after, _] =
-      replies_to(1, typed + ["/unlock\n/undo", "/show"]) else panic("one reply each")
+      replies_to(typed + ["/unlock\n/undo", "/show"]) else panic("one reply each")
     expect refused.ends_with("locked line in row {row}, so nothing changed. Try /unlock {row}.\n")
     expect kept == locked and after == before
   })
@@ -1199,11 +1208,11 @@ test "/undo brings back the senses that a line had, and keeps the one that was t
     // With the lock, the revision changes no word at all.
     typed: List<Str> = ["I moon\n/lock", "/show", "/word moon\nv", "/revise 1 I moon", "/undo"]
     [_, before, _, revised, undone, after, _] =
-      replies_to(1, typed + ["/show"], "a.poem") else panic("one reply each")
+      replies_to(typed + ["/show"], file: "a.poem") else panic("one reply each")
     expect revised != before and after == before and undone.contains("lost Pluto's sentence")
 
-    [opened, again, _] =
-      replies_to(2, ["/show", "/revise 1 I moon"], "a.poem") else panic("one reply each")
+    [opened, again, _] = replies_to(["/show", "/revise 1 I moon"], seed: 2, file: "a.poem")
+      else panic("one reply each")
     expect opened == before and again == revised
   })
 }
@@ -1212,9 +1221,8 @@ test "what Charon changed on opening isn't a step" with scenarios {
   with_tool(() => {
     write_poem(["I wait for you | the of am", "the snow falls"])
     [opened, _, undone, after, _] = replies_to(
-      1,
       ["/show", "I sing\n/undo", "/undo", "/show"],
-      "a.poem",
+      file: "a.poem",
     ) else panic("one reply each")
     expect undone == nothing_to_take_back and after == opened
   })
@@ -1226,8 +1234,8 @@ test "/undo goes back past /save, and is in the file by the time that it's shown
     type_until(sitting, "I keep a samovar\nn\n/save a.poem\n/undo", "Took back")
     sitting.signal(:kill)
     _ = sitting.wait_for_exit(5s)
-    expect with_file(1).ends_with("No poem this time.\n")
-    expect not with_file(1, ["I keep a samovar"]).contains("What is")
+    expect transcript([], file: "a.poem").ends_with("No poem this time.\n")
+    expect not transcript(["I keep a samovar"], file: "a.poem").contains("What is")
   })
 }
 
@@ -1292,7 +1300,7 @@ test "in any sitting, /undo gives back what /show printed before the step" (move
     texts = sitting.map(move => move.typed())
     for text in texts { typed += [text, "/show"] }
 
-    replies = replies_to(1, typed, "a.poem")
+    replies = replies_to(typed, file: "a.poem")
     var earlier = List<Text>()
     for at, move in sitting {
       (was, reply, now) = (replies[2 * at], replies[2 * at + 1], replies[2 * at + 2])
@@ -1302,7 +1310,7 @@ test "in any sitting, /undo gives back what /show printed before the step" (move
       }
     }
 
-    expect replies_to(2, ["/show"], "a.poem")[0] == replies[2 * sitting.size]
+    expect replies_to(["/show"], seed: 2, file: "a.poem")[0] == replies[2 * sitting.size]
   })
 }
 
@@ -1314,7 +1322,7 @@ test "in a line that's written for Charon, a noun can describe the next" with sc
     }
 
     write_poem(["I keep a heart | behind the the door"])
-    expect with_file(1).contains("dropped \"behind the the door\"")
+    expect transcript([], file: "a.poem").contains("dropped \"behind the the door\"")
   })
 }
 
@@ -1323,5 +1331,6 @@ fn expect_kept(row: Str) {
   write_poem([row])
   before = read_file_bytes("a.poem")
   right = (row.cut('|').1 else panic("the row has a bar")).trim_suffix("[locked]").trim()
-  expect section(with_file(1), "CHARON")[0] == right and read_file_bytes("a.poem") == before
+  expect section(transcript([], file: "a.poem"), "CHARON")[0] == right
+    and read_file_bytes("a.poem") == before
 }
