@@ -1,7 +1,8 @@
+import ./samples { parsed }
 import ./words { Number }
 
 fn tokens_of(text: Str) -> Text {
-  tokens = Line.parse(text, Lexicon.new()).tokens.map(token => match token {
+  tokens = parsed(text).tokens.map(token => match token {
     :word(word) => word.spelling
     :pause => "<pause>"
     :stop => "<stop>"
@@ -19,14 +20,12 @@ test "the grammar reads words and punctuation apart" {
 }
 
 test "a line keeps every word as it was typed" (text: Text) {
-  expect unicode.words(Line.parse(text, Lexicon.new()).text()) == unicode.words(text)
+  expect unicode.words(parsed(text).text()) == unicode.words(text)
 }
 
-fn built_in(text: Str) -> Line { Line.parse(text, Lexicon.new()) }
-
 test "a line reads as printed only if its words and punctuation are its tokens" {
-  fitted = built_in("I keep an old map, and wait")
-  expect Line { ..fitted, words: built_in("i keep an Old map, and wait").words }.reads_as_printed()
+  fitted = parsed("I keep an old map, and wait")
+  expect Line { ..fitted, words: parsed("i keep an Old map, and wait").words }.reads_as_printed()
 
   printed = each(
     "I keep an old maps, and wait",
@@ -38,7 +37,7 @@ test "a line reads as printed only if its words and punctuation are its tokens" 
     "I keep an old map, wait and",
     "",
   )
-  expect not Line { ..fitted, words: built_in(printed).words }.reads_as_printed()
+  expect not Line { ..fitted, words: parsed(printed).words }.reads_as_printed()
 }
 
 test "a built-in word can't be fitted in a sense that it doesn't have" {
@@ -53,10 +52,10 @@ test "a built-in word can't be fitted in a sense that it doesn't have" {
 
 // Charon can echo any word that the poet has explained, and may give it a capital and punctuation.
 fn echoes_read_as_printed(text: Str) -> Bool {
-  built_in(text).spellings().all(spelling => {
+  parsed(text).spellings().all(spelling => {
     echo = Line { words: [spelling], tokens: [:word(Word { spelling, senses: [] })] }
     echo.reads_as_printed() and [",", "."].all(mark => {
-      (copy echo).then(built_in(mark)).capitalized().reads_as_printed()
+      (copy echo).then(parsed(mark)).capitalized().reads_as_printed()
     })
   })
 }
@@ -66,7 +65,7 @@ test "any word of the poet's reads as printed when Charon echoes it" (text: Text
 }
 
 test "a word gets a capital only if it stays the same word" {
-  expect built_in("éclair").capitalized().words == ["Éclair"]
+  expect parsed("éclair").capitalized().words == ["Éclair"]
   expect echoes_read_as_printed(
     "ılık µm ſea ς ǆep İzmir ΟΔΟΣ straße Cafe\u{301} 1,000 3.5 half-lit"
   )

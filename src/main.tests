@@ -2,6 +2,7 @@
 import server/scenarios {
   HostProcess, becomes_true, read_file, read_file_bytes, run_command, start_command, write_file,
 }
+import ./samples { halves_of }
 
 fn with_tool(scene: fn()) { scenarios.run(main, autostart: false, scene) }
 
@@ -1330,7 +1331,7 @@ test "in a line that's written for Charon, a noun can describe the next" with sc
 fn expect_kept(row: Str) {
   write_poem([row])
   before = read_file_bytes("a.poem")
-  right = (row.cut('|').1 else panic("the row has a bar")).trim_suffix("[locked]").trim()
+  right = halves_of(row).right?.text() else panic("the row has a bar")
   expect section(transcript([], file: "a.poem"), "CHARON")[0] == right
     and read_file_bytes("a.poem") == before
 }

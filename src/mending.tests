@@ -1,15 +1,11 @@
-import ./samples { parsed, reads_across }
+import ./samples { halves_of, parsed, reads_across }
 import ./words { Sense, Word }
 
-// Each row is written as it would be in a file.
 fn given(rows: [Str]) -> List<Given> {
-  rows.map(row => {
-    (left, right) = row.trim_suffix(" [locked]").cut('|')
-    Given {
-      left: parsed(left),
-      readings: if right is some(text) { [parsed(text)] } else { [] },
-      is_locked: row.ends_with(" [locked]"),
-    }
+  rows.map(halves_of).map(row => Given {
+    left: row.left,
+    readings: if row.right is some(right) { [right] } else { [] },
+    is_locked: row.is_locked,
   })
 }
 
@@ -36,7 +32,7 @@ test "one line that doesn't fit costs no other" {
     "I wait | beside you",
   ]
   row = each(0..4)
-  spoiled = "{lines[row].cut('|').0}| the of am"
+  spoiled = "{halves_of(lines[row]).left.text()} | the of am"
   lines[row] = spoiled
   draft = mended(given(lines), row)
   expect rewritten(given(lines), draft) == [row] and not draft.charon[row].is_silent()

@@ -1,9 +1,8 @@
-import ./lexicon { Lexicon }
-import ./line { Line }
+import ./lexicon
+import ./samples { parsed }
 
-fn tokens(text: Str) -> List<Token> { Line.parse(text, Lexicon.new()).tokens }
-fn after(text: Str) -> Reading { opening.follow(tokens(text)).reading }
-fn fits(before: Reading, text: Str) -> Bool { before.fit(tokens(text)) is not none }
+fn after(text: Str) -> Reading { opening.follow(parsed(text).tokens).reading }
+fn fits(before: Reading, text: Str) -> Bool { before.fit(parsed(text).tokens) is not none }
 
 test "an unfinished sentence carries over the end of a row" {
   before = after("I keep the").next_row()
@@ -40,7 +39,7 @@ test "Charon takes no license, and can't build on one that the poet didn't need"
 }
 
 test "a line outside the grammar is picked up where it was lost" {
-  passage = opening.follow(tokens("in the the moon carries"))
+  passage = opening.follow(parsed("in the the moon carries").tokens)
   expect passage.lost_at == "the"
   expect fits(passage.reading, "me") and not passage.reading.can_end()
 }
@@ -60,7 +59,7 @@ const numbers_in_words = """
   """
 
 fn is_followed(text: Str) -> Bool {
-  passage = opening.follow(tokens(text))
+  passage = opening.follow(parsed(text).tokens)
   passage.lost_at is none and passage.reading.can_end()
 }
 
@@ -77,12 +76,12 @@ test "any number in words can follow \"the\", \"these\", \"those\" or a possessi
 test "a number after a possessive agrees with its noun, even in the next row" {
   (number, noun, other) = each(("one", "glacier", "glaciers"), ("three", "glaciers", "glacier"))
   before = after("I carry my {number}").next_row()
-  expect before.fit(tokens(noun))?.reading.can_end() == true
-  expect before.fit(tokens(other))?.reading.can_end() != true
+  expect before.fit(parsed(noun).tokens)?.reading.can_end() == true
+  expect before.fit(parsed(other).tokens)?.reading.can_end() != true
 }
 
 test "a number can't follow \"a\", and Charon never puts his after another" {
-  expect opening.follow(tokens("I carry a two moons")).lost_at == "two"
+  expect opening.follow(parsed("I carry a two moons").tokens).lost_at == "two"
   expect not fits(after("I carry {each("three", "the three", "a thousand", "a few")}"), "two moons")
 }
 
@@ -119,7 +118,7 @@ test "after any noun, 's can stand for \"is\" or \"has\"" {
 
   // The row may end at the "'s".
   expect rests.filter(rest => {
-    passage = after("{owner}'s").next_row().follow(tokens(rest))
+    passage = after("{owner}'s").next_row().follow(parsed(rest).tokens)
     passage.lost_at is not none or not passage.reading.can_end()
   }) == []
 }
@@ -128,17 +127,18 @@ test "a possessive that reads through to a noun stays one, whoever gives the nou
   begun = after("{each(owners)}'s")
   expect begun.likeliest().needs.last() is some(:noun(_, _))
 
-  rest = tokens(each("face", "light", "cold", "pale light", "rising tide", "shadow's cold light"))
+  rest =
+    parsed(each("face", "light", "cold", "pale light", "rising tide", "shadow's cold light")).tokens
   charons = begun.fit(rest) else panic("the noun fits")
   for ended in [begun.follow(rest), begun.next_row().follow(rest), charons] {
     expect ended.reading.ways.all(way => way.parse.verb != :verb(:third))
-    expect ended.reading.follow(tokens("is ice")).reading.can_end()
+    expect ended.reading.follow(parsed("is ice").tokens).reading.can_end()
   }
 }
 
 test "'s is a verb only where \"is\" could be, and only for the poet" {
   text = each("I carry the moon's a stone", "the children's a stone", "you and the moon's a stone")
-  expect opening.follow(tokens(text)).lost_at == "a"
+  expect opening.follow(parsed(text).tokens).lost_at == "a"
   expect not fits(opening, "the moon's a stone")
 }
 
@@ -156,7 +156,7 @@ test "after a noun and \"that\", the poet's next line may go on in any sense of 
   )
   var before = after(begun).next_row()
   if each(false, true) { before = before.follow([]).reading.next_row() }  // A row may be silent.
-  passage = before.follow(tokens(rest))
+  passage = before.follow(parsed(rest).tokens)
   expect passage.lost_at is none and passage.reading.can_end()
 }
 
@@ -171,8 +171,8 @@ fn unfollowed_breaks(sentence: Str) -> List<Text> {
   words = sentence.words().list()
   halves = List.filled_by(words.size, cut => (words[..cut].join(" "), words[cut..].join(" ")))
   halves.filter_map(((first, second)) => {
-    above = opening.follow(tokens(first))
-    below = above.reading.next_row().follow(tokens(second))
+    above = opening.follow(parsed(first).tokens)
+    below = above.reading.next_row().follow(parsed(second).tokens)
     is_whole = above.lost_at is none and below.lost_at is none and below.reading.can_end()
     if is_whole { none } else { some("{first} / {second}") }
   })
@@ -236,7 +236,7 @@ test "an apostrophe that closes a quotation makes no possessive, and any other d
     ("you said 'the stars' and I keep the moons'", true),
     ("I keep the moons' shadows and the stars'", true),
   )
-  expect opening.follow(tokens(verse)).lost_at is none
+  expect opening.follow(parsed(verse).tokens).lost_at is none
   expect after(verse).can_end() != is_waiting
   expect (after(verse).likeliest().needs.last() is some(:noun(_, _))) == is_waiting
 }

@@ -1,10 +1,10 @@
 import ./layout
-import ./samples { parsed }
+import ./samples { halves_of, parsed }
 
 // Each row is "Pluto's line | Charon's line". Returns none if a line of Charon's doesn't fit.
 fn after(rows: [Str]) -> Threads? {
-  halves = rows.map(row => row.cut('|'))
-  after_rows(halves.map(row => parsed(row.0)), halves.map(row => parsed(row.1 else "")))
+  halves = rows.map(halves_of)
+  after_rows(halves.map(row => row.left), halves.map(row => row.right else line.silence))
 }
 
 fn status(rows: [Str]) -> Text { layout.status(after(rows) else return "doesn't fit") }
