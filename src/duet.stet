@@ -68,7 +68,7 @@ pub fn conclude(edit draft: Poem, edit rng: Rng) {
   nearby = draft.charon.last_items(nearby_rows)
 
   // Pluto won't write again, so there's no sentence of his to hand over to.
-  before = Threads { ..so_far.after_pluto(silence), pluto: reading.opening }
+  before = Threads { ..so_far.after_pluto(silence), pluto: reading.fresh }
   found = partner.offers(before, draft.pluto + [silence], nearby, edit rng)
   last = found.first_where(offer => can_end(offer.threads)) else return
   draft.write(rows, silence, draft.charon + [last.line]) catch _ { panic("every offer fits") }

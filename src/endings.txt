@@ -1,4 +1,4 @@
-# The phrases that can follow an opening, and bring a sentence to rest.
+# The phrases that can follow a beginning, and bring a sentence to rest.
 , I {drift}
 , I listen
 , I answer

@@ -1,4 +1,4 @@
-# The phrases that can follow an opening when Pluto stops in mid-sentence. They leave the shared
+# The phrases that can follow a beginning when Pluto stops in mid-sentence. They leave the shared
 # sentence needing just what his own needs, so that the poet's next line reads on from both.
 
 # Pluto needs a thing.

@@ -24,7 +24,7 @@ const lookahead = 3
 // `pluto` is the left column, down to the row that Charon is answering.
 pub fn gather(pluto: [Line]) -> List<Image> {
   recent = pluto.last_items(recalled_rows + 1)
-  var found = List<Image>(), themes = Map<Text, Echo>(), context = copy reading.opening
+  var found = List<Image>(), themes = Map<Text, Echo>(), context = copy reading.fresh
   for row, left in recent {
     is_latest = row == recent.size - 1
     for entry in images_in(left, edit context) {

@@ -4,7 +4,7 @@ import ./words { Sense, Word }
 fn given(rows: [Str]) -> List<Given> {
   rows.map(halves_of).map(row => Given {
     left: row.left,
-    readings: if row.right is some(right) { [right] } else { [] },
+    variants: if row.right is some(right) { [right] } else { [] },
     is_locked: row.is_locked,
   })
 }
@@ -15,13 +15,13 @@ fn mended(rows: [Given], seed: Int) -> Poem {
 }
 
 fn rewritten(rows: [Given], draft: Poem) -> List<Int> {
-  draft.rows().filter(at => rows[at].readings.any(was => was.words != draft.charon[at].words))
+  draft.rows().filter(at => rows[at].variants.any(was => was.words != draft.charon[at].words))
 }
 
 test "lines that fit are kept, even if a join is broken, and so are silences" {
   rows = given(["I keep a heart | and I shiver", "of ice | in the dark", "I wait |", "| slowly"])
   draft = mended(rows + given(each<List<Str>>([], ["the snow falls"])), 1)
-  expect draft.charon[..4] == rows.map(row => row.readings[0]) and not reads_across(draft, 1)
+  expect draft.charon[..4] == rows.map(row => row.variants[0]) and not reads_across(draft, 1)
 }
 
 test "one line that doesn't fit costs no other" {
@@ -74,7 +74,7 @@ test "a line is read afresh only if it doesn't fit as Charon first meant it" {
   (sense, does_fit) =
     each<(Sense, Bool)>((:verb(:base, :intransitive), true), (:noun(:singular), false))
   meant = Line { ..afresh, tokens: [:word(Word { spelling: "turn", senses: [sense] })] }
-  rows = [Given { left: parsed("we"), readings: [meant, afresh], is_locked: each(false, true) }]
+  rows = [Given { left: parsed("we"), variants: [meant, afresh], is_locked: each(false, true) }]
   expect mended(rows + given(["I wait"]), 1).charon[0] == if does_fit { meant } else { afresh }
 }
 
@@ -111,7 +111,7 @@ test "in any file, a line is rewritten only if it's unlocked and couldn't have s
   })
 
   rows = given(lines.map(text => text[..]))
-  as_given = rows.map(row => row.readings.first() else silence)
+  as_given = rows.map(row => row.variants.first() else silence)
   did_fit = threads.after_rows(rows.map(row => row.left), as_given) is not none
   draft = mended(rows, seed) catch stranded {
     expect rows[stranded.row].is_locked and not did_fit

@@ -14,10 +14,10 @@ import ./threads { Threads }
 pub data Offer { line: Line, threads: Threads, cost: Int }
 
 // A line in the making, which fits so far.
-data Draft { phrase: Phrase, charon: Reading, across: Reading, strain: Int = 0, whim: Int = 0 }
+data Sketch { phrase: Phrase, charon: Reading, across: Reading, strain: Int = 0, whim: Int = 0 }
 
 const max_words = 9
-const openings_to_extend = 60
+const beginnings_to_extend = 60
 const max_whim = 4  // how much chance may add to a line's cost, for each of its phrases
 
 const full_stop = Phrase { line: Line { words: ["."], tokens: [:stop] } }
@@ -27,33 +27,35 @@ const full_stop = Phrase { line: Line { words: ["."], tokens: [:stop] } }
 pub fn offers(before: Threads, pluto: [Line], nearby: [Line], edit rng: Rng) -> List<Offer> {
   habits = Habits.of(nearby)
   palette = Palette.new(images.gather(pluto), habits.words, edit rng)
-  blank = Draft { phrase: Phrase {}, charon: before.charon, across: before.across }
-  var begun = phrases.openings.filter_map(
+  blank = Sketch { phrase: Phrase {}, charon: before.charon, across: before.across }
+  var begun = phrases.beginnings.filter_map(
     pattern => blank.then(try palette.fill(pattern, edit rng), rng.between(0, max_whim))
   )
-  begun.sort_by(draft => draft.roughness(habits))
+  begun.sort_by(sketch => sketch.roughness(habits))
 
   is_hanging = before.pluto.ways.any(way => way.strain == 0 and not way.parse.is_finished())
   patterns = if is_hanging { phrases.endings + phrases.handovers } else { phrases.endings }
   endings = patterns.filter_map(
     pattern => some((try palette.fill(pattern, edit rng), rng.between(0, max_whim)))
   )
-  var drafts = copy begun
-  for draft in begun.first_items(openings_to_extend) {
-    drafts += endings.filter_map(((ending, whim)) => draft.then(ending, whim))
+  var sketches = copy begun
+  for sketch in begun.first_items(beginnings_to_extend) {
+    sketches += endings.filter_map(((ending, whim)) => sketch.then(ending, whim))
   }
 
   // When Pluto ends his sentence, Charon adds a whole one to the shared reading.
   is_new_sentence =
     before.across.likeliest() == grammar.start and pluto.last()?.ends_sentence() == true
-  if is_new_sentence { drafts += drafts.filter_map(draft => draft.then(full_stop)) }
+  if is_new_sentence {
+    sketches += sketches.filter_map(sketch => sketch.then(full_stop))
+  }
 
   var found = List<Offer>()
-  for draft in take drafts {
-    cost = draft.roughness(habits) + draft.loose_ends(before) + draft.vagueness(before.across)
+  for sketch in take sketches {
+    cost = sketch.roughness(habits) + sketch.loose_ends(before) + sketch.vagueness(before.across)
     found.push(Offer {
-      line: if is_new_sentence { draft.phrase.line.capitalized() } else { draft.phrase.line },
-      threads: Threads { pluto: before.pluto, charon: draft.charon, across: draft.across },
+      line: if is_new_sentence { sketch.phrase.line.capitalized() } else { sketch.phrase.line },
+      threads: Threads { pluto: before.pluto, charon: sketch.charon, across: sketch.across },
       cost,
     })
   }
@@ -62,12 +64,12 @@ pub fn offers(before: Threads, pluto: [Line], nearby: [Line], edit rng: Rng) -> 
   found
 }
 
-fn Draft.then(self, next: Phrase, whim: Int = 0) -> Draft? {
+fn Sketch.then(self, next: Phrase, whim: Int = 0) -> Sketch? {
   if @phrase.line.words.size + next.line.spellings().size > max_words { return none }
   if next.images.any(image => @phrase.images.any(used => used.root == image.root)) { return none }
   own = try @charon.fit(next.line.tokens)
   shared = try @across.fit(next.line.tokens)
-  Draft {
+  Sketch {
     phrase: @phrase.then(next),
     charon: own.reading,
     across: shared.reading,
@@ -77,7 +79,7 @@ fn Draft.then(self, next: Phrase, whim: Int = 0) -> Draft? {
 }
 
 // How poor the line is in itself.
-fn Draft.roughness(self, habits: Habits) -> Int {
+fn Sketch.roughness(self, habits: Habits) -> Int {
   size = @phrase.line.words.size
   verbless = if has_verb(@phrase.line) { 0 } else { habits.verbless_cost }
   strain_cost(@strain)
@@ -98,7 +100,7 @@ fn has_verb(right: Line) -> Bool {
 }
 
 // Alone after "the door that", his "still" could be taken for an adjective.
-fn Draft.vagueness(self, before: Reading) -> Int {
+fn Sketch.vagueness(self, before: Reading) -> Int {
   [word] = @phrase.line.words else return 0
   shared = before.likeliest()
   if shared.last is not :nothing or shared.needs.last() is not some(:verb(_)) { return 0 }
@@ -106,7 +108,7 @@ fn Draft.vagueness(self, before: Reading) -> Int {
 }
 
 // How much trouble the line leaves for the next row.
-fn Draft.loose_ends(self, before: Threads) -> Int {
+fn Sketch.loose_ends(self, before: Threads) -> Int {
   handover = @across.ways.map(way => 4 * way.strain + mismatch(way.parse, before.pluto.likeliest()))
   own = @charon.ways.map(way => 4 * way.strain + burden(way.parse, before.charon.likeliest()))
   least(handover) + least(own)

@@ -26,10 +26,10 @@ table Blank | senses: List<Sense> {
 type Piece = fixed(Line) | blank(Blank)
 pub type Pattern { pieces: List<Piece> }
 
-const openings_source: [u8] = embed "openings.txt"
+const beginnings_source: [u8] = embed "beginnings.txt"
 const endings_source: [u8] = embed "endings.txt"
 const handovers_source: [u8] = embed "handovers.txt"
-pub const openings: List<Pattern> = parse(openings_source)
+pub const beginnings: List<Pattern> = parse(beginnings_source)
 pub const endings: List<Pattern> = parse(endings_source)
 pub const handovers: List<Pattern> = parse(handovers_source)
 

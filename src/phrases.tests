@@ -14,15 +14,15 @@ test "every phrase in the book fits the grammar somewhere" {
     "", "I", "we", "the moon", "I carry", "I carry the", "I carry the moon", "I carry moons",
     "I am", "I have", "it shivers",
   ]
-  readings = contexts.map(context => reading.opening.follow(parsed(context).tokens).reading)
-  lines = (openings + endings + handovers).map(pattern => filled(pattern, "ice", 1).line)
+  readings = contexts.map(context => reading.fresh.follow(parsed(context).tokens).reading)
+  lines = (beginnings + endings + handovers).map(pattern => filled(pattern, "ice", 1).line)
   misfits = lines.filter(right => readings.all(before => before.fit(right.tokens) is none))
   expect misfits.map(right => right.text()) == []
 }
 
 // A slip in the .txt files would otherwise show only when Charon came to use that word or phrase.
 test "every phrase in the book, and every word for a blank, reads as printed" {
-  phrases = (openings + endings + handovers).map(pattern => filled(pattern, "orbit", 1).line)
+  phrases = (beginnings + endings + handovers).map(pattern => filled(pattern, "orbit", 1).line)
   single_words = lexicon.entries.map(entry => Line {
     words: [entry.spelling],
     tokens: [:word(Word { spelling: entry.spelling, senses: [entry.sense] })],
@@ -50,7 +50,7 @@ test "joining phrases mends articles and commas" {
 
 // Returns the phrases under the book's first two headings, apart from those that join on a clause.
 fn leaning_phrases(seed: Int) -> List<Line> {
-  book = openings_source.utf8() else panic("the phrasebook is UTF-8")
+  book = beginnings_source.utf8() else panic("the phrasebook is UTF-8")
   var rng = random.new(seed)
   palette = Palette.new(images.gather([parsed("I walk")]), Set(), edit rng)
   parse(book.cut_text("# Clauses of their own").0)
@@ -66,8 +66,7 @@ test "after one leaning phrase from the book, or any two, Charon needs a clause"
   phrases = leaning_phrases(each(1..3))
   var mistaken = List<Text>()
   for first in phrases {
-    above =
-      reading.opening.fit(first.tokens)?.reading else panic("a leaning phrase can open a poem")
+    above = reading.fresh.fit(first.tokens)?.reading else panic("a leaning phrase can open a poem")
     if not needs_clause(above) { mistaken.push(first.text()) }
     for second in phrases {
       if above.next_row().fit(second.tokens) is some(both) and not needs_clause(both.reading) {

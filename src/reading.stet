@@ -33,7 +33,7 @@ type Voice = poet | charon
 // Where some words lead, and how much strain they add.
 pub data Passage { reading: Reading, strain: Int = 0, lost_at: Text? = none }
 
-pub const opening = Reading { ways: [Way { parse: grammar.start, strain: 0 }] }
+pub const fresh = Reading { ways: [Way { parse: grammar.start, strain: 0 }] }
 
 pub fn Reading.likeliest(self) -> read Parse { @ways[0].parse }
 pub fn Reading.can_end(self) -> Bool { @likeliest().is_finished() }

@@ -1,7 +1,7 @@
 import ./lexicon
 import ./samples { parsed }
 
-fn after(text: Str) -> Reading { opening.follow(parsed(text).tokens).reading }
+fn after(text: Str) -> Reading { fresh.follow(parsed(text).tokens).reading }
 fn fits(before: Reading, text: Str) -> Bool { before.fit(parsed(text).tokens) is not none }
 
 test "an unfinished sentence carries over the end of a row" {
@@ -26,26 +26,26 @@ test "a and an are followed by the right sound" {
 }
 
 test "Charon's punctuation has to fit too" {
-  expect fits(opening, each("in the dark, I wait.", "a small moon, I wait"))
+  expect fits(fresh, each("in the dark, I wait.", "a small moon, I wait"))
   expect not fits(
-    opening,
+    fresh,
     each("small moon, I wait", "under my.", "I, wait", "I carry, the ice", "when I wait."),
   )
 }
 
 test "Charon takes no license, and can't build on one that the poet didn't need" {
-  expect not fits(opening, "am I cold")
+  expect not fits(fresh, "am I cold")
   expect not fits(after("I hold the moon"), "glacier")
 }
 
 test "a line outside the grammar is picked up where it was lost" {
-  passage = opening.follow(parsed("in the the moon carries").tokens)
+  passage = fresh.follow(parsed("in the the moon carries").tokens)
   expect passage.lost_at == "the"
   expect fits(passage.reading, "me") and not passage.reading.can_end()
 }
 
 test "any words at all can be followed" (any_tokens: List<Token>) {
-  expect opening.follow(any_tokens).reading.ways[0].strain == 0
+  expect fresh.follow(any_tokens).reading.ways[0].strain == 0
 }
 
 test "the numeral 1 doesn't take a plural" {
@@ -59,7 +59,7 @@ const numbers_in_words = """
   """
 
 fn is_followed(text: Str) -> Bool {
-  passage = opening.follow(parsed(text).tokens)
+  passage = fresh.follow(parsed(text).tokens)
   passage.lost_at is none and passage.reading.can_end()
 }
 
@@ -81,7 +81,7 @@ test "a number after a possessive agrees with its noun, even in the next row" {
 }
 
 test "a number can't follow \"a\", and Charon never puts his after another" {
-  expect opening.follow(parsed("I carry a two moons").tokens).lost_at == "two"
+  expect fresh.follow(parsed("I carry a two moons").tokens).lost_at == "two"
   expect not fits(after("I carry {each("three", "the three", "a thousand", "a few")}"), "two moons")
 }
 
@@ -138,8 +138,8 @@ test "a possessive that reads through to a noun stays one, whoever gives the nou
 
 test "'s is a verb only where \"is\" could be, and only for the poet" {
   text = each("I carry the moon's a stone", "the children's a stone", "you and the moon's a stone")
-  expect opening.follow(parsed(text).tokens).lost_at == "a"
-  expect not fits(opening, "the moon's a stone")
+  expect fresh.follow(parsed(text).tokens).lost_at == "a"
+  expect not fits(fresh, "the moon's a stone")
 }
 
 test "after a noun and \"that\", the poet's next line may go on in any sense of the word" {
@@ -171,7 +171,7 @@ fn unfollowed_breaks(sentence: Str) -> List<Text> {
   words = sentence.words().list()
   halves = List.filled_by(words.size, cut => (words[..cut].join(" "), words[cut..].join(" ")))
   halves.filter_map(((first, second)) => {
-    above = opening.follow(parsed(first).tokens)
+    above = fresh.follow(parsed(first).tokens)
     below = above.reading.next_row().follow(parsed(second).tokens)
     is_whole = above.lost_at is none and below.lost_at is none and below.reading.can_end()
     if is_whole { none } else { some("{first} / {second}") }
@@ -236,7 +236,7 @@ test "an apostrophe that closes a quotation makes no possessive, and any other d
     ("you said 'the stars' and I keep the moons'", true),
     ("I keep the moons' shadows and the stars'", true),
   )
-  expect opening.follow(parsed(verse).tokens).lost_at is none
+  expect fresh.follow(parsed(verse).tokens).lost_at is none
   expect after(verse).can_end() != is_waiting
   expect (after(verse).likeliest().needs.last() is some(:noun(_, _))) == is_waiting
 }

@@ -25,7 +25,7 @@ pub fn reopen(contents: [u8], edit rng: Rng) -> Reopened {
 
     rows.push(Given {
       left,
-      readings: readings(row, memory.charon[at], memory.known),
+      variants: variants(row, memory.charon[at], memory.known),
       is_locked: row.is_locked,
     })
   }
@@ -53,7 +53,7 @@ fn guess_words(text: Str, edit known: Lexicon) -> List<Text> {
 }
 
 // Returns the ways to read Charon's half of a row: as he did before, and then afresh.
-fn readings(row: Row, recalled: Line?, known: Lexicon) -> List<Line> {
+fn variants(row: Row, recalled: Line?, known: Lexicon) -> List<Line> {
   text = row.right else return []
   var found = List<Line>()
 

@@ -2,9 +2,9 @@
 import ./fitting { fits, rows_fit }
 import ./grammar { license }
 import ./line { Line }
-import ./reading { Reading, opening }
+import ./reading { Reading, fresh }
 
-pub data Threads { pluto: Reading = opening, charon: Reading = opening, across: Reading = opening }
+pub data Threads { pluto: Reading = fresh, charon: Reading = fresh, across: Reading = fresh }
 
 // Returns where the readings stand after these rows, or none if a line of Charon's doesn't fit.
 pub fn after_rows(pluto: [Line], charon: [Line]) -> Threads? {
@@ -53,9 +53,9 @@ pub fn Threads.friction(self, left: Line) -> Int {
   is_clash = left.spellings().first() is some(first) and not @across.suits_article(first)
 
   // In "when I close | in the dark / my eyes,", Charon's words have made a subject of the opening.
-  is_reopened = left.tokens.has(:pause)
+  is_opening_undone = left.tokens.has(:pause)
     and own.reading.likeliest().lacks_clause()
     and shared.reading.began_clause_within(left.spellings().size)
 
-  max(shared.strain - own.strain, if is_clash or is_reopened { license } else { 0 })
+  max(shared.strain - own.strain, if is_clash or is_opening_undone { license } else { 0 })
 }

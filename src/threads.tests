@@ -267,7 +267,7 @@ test "the poet's comma doesn't undo a main clause of Charon's" {
 }
 
 test "a comma between adjectives doesn't cut them off from their noun" {
-  passage = opening.follow(parsed("when I hold the cold, white stone, I wait").tokens)
+  passage = fresh.follow(parsed("when I hold the cold, white stone, I wait").tokens)
   expect passage.lost_at is none and passage.reading.can_end()
 }
 

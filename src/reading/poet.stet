@@ -50,7 +50,7 @@ fn Passage.follow(edit self, token: Token) {
 
 fn resume_at(token: Token) -> List<Way> {
   ways = footholds.ways_after(token, :poet)
-  if ways.is_empty() { opening.ways } else { ways }
+  if ways.is_empty() { fresh.ways } else { ways }
 }
 
 fn Reading.poets_moves(self, parse: Parse, token: Token) -> List<Move> {
