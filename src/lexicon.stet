@@ -1,4 +1,5 @@
 // Looks up words: those that are built in, and those that the poet has explained.
+import ./numbers
 import ./small_words { small_words }
 import ./spelling
 import ./words { Frame, Sense, name_sense }
@@ -101,17 +102,6 @@ pub fn is_superlative(word: Str) -> Bool {
   word.ends_with("est") and not is_built_in(word) and not not_superlatives.words().has(word)
 }
 
-const units = "one two three four five six seven eight nine"
-const teens = "thirteen fourteen fifteen sixteen seventeen eighteen nineteen"
-const tens = "twenty thirty forty fifty sixty seventy eighty ninety"
-
-fn is_long_number(word: Str) -> Bool {
-  match word.cut('-') {
-    (ten, some(unit)) => tens.words().has(ten) and units.words().has(unit)
-    (_, none) => teens.words().has(word) or tens.words().has(word)
-  }
-}
-
 pub type Lexicon { pub readonly taught: Map<Text, List<Sense>> }
 
 pub fn Lexicon.new() -> Lexicon { Lexicon { taught: Map() } }
@@ -143,8 +133,8 @@ fn Lexicon.derived_senses(self, word: Str) -> List<Sense> {
     [:determiner(:one), :noun(:singular), name_sense]
   } else if is_numeral(word) {
     [:determiner(:many), :adjective, name_sense]
-  } else if is_long_number(word) {
-    [:determiner(:many), :cardinal(:many), name_sense]
+  } else if numbers.is_derived(word) {
+    numbers.derived_senses
   } else if word.strip_suffix("'s") is some(owner) and not @listed_senses(owner).is_empty() {
     if @listed_senses(owner).any(is_third_person) {
       [:possessive, :noun_and_verb]

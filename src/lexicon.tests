@@ -63,3 +63,11 @@ test "real forms of an adjective need no question, however they're spelled" {
   expect adverbs.words().filter(word => not senses_of(word).has(:adverb)) == []
   expect nouns.words().filter(word => not senses_of(word).has(:noun(:mass))) == []
 }
+
+test "a small number only counts, and any other can also stand alone" {
+  counting: List<Sense> = [:determiner(:many), :cardinal(:many)]
+  expect senses_of(each("two", "twelve", "twenty", "fifty")) == counting
+  expect senses_of(each("thirteen", "sixty", "twenty-one", "ninety-nine"))
+    == counting + [name_sense]
+  expect senses_of(each("twenty-ten", "twelve-one", "sixty-")).is_empty()
+}

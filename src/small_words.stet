@@ -1,16 +1,14 @@
 // The words that hold a sentence together. Those that carry its images are in lexicon.txt.
+import ./numbers
 import ./words { Sense, name_sense }
-
-const cardinals =
-  "two three four five six seven eight nine ten eleven twelve twenty thirty forty fifty"
 
 pub const small_words: List<(Sense, Text)> = [
   (:determiner(:whatever), "the my your his her its our their no some any whose thy"),
   (:determiner(:one), "a an each every another one either neither"),
   (:determiner(:not_many), "this that much"),
   (:determiner(:many), "these those many few several both"),
-  (:determiner(:many), cardinals),
-  (:cardinal(:many), cardinals),
+  (:determiner(:many), numbers.small),
+  (:cardinal(:many), numbers.small),
   (:cardinal(:one), "one"),
   (:determiner(:not_one), "all more most less enough such"),
   (:multiple, "hundred thousand million billion dozen few"),
