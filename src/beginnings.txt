@@ -1,6 +1,7 @@
 # The phrases that can begin a line of Charon's. The grammar decides where each one may be used,
 # so the headings are only for the reader and the tests. A word in braces stands for any word of its
-# kind, so a phrase has to make sense of whatever the poet brings.
+# kind, so a phrase has to make sense of whatever the poet brings. A verb can be held to one of
+# its kinds in lexicon.txt, which then follows it after a colon.
 
 # Where, when and how
 in the long shadow of your {light}
@@ -85,7 +86,8 @@ you taught me {ice}
 you almost touch
 you used to {hold}
 we {drift} together
-we began as one {moon}
+# This has no room for an object, so it mustn't follow "the door that".
+we began:intransitive as one {moon}
 we both know
 your {light} always finds me
 even {ice} has a shadow

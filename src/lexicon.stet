@@ -86,6 +86,11 @@ fn form_or(given: [Str], at: Int, regular: Str) -> Text { given.get(at) else reg
 pub fn is_built_in(word: Str) -> Bool { built_in.has(word) }
 pub fn entries_for(word: Str) -> List<Entry> { entries_by_spelling.get(word) else return [] }
 
+// Whether lexicon.txt lists the word as an adjective, whatever else it can be, as it does "still".
+pub fn is_listed_adjective(word: Str) -> Bool {
+  entries_by_spelling.get(word) is some(listed) and listed.any(entry => entry.sense is :adjective)
+}
+
 pub fn is_numeral(word: Str) -> Bool {
   word.replace(",", "").to_float() is not none and word.bytes.any(byte => byte.is_digit())
 }

@@ -99,12 +99,13 @@ fn has_verb(right: Line) -> Bool {
   right.tokens.any(token => token is :word(word) and word.senses.all(sense => sense is :verb(_, _)))
 }
 
-// Alone after "the door that", his "still" could be taken for an adjective.
+// Where a verb is due, as it is after "the door that", a line of one word is hard to follow if that
+// word could be taken for an adjective.
 fn Sketch.vagueness(self, before: Reading) -> Int {
   [word] = @phrase.line.words else return 0
   shared = before.likeliest()
   if shared.last is not :nothing or shared.needs.last() is not some(:verb(_)) { return 0 }
-  if lexicon.entries_for(word).any(entry => entry.sense is :adjective) { 10 } else { 0 }
+  if lexicon.is_listed_adjective(word) { 10 } else { 0 }
 }
 
 // How much trouble the line leaves for the next row.

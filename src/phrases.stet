@@ -44,17 +44,21 @@ fn parse_piece(text: Str) -> Piece {
   :blank(Blank.from_name(name.trim_suffix("}")) else panic("the phrasebook has an unknown blank"))
 }
 
-// A small word keeps only its senses as one, so that "like" can't slip through as a verb.
-// Likewise, "that" always refers to the thing just before it, and "we began as one moon" has no
-// room for an object, so it can't follow "the door that".
+// A small word keeps only its senses as one, so that "like" can't slip through as a verb. Likewise,
+// "that" always refers to the thing just before it, and a verb keeps only the frame that the book
+// gives it after a colon, if it gives one.
 fn parse_fixed(text: Str) -> Line {
-  var fixed = Line.parse(text, Lexicon.new())
+  (printed, frame_name) = text.cut(':')
+  var fixed = Line.parse(printed, Lexicon.new())
   if edit fixed.tokens[0] is :word(word) {
-    if word.senses.is_empty() { panic("the phrasebook has an unknown word") }
     groups = small_words.filter(group => group.1.words().has(word.spelling))
     if not groups.is_empty() { word.senses = groups.map(group => group.0) }
     if word.senses.has(:relative) { word.senses = [:relative] }
-    if word.spelling == "began" { word.senses = [:verb(:past, :intransitive)] }
+    if frame_name is some(name) {
+      word.senses.retain(sense => sense is :verb(_, frame) and frame.name == name)
+    }
+
+    if word.senses.is_empty() { panic("the phrasebook has an unknown word or frame") }
   }
 
   fixed

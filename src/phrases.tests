@@ -42,6 +42,11 @@ test "a small word in the book can't fit in a sense that wasn't meant" {
   expect parse_fixed("that").tokens == [:word(Word { spelling: "that", senses: [:relative] })]
 }
 
+test "a verb in the book can be held to one frame" {
+  began = Word { spelling: "began", senses: [:verb(:past, :intransitive)] }
+  expect parse_fixed("began:intransitive") == Line { words: ["began"], tokens: [:word(began)] }
+}
+
 test "joining phrases mends articles and commas" {
   expect parsed("like a").then(parsed("old moon")) == parsed("like an old moon")
   expect parsed("like a").then(parsed("moon")).then(parsed(", I wait"))

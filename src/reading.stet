@@ -6,6 +6,7 @@ part reading/charon, reading/poet, reading/line_end, reading/opening, reading/ap
 import ./cues
 import ./fitting { article_after, is_move, leads_to, suits }
 import ./grammar { Move, Parse, license }
+import ./small_words { is_like_noun }
 import ./spelling
 import ./words { Sense, Token, Word }
 

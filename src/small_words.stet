@@ -1,6 +1,6 @@
 // The words that hold a sentence together. Those that carry its images are in lexicon.txt.
 import ./numbers
-import ./words { Sense, name_sense }
+import ./words { Sense, Word, name_sense }
 
 pub const small_words: List<(Sense, Text)> = [
   (:determiner(:whatever), "the my your his her its our their no some any whose thy"),
@@ -87,3 +87,16 @@ pub const small_words: List<(Sense, Text)> = [
   (:existential, "there here"),
   (:interjection, "o oh ah yes no please hello goodbye goodnight"),
 ]
+
+// The pronouns above that have a noun in them, such as "something" and "nobody", end in one of
+// these. Names are pronouns too, so "Persephone" counts, as does any such name that the poet
+// teaches.
+const noun_endings = "thing one body"
+
+// The grammar has "every night" for a time and "something" for a pronoun, but a reader takes both
+// for nouns.
+pub fn is_like_noun(word: Word) -> Bool {
+  word.senses.has(:time_noun)
+    or (word.senses.has(:pronoun(:third, :either))
+      and noun_endings.words().any(end => word.spelling.ends_with(end)))
+}

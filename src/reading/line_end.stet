@@ -50,13 +50,6 @@ fn Reading.in_plainest_sense(self, word: Word, previous: Token?) -> Passage? {
   none
 }
 
-// The grammar has "every night" for a time and "something" for a pronoun, but a reader doesn't.
-fn is_like_noun(word: Word) -> Bool {
-  word.senses.has(:time_noun)
-    or (word.senses.has(:pronoun(:third, :either))
-      and ["thing", "one", "body"].any(end => word.spelling.ends_with(end)))
-}
-
 fn Reading.after(self, word: Word) -> Passage {
   var passage = Passage { reading: self }
   passage.follow(:word(word))
