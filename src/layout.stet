@@ -1,10 +1,7 @@
 // Sets the poem out as lines of text.
 import unicode
-import ./grammar { Need }
 import ./line { Line }
 import ./poem { Poem }
-import ./reading { Reading }
-import ./threads { Threads }
 
 const gutter = "    "
 
@@ -70,35 +67,4 @@ fn across(draft: Poem) -> List<Text> {
 
 pub fn left_width(draft: Poem) -> Int {
   draft.pluto.map(left => unicode.display_width(left.text())).max() else 0
-}
-
-// Says what each reading's sentence is waiting for.
-pub fn status(so_far: Threads) -> Text {
-  own = waiting_on_charon(so_far.charon)
-  shared = waiting_on_charon(so_far.across)
-  "Pluto {waiting(so_far.pluto)}; Charon {own}; across {shared}"
-}
-
-// In the readings that have Charon's words, a missing main clause comes before any nearer need.
-fn waiting_on_charon(thread: Reading) -> Text {
-  if thread.likeliest().is_opening { "needs {describe(:clause)}" } else { waiting(thread) }
-}
-
-fn waiting(thread: Reading) -> Text {
-  need = thread.likeliest().needs.last() else return "could end"
-  "needs {describe(need)}"
-}
-
-fn describe(need: Need) -> Str {
-  match need {
-    :clause | :report | :thing(:subject) => "a clause"
-    :thing(:object) => "an object"
-    :thing(:joint_subject | :other_subject(_) | :inverted_subject) => "a subject"
-    :noun(_, _) | :time => "a noun"
-    :verb(_) | :bare_verb | :participle | :gerund | :question => "a verb"
-    :complement | :quality => "a description"
-    :infinitive => "\"to\" and a verb"
-    :gap => "a preposition"
-    :pause => "a pause"
-  }
 }

@@ -28,15 +28,13 @@ test "the finished poem is printed in columns, and then all three ways" {
     """
 }
 
-test "a draft shows numbers, locks, silences and what each reading needs" {
+test "a draft shows numbers, locks and silences" {
   var draft = sample()
   draft.set_lock(0, true)
   expect numbered(draft, [0, 1]) == [
     "  1  I keep a heart—  |  and I carry a lamp  [locked]",
     "  2  that burns       |  (silence)",
   ]
-  expect status(draft.threads_after(3))
-    == "Pluto could end; Charon needs a noun; across needs a noun"
 }
 
 test "no word is cut from the columns, however long a line is" {

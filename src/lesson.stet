@@ -1,6 +1,5 @@
 // The quick question about an unknown word, and what its answer teaches.
 import unicode
-import ./spelling { takes_an }
 import ./words { Form, Sense, name_sense }
 
 table Kind    | letter: Str | hint: Str {
@@ -35,11 +34,7 @@ pub fn learn(word: Str, answer: Str) -> List<Sense>? {
 }
 
 pub fn guessed_senses(word: Str) -> List<Sense> { senses(word, guess(word)) }
-
-pub fn describe_guess(word: Str) -> Text {
-  kind = guess(word).name
-  "\"{word}\" was taken for {if takes_an(kind) { "an" } else { "a" }} {kind}"
-}
+pub fn guessed_kind(word: Str) -> Str { guess(word).name }
 
 fn guess(word: Str) -> Kind {
   if word.ends_with("ly") {

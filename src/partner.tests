@@ -1,5 +1,5 @@
-import ./layout
 import ./lexicon
+import ./report
 import ./samples { parsed }
 
 fn first_offers(pluto: Str, seed: Int, nearby: [Line] = []) -> List<Offer> {
@@ -86,7 +86,7 @@ test "after a noun, the status and the offers are the same for \"that\" as for \
     before = Threads {}.after_pluto(parsed("{begun} {word}{mark}"))
     var rng = random.new(1)
     found = offers(before, [parsed(begun)], [], edit rng)
-    (layout.status(before), found.map(offer => offer.line.text()))
+    (report.status(before), found.map(offer => offer.line.text()))
   })
 
   expect answers[0] == answers[1] and answers[0].0.starts_with("Pluto needs a verb")

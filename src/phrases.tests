@@ -1,5 +1,5 @@
-import ./layout
 import ./reading
+import ./report
 import ./samples { parsed }
 import ./threads { Threads }
 
@@ -64,7 +64,7 @@ fn leaning_phrases(seed: Int) -> List<Line> {
 }
 
 fn needs_clause(column: reading.Reading) -> Bool {
-  layout.status(Threads { charon: column }).contains("Charon needs a clause")
+  report.status(Threads { charon: column }).contains("Charon needs a clause")
 }
 
 test "after one leaning phrase from the book, or any two, Charon needs a clause" {

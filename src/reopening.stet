@@ -46,7 +46,7 @@ fn guess_words(text: Str, edit known: Lexicon) -> List<Text> {
   for spelling in Line.parse(text, known).spellings() {
     word = known.stranger_in(spelling) else continue
     known.teach(word, lesson.guessed_senses(word))
-    notes.push(report.note(lesson.describe_guess(word)))
+    notes.push(report.guessed(word))
   }
 
   notes

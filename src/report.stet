@@ -1,11 +1,25 @@
-// What the poet is told after a change to the poem.
+// Words what the poet is told. `layout` only sets out the poem's own lines.
 import io
 import ./duet
+import ./grammar { Need }
 import ./history { Step }
 import ./layout
+import ./lesson
 import ./line { Line }
 import ./poem { Poem }
+import ./reading { Reading }
+import ./spelling { takes_an }
 import ./threads { Threads }
+
+pub const welcome: List<Text> = [
+  "You are Pluto. Write a short line, and Charon will answer beside it.",
+  "/done finishes the poem, and /help lists what else you can do.",
+]
+
+pub const no_poem = "No poem this time."
+pub const closing_row = note("Charon adds a last row, to finish the sentence")
+
+fn note(text: Str) -> Text { "     ({text})" }
 
 // Shows a changed row, and any other whose line of Charon's isn't what it `was`.
 pub fn of_change(draft: Poem, row: Size, was: Poem) -> List<Text> {
@@ -24,7 +38,7 @@ pub fn of_change(draft: Poem, row: Size, was: Poem) -> List<Text> {
     }
   }
 
-  shown + rewrites + warnings(draft, row, was).map(note) + [status(draft)]
+  shown + rewrites + warnings(draft, row, was).map(note) + [status_note(draft)]
 }
 
 // The poet sees the row that they changed. If Charon's words changed in any other, they see that
@@ -42,6 +56,16 @@ pub spec fn hides_nothing(said: [Text], draft: Poem, row: Size, was: [Line]) -> 
 
 fn rewrote(at: Int) -> Text { note("Charon rewrote row {at + 1} to fit") }
 
+pub fn of_refusal(refusal: duet.Refusal) -> Text {
+  match refusal {
+    :strands(at) => "Charon's locked line in row {at + 1} would no longer fit, so nothing changed. {try_unlock(at)}"
+    :is_locked(at) => "Row {at + 1} is locked. {try_unlock(at)}"
+    :nothing_else(at) => "Charon found no other line to fit row {at + 1}."
+  }
+}
+
+fn try_unlock(at: Size) -> Text { "Try /unlock {at + 1}." }
+
 // Says which step was taken back, and shows each row that it had changed and that's still there.
 pub fn of_undo(draft: Poem, step: Step, was: Poem) -> List<Text> {
   require draft.row_count() <= was.row_count()
@@ -57,7 +81,7 @@ pub fn of_undo(draft: Poem, step: Step, was: Poem) -> List<Text> {
   said
     + layout.numbered(draft, changed)
     + (returns + troubles_to_tell(draft, step.row, was)).map(note)
-    + [status(draft)]
+    + [status_note(draft)]
 }
 
 // The poet sees each row where Charon's words aren't what they were.
@@ -78,10 +102,17 @@ fn took_back(step: Step, was: Poem) -> Text {
   }
 }
 
+pub const nothing_to_undo = "There's nothing to take back."
+
+pub fn undo_refused(locked: poem.Locked) -> Text {
+  at = locked.row
+  "That would take back Charon's locked line in row {at + 1}, so nothing changed. {try_unlock(at)}"
+}
+
 // Shows the whole poem, with any notes about it.
 pub fn of_poem(draft: Poem, notes: [Text] = []) -> List<Text> {
   if draft.row_count() == 0 { return ["There are no rows yet."] }
-  layout.numbered(draft, draft.rows()) + notes + [status(draft)]
+  layout.numbered(draft, draft.rows()) + notes + [status_note(draft)]
 }
 
 // Shows a poem from a file. `was` has Charon's words there, or none for a row with no bar.
@@ -155,10 +186,52 @@ fn Trouble.describe(self, changed: Size?) -> Text {
   }
 }
 
+fn status_note(draft: Poem) -> Text { note(status(draft.threads_after(draft.row_count()))) }
+
+// Says what each reading's sentence is waiting for.
+pub fn status(so_far: Threads) -> Text {
+  own = waiting_on_charon(so_far.charon)
+  shared = waiting_on_charon(so_far.across)
+  "Pluto {waiting(so_far.pluto)}; Charon {own}; across {shared}"
+}
+
+// In the readings that have Charon's words, a missing main clause comes before any nearer need.
+fn waiting_on_charon(thread: Reading) -> Text {
+  if thread.likeliest().is_opening { "needs {describe(:clause)}" } else { waiting(thread) }
+}
+
+fn waiting(thread: Reading) -> Text {
+  need = thread.likeliest().needs.last() else return "could end"
+  "needs {describe(need)}"
+}
+
+fn describe(need: Need) -> Str {
+  match need {
+    :clause | :report | :thing(:subject) => "a clause"
+    :thing(:object) => "an object"
+    :thing(:joint_subject | :other_subject(_) | :inverted_subject) => "a subject"
+    :noun(_, _) | :time => "a noun"
+    :verb(_) | :bare_verb | :participle | :gerund | :question => "a verb"
+    :complement | :quality => "a description"
+    :infinitive => "\"to\" and a verb"
+    :gap => "a preposition"
+    :pause => "a pause"
+  }
+}
+
+pub const unprintable = "That line has characters that can't be printed. Please type it again."
+pub const left_out = "That line was left out."
+pub const not_one_word = "Give one word."
+pub const noted = "Noted, for the lines that you write or revise from now on."
+
+pub fn guessed(word: Str) -> Text {
+  kind = lesson.guessed_kind(word)
+  note("\"{word}\" was taken for {if takes_an(kind) { "an" } else { "a" }} {kind}")
+}
+
+pub fn saved_as(name: Str) -> Text { "Saved. The poem is kept in \"{name}\" from now on." }
+pub fn not_saved_there(failure: io.Error) -> Text { "The poem was not saved there: {failure}" }
+
 pub fn unsaved(failure: io.Error) -> Text {
   note("that change is not saved: {failure}. /save FILE keeps the poem in a new file")
 }
-
-pub fn status(draft: Poem) -> Text { note(layout.status(draft.threads_after(draft.row_count()))) }
-
-pub fn note(text: Str) -> Text { "     ({text})" }

@@ -2,6 +2,13 @@ import ./samples { poem_of, reads_across }
 
 const all_could_end = "     (Pluto could end; Charon could end; across could end)"
 
+test "the status says what each reading needs" {
+  draft =
+    poem_of(["I keep a heart— | and I carry a lamp", "that burns | ", "for years | under the"])
+  expect status(draft.threads_after(3))
+    == "Pluto could end; Charon needs a noun; across needs a noun"
+}
+
 test "every row that Charon rewrote is shown and named, and no other" {
   draft = poem_of([
     "I shiver | and I carry a lamp",

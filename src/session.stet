@@ -26,11 +26,6 @@ type Session {
   file: PoemFile? = none,
 }
 
-const welcome: List<Text> = [
-  "You are Pluto. Write a short line, and Charon will answer beside it.",
-  "/done finishes the poem, and /help lists what else you can do.",
-]
-
 pub type Ending = complete | unsaved
 
 pub fn run(take input: io.Reader, seed: u64, path: Path?) -> Ending {
@@ -44,7 +39,7 @@ pub fn run(take input: io.Reader, seed: u64, path: Path?) -> Ending {
     past: History.new(),
   }
 
-  if path is some(named) { session.open(named) } else { talk.say(welcome) }
+  if path is some(named) { session.open(named) } else { talk.say(report.welcome) }
   session.converse()
 
   // A save that failed gets one more try. It has to come first, since the closing row isn't saved.
@@ -61,7 +56,7 @@ fn Session.open(edit self, path: Path) {
   @known = reopened.known
   if not reopened.is_changed { file.mark_saved(file_text(@draft, @known)) }
   @file = file
-  @announce(welcome + reopened.shown)
+  @announce(report.welcome + reopened.shown)
 }
 
 fn file_text(draft: Poem, known: Lexicon) -> Text {
@@ -108,7 +103,7 @@ fn Session.converse(edit self) {
     heard = @poet.listen()
     if heard is :end { return }
     :line(text) = heard else {
-      Console.print("That line has characters that can't be printed. Please type it again.")
+      Console.print(report.unprintable)
       continue
     }
 
@@ -218,9 +213,12 @@ fn Session.write(edit self, row: Size, text: Str) {
   require row <= @draft.row_count()
   proved require @past.leads_back_from(@draft)
 
-  left = @understand(text) else return Console.print("That line was left out.")
+  left = @understand(text) else return Console.print(report.left_out)
   was = copy @draft
-  duet.write(edit @draft, row, left, edit @rng) catch e { return Console.print(explain(e)) }
+  duet.write(edit @draft, row, left, edit @rng) catch e {
+    return Console.print(report.of_refusal(e))
+  }
+
   @past.record(
     Step { kind: if row < was.row_count() { :revision } else { :new_row }, row },
     was,
@@ -233,7 +231,10 @@ fn Session.answer_again(edit self, row: Size) {
   proved require @past.leads_back_from(@draft)
 
   was = copy @draft
-  duet.answer_again(edit @draft, row, edit @rng) catch e { return Console.print(explain(e)) }
+  duet.answer_again(edit @draft, row, edit @rng) catch e {
+    return Console.print(report.of_refusal(e))
+  }
+
   @past.record(Step { kind: :again, row }, was, @draft)
   @announce(report.of_change(@draft, row, was))
 }
@@ -243,29 +244,24 @@ fn Session.undo(edit self) {
 
   was = copy @draft
   taken = @past.take_back(edit @draft) catch locked {
-    number = locked.row + 1
-    return Console.print(
-      "That would take back Charon's locked line in row {number}, so nothing changed. Try /unlock {number}."
-    )
+    return Console.print(report.undo_refused(locked))
   }
 
-  step = taken else return Console.print("There's nothing to take back.")
+  step = taken else return Console.print(report.nothing_to_undo)
   @announce(report.of_undo(@draft, step, was))
 }
 
 fn Session.teach(edit self, text: Str) {
-  [word] = Line.parse(text, @known).spellings() else return Console.print("Give one word.")
-  if @ask_about(word) is :answered {
-    @announce(["Noted, for the lines that you write or revise from now on."])
-  }
+  [word] = Line.parse(text, @known).spellings() else return Console.print(report.not_one_word)
+  if @ask_about(word) is :answered { @announce([report.noted]) }
 }
 
 fn Session.save_as(edit self, name: Str) {
   @file = poem_file.create(name, file_text(@draft, @known)) catch failure {
-    return Console.print("The poem was not saved there: {failure}")
+    return Console.print(report.not_saved_there(failure))
   }
 
-  Console.print("Saved. The poem is kept in \"{name}\" from now on.")
+  Console.print(report.saved_as(name))
 }
 
 // Asks about each unknown word, until a question gives way, and then guesses at the rest. Returns
@@ -292,7 +288,7 @@ fn Session.understand(edit self, text: Str) -> Line? {
     }
 
     @known.teach(word, lesson.guessed_senses(word))
-    @announce([report.note(lesson.describe_guess(word))])
+    @announce([report.guessed(word)])
   }
 
   Line.parse(text, @known)
@@ -321,14 +317,6 @@ fn Session.ask_about(edit self, word: Str) -> Reply {
   :gave_way
 }
 
-fn explain(refusal: duet.Refusal) -> Text {
-  match refusal {
-    :strands(at) => "Charon's locked line in row {at + 1} would no longer fit, so nothing changed. Try /unlock {at + 1}."
-    :is_locked(at) => "Row {at + 1} is locked. Try /unlock {at + 1}."
-    :nothing_else(at) => "Charon found no other line to fit row {at + 1}."
-  }
-}
-
 fn Session.finish(edit self) {
   // The poem is printed with every line as the poet last saw it.
   claim every at, was in old @draft.pluto { @draft.pluto[at] == was }
@@ -338,12 +326,10 @@ fn Session.finish(edit self) {
     last talk.say(said) returned _ and said == layout.finished(@draft)
   }
 
-  if @draft.row_count() == 0 { return Console.print("No poem this time.") }
+  if @draft.row_count() == 0 { return Console.print(report.no_poem) }
   rows = @draft.row_count()
   duet.conclude(edit @draft, edit @rng)
-  if @draft.row_count() > rows {
-    Console.print(report.note("Charon adds a last row, to finish the sentence"))
-  }
+  if @draft.row_count() > rows { Console.print(report.closing_row) }
 
   talk.say(layout.finished(@draft))
 }

@@ -1,4 +1,4 @@
-import ./layout
+import ./report
 import ./samples { halves_of, parsed }
 
 // Each row is "Pluto's line | Charon's line". Returns none if a line of Charon's doesn't fit.
@@ -7,7 +7,7 @@ fn after(rows: [Str]) -> Threads? {
   after_rows(halves.map(row => row.left), halves.map(row => row.right else line.silence))
 }
 
-fn status(rows: [Str]) -> Text { layout.status(after(rows) else return "doesn't fit") }
+fn status(rows: [Str]) -> Text { report.status(after(rows) else return "doesn't fit") }
 
 const all_could_end = "Pluto could end; Charon could end; across could end"
 const charon_needs_clause = "Pluto could end; Charon needs a clause; across could end"
