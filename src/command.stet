@@ -13,7 +13,12 @@ pub type Command =
   | help
   | done
 
-pub data Mistake { message: Text }
+pub type Mistake =
+  | not_a_command
+  | no_rows_yet
+  | not_a_row(Size)  // with the number of rows that there are
+  | no_line_given
+  | no_file_given
 
 pub const help: List<Text> = [
   "  /revise ROW LINE   rewrite one of your lines",
@@ -42,20 +47,18 @@ pub fn parse(text: Str, row_count: Size) -> Command {
   parts = unicode.words(text)
   match parts {
     ["/revise", row, _, ..] => :write(parse_row([row], row_count), parts[2..].join(" "))
-    ["/revise", ..] => fail Mistake {
-      message: "Give a row and its new line, as in /revise 1 I keep a heart",
-    }
+    ["/revise", ..] => fail Mistake.no_line_given
     ["/again", ..] => :again(parse_row(parts[1..], row_count))
     ["/undo"] => :undo
     ["/lock", ..] => :set_lock(parse_row(parts[1..], row_count), true)
     ["/unlock", ..] => :set_lock(parse_row(parts[1..], row_count), false)
     ["/word", word] => :teach(word)
     ["/save", _, ..] => :save(unicode.trim(text.trim_prefix("/save")))
-    ["/save"] => fail Mistake { message: "Give a new file's name, as in /save moons.poem" }
+    ["/save"] => fail Mistake.no_file_given
     ["/show"] => :show
     ["/help"] => :help
     ["/done"] => :done
-    else => fail Mistake { message: "That isn't a command. /help lists them." }
+    else => fail Mistake.not_a_command
   }
 }
 
@@ -98,14 +101,12 @@ spec fn names_row(arguments: [Str], row_count: Int, row: Int) -> Bool {
 }
 
 fn parse_row(arguments: [Str], row_count: Size) -> Size {
-  if row_count == 0 {
-    fail Mistake { message: "There are no rows yet. Write a line first." }
-  }
+  if row_count == 0 { fail Mistake.no_rows_yet }
 
   if arguments.is_empty() { return row_count - 1 }
   if arguments is [digits] and digits.to_int() is some(number) and 1 <= number <= row_count {
     return number - 1
   }
 
-  fail Mistake { message: "Give one row, from 1 to {row_count}." }
+  fail Mistake.not_a_row(row_count)
 }

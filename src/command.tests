@@ -18,21 +18,22 @@ test "a row that isn't in the poem is a mistake" {
   expect parse(
     each("/revise {row} I wait", "/again {row}", "/lock {row}", "/unlock {row}"),
     3,
-  ) fails Mistake { message: "Give one row, from 1 to 3." }
+  ) fails :not_a_row(3)
 }
 
 test "a line that begins with a slash is never verse" {
-  expect parse(each("/", "/ I wait", "/revise I wait", "/revise 2", "/done now"), 3) fails Mistake {
-    ..,
-  }
+  expect parse(each("/", "/ I wait", "/done now"), 3) fails :not_a_command
+  expect parse("/revise I wait", 3) fails :not_a_row(3)
+  expect parse("/revise 2", 3) fails :no_line_given
 }
 
 test "all that follows /save is the file's name" {
   expect parse("/save  ../my  moons.poem", 0) == :save("../my  moons.poem")
-  expect parse(each("/save", "/saved moons"), 0) fails Mistake { .. }
+  expect parse("/save", 0) fails :no_file_given
+  expect parse("/saved moons", 0) fails :not_a_command
 }
 
 test "/undo takes nothing after it" {
   expect parse("/undo", each(0, 3)) == :undo
-  expect parse(each("/undo 1", "/undo all", "/undone"), 3) fails Mistake { .. }
+  expect parse(each("/undo 1", "/undo all", "/undone"), 3) fails :not_a_command
 }

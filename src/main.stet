@@ -5,6 +5,7 @@ import sockets
 import system
 import ./manuscript { Flaw }
 import ./mending { Stranded }
+import ./report
 import ./session
 
 // Write Pluto's half of a contrapuntal poem, a line at a time, and Charon answers with his.
@@ -30,9 +31,8 @@ fn main() -> u8 {
   ) catch e {
     return match e {
       io.Error(failure) => io.report(1, "two-moons: {failure}")
-      Flaw(flaw) => refuse(flaw.describe())
-      Stranded(stranded) =>
-        refuse("Charon can't make his locked line in row {stranded.row + 1} fit")
+      Flaw(flaw) => refuse(report.of_flaw(flaw))
+      Stranded(stranded) => refuse(report.of_stranded(stranded))
     }
   }
 

@@ -14,18 +14,6 @@ pub data Manuscript { rows: List<Row> = [], memos: List<Text> = [] }
 // A flaw has its row, unless it's in the heading or a memo.
 pub type Flaw = wrong_heading | not_utf8(Size?) | unprintable(Size?)
 
-pub fn Flaw.describe(self) -> Text {
-  match self {
-    :wrong_heading => "its first line isn't \"{heading}\""
-    :not_utf8(row) => "{place(row)} isn't UTF-8"
-    :unprintable(row) => "{place(row)} has control characters"
-  }
-}
-
-fn place(row: Size?) -> Text {
-  if row is some(at) { "row {at + 1}" } else { "it" }
-}
-
 pub fn render(draft: Poem, memos: [Text]) -> Text {
   var text = "{heading}\n"
   for at, left in draft.pluto {

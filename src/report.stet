@@ -1,11 +1,15 @@
-// Words what the poet is told. `layout` only sets out the poem's own lines.
+// Words what the poet is told. `layout` only sets out the poem's own lines. The two menus, /help
+// and the question about a word, stay beside the choices that they list, in `command` and `lesson`.
 import io
+import ./command { Mistake }
 import ./duet
 import ./grammar { Need }
 import ./history { Step }
 import ./layout
 import ./lesson
 import ./line { Line }
+import ./manuscript { Flaw }
+import ./mending { Stranded }
 import ./poem { Poem }
 import ./reading { Reading }
 import ./spelling { takes_an }
@@ -219,6 +223,16 @@ fn describe(need: Need) -> Str {
   }
 }
 
+pub fn of_mistake(mistake: Mistake) -> Text {
+  match mistake {
+    :not_a_command => "That isn't a command. /help lists them."
+    :no_rows_yet => "There are no rows yet. Write a line first."
+    :not_a_row(row_count) => "Give one row, from 1 to {row_count}."
+    :no_line_given => "Give a row and its new line, as in /revise 1 I keep a heart"
+    :no_file_given => "Give a new file's name, as in /save moons.poem"
+  }
+}
+
 pub const unprintable = "That line has characters that can't be printed. Please type it again."
 pub const left_out = "That line was left out."
 pub const not_one_word = "Give one word."
@@ -234,4 +248,21 @@ pub fn not_saved_there(failure: io.Error) -> Text { "The poem was not saved ther
 
 pub fn unsaved(failure: io.Error) -> Text {
   note("that change is not saved: {failure}. /save FILE keeps the poem in a new file")
+}
+
+// Says why a file can't be opened.
+pub fn of_flaw(flaw: Flaw) -> Text {
+  match flaw {
+    :wrong_heading => "its first line isn't \"{manuscript.heading}\""
+    :not_utf8(row) => "{place_of_flaw(row)} isn't UTF-8"
+    :unprintable(row) => "{place_of_flaw(row)} has control characters"
+  }
+}
+
+fn place_of_flaw(row: Size?) -> Text {
+  if row is some(at) { "row {at + 1}" } else { "it" }
+}
+
+pub fn of_stranded(stranded: Stranded) -> Text {
+  "Charon can't make his locked line in row {stranded.row + 1} fit"
 }

@@ -121,3 +121,7 @@ test "the poet is told of a broken join that /undo brings back" {
   expect of_undo(draft, Step { kind: :again, row: 0 }, was)
     .has("     (read across, row 3 doesn't follow from row 2)")
 }
+
+test "a mistaken row is answered with the rows that there are" {
+  expect of_mistake(:not_a_row(3)) == "Give one row, from 1 to 3."
+}

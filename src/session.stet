@@ -109,7 +109,7 @@ fn Session.converse(edit self) {
 
     if text.is_empty() { continue }
     asked = command.parse(text, @draft.row_count()) catch mistake {
-      Console.print(mistake.message)
+      Console.print(report.of_mistake(mistake))
       continue
     }
 
