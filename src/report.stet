@@ -1,5 +1,6 @@
 // Words what the poet is told. `layout` only sets out the poem's own lines. The two menus, /help
 // and the question about a word, stay beside the choices that they list, in `command` and `lesson`.
+// `main` adds its own words only to an error that ends the program.
 import io
 import ./command { Mistake }
 import ./duet
