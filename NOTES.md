@@ -26,9 +26,8 @@ None.
 These are the ones that neither SPEC.md nor README.md gives.
 
 ### Typing and finishing
-- Blank lines are skipped, and a run of spaces becomes one. A line that begins with a slash is a
-  command. A line with control characters, or that isn't UTF-8, is refused, and a question gives way
-  to it as to any other.
+- Blank lines are skipped, and a run of spaces becomes one. A line with control characters, or that
+  isn't UTF-8, is refused, and a question gives way to it as to any other.
 - A word's explanation, or Charon's guess at it, is kept even if its line is then left out. It
   applies to lines written, revised or edited after it.
 - Charon's closing row is one that finishes both his sentence and the shared one. Pluto's sentence
